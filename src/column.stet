@@ -1,0 +1,32 @@
+// One field's answers, with a small number in place of each answer's text.
+import bitset { BitSet }
+
+// With this many records, a pair's slot still fits in 32 bits, and a triple's key in 63.
+pub const max_records = 500_000_000
+
+// Equal answers have equal codes.
+pub type Code = u32
+pub const blank: Code = 0
+
+// Has a code for each record, and all of them are below `code_limit`.
+pub data Column { codes: List<Code>, code_limit: Size }
+
+// Returns the records whose answer isn't blank.
+pub fn Column.answered(self) -> BitSet {
+  BitSet.of_words(@codes.chunks(64).map(codes => {
+    var word: u64 = 0
+    for bit, code in codes { word |= u64(code != blank) << bit }
+    word
+  }))
+}
+
+// Packs a record's codes in two columns into one key.
+pub inline fn pack(first: Code, second: Code, second_limit: Size) -> Int {
+  Int(first) * second_limit + second
+}
+
+// Two combinations are never counted as one.
+pub proof fn keys_differ(a: (Code, Code), b: (Code, Code), second_limit: Size) {
+  require a != b, a.1 < second_limit, b.1 < second_limit
+  claim pack(a.0, a.1, second_limit) != pack(b.0, b.1, second_limit)
+}

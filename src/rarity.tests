@@ -1,0 +1,35 @@
+import ./model { Rows, Sample }
+
+// Returns, for each row, the sets of fields in which the search found a rare combination.
+fn found_sets(rows: Rows, field_count: Size, policy: Policy) -> List<List<List<Size>>> {
+  findings = find_rare(model.columns_of(rows, field_count), policy)
+  List.filled_by(rows.size, record => {
+    findings.filter(found => found.records.has(record)).map(found => found.fields).sorted()
+  })
+}
+
+test "it finds the same rare combinations as the model" (sample: Sample) {
+  rows = sample.rows()
+  policy = Policy { min_count: sample.min_count, max_size: sample.max_size }
+  expected = model.rare_sets(rows, sample.min_count, sample.max_size)
+  expect found_sets(rows, sample.field_count, policy) == expected.map(sets => sets.sorted())
+}
+
+test "a triple can be rare though all of its pairs are common" {
+  rows = model.rows_of("aaa aab aab aba aba baa baa")
+  expect found_sets(rows, 3, Policy { min_count: 2, max_size: 2 }).all(sets => sets.is_empty())
+
+  found = found_sets(rows, 3, Policy { min_count: 2, max_size: 3 })
+  expect found[0] == [[0, 1, 2]] and found[1..].all(sets => sets.is_empty())
+}
+
+test "the extensions of a rare answer are rare, unless they have a blank" {
+  found = found_sets(model.rows_of("za. aaa aaa"), 3, Policy { min_count: 2, max_size: 3 })
+  expect found[0] == [[0], [0, 1]]
+}
+
+test "the largest survey's slots and keys fit their types" {
+  slot_limit = 3 * (2 << Int(u32(column.max_records).bit_width()))
+  expect slot_limit <= u32.max_value()
+  expect slot_limit.checked_mul(column.max_records + 1) is not none
+}
