@@ -23,6 +23,23 @@ pub fn rare_sets(rows: Rows, min_count: Int, max_size: Int) -> List<List<List<Si
   }))
 }
 
+// Blanks every row by the same counts, and counts again until nothing is rare.
+pub fn suppressed(take rows: Rows, min_count: Int, max_size: Int) -> Rows {
+  loop {
+    rare = rare_sets(rows, min_count, max_size)
+    if rare.all(sets => sets.is_empty()) { return rows }
+    for at, sets in rare {
+      edit row = rows[at]
+      loop {
+        left = sets.filter(fields => fields.all(field => row[field] != ""))
+        if left.is_empty() { break }
+        ranks = List.filled_by(row.size, field => (left.count(fields => fields.has(field)), field))
+        row[ranks.sorted()[row.size - 1].1] = ""
+      }
+    }
+  }
+}
+
 // Reads rows such as "ax b. ay", which have a letter for each answer and a period for a blank.
 pub fn rows_of(drawing: Str) -> Rows {
   drawing.words().map(word => word.char_list().map(c => if c == '.' { "" } else { "{c}" }))

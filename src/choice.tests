@@ -1,0 +1,15 @@
+fn choose(rare: [List<Size>]) -> List<Size> { fields_to_blank(rare.map(fields => fields[..]), 5) }
+
+test "nothing is blanked if nothing is rare" { expect choose([]).is_empty() }
+
+test "the field that's in the most rare combinations goes first" {
+  expect choose([[0, 1], [0, 2], [0, 3, 4]]) == [0]
+  expect choose([[3, 4], [0, 1], [1, 2]]) == [1, 4]
+}
+
+test "in a tie, the later field goes" { expect choose([[0, 2, 3]]) == [3] }
+
+// Field 1 starts in more combinations than field 3, but field 0 takes most of them away.
+test "the fields are ranked again after each blank" {
+  expect choose([[0, 1], [0, 1, 2], [0, 1, 4], [0, 2], [0, 4], [1, 3], [2, 3]]) == [0, 3]
+}

@@ -1,0 +1,55 @@
+import ./model { Rows, Sample }
+
+fn suppressed(rows: Rows, field_count: Size, policy: Policy) -> Rows {
+  var columns = model.columns_of(rows, field_count)
+  suppress(edit columns, policy)
+  List.filled_by(rows.size, record => columns.map(each => match each.codes[record] {
+    0 => ""
+    code => "{Char(u8('a' + code - 1))}"
+  }))
+}
+
+fn published(drawing: Str, min_count: rarity.MinCount) -> Text {
+  rows = model.rows_of(drawing)
+  suppressed(rows, rows[0].size, Policy { min_count, max_size: 3 })
+    .map(row => row.map(answer => if answer == "" { "." } else { answer }).join(""))
+    .join(" ")
+}
+
+test published {
+  "ab ab ab", 3       => "ab ab ab"
+  "ab ab ab", 4       => ".. .. .."
+  "ab cd", 1          => "ab cd"
+  "zb ab ab", 2       => ".b ab ab"
+  ".. ab ab", 2       => ".. ab ab"
+  "ab aa aa bb bb", 2 => "a. aa aa bb bb"
+}
+
+// The first record loses its z to hide the pair. That leaves the second record's z on its own.
+test "a blank can make another record's answer rare" {
+  expect published("az .z ab ab", 2) == "a. .. ab ab"
+}
+
+test "it blanks the same answers as the model" (sample: Sample) {
+  rows = sample.rows()
+  policy = Policy { min_count: sample.min_count, max_size: sample.max_size }
+  expect suppressed(rows, sample.field_count, policy)
+    == model.suppressed(rows, sample.min_count, sample.max_size)
+}
+
+test "nobody can be singled out afterward, in whatever order the records came" (sample: Sample) {
+  rows = sample.rows()
+  policy = Policy { min_count: sample.min_count, max_size: sample.max_size }
+  after = suppressed(rows, sample.field_count, policy)
+  expect model.rare_sets(after, sample.min_count, sample.max_size).all(sets => sets.is_empty())
+  expect suppressed(rows.reversed(), sample.field_count, policy) == after.reversed()
+}
+
+test "a rare record is found at either edge of a block" {
+  at = each(0, block_size - 1, block_size, 2 * block_size)
+  var rows = model.rows_of("ab ".repeat(2 * block_size + 1))
+  rows[at][0] = "z"
+  after = suppressed(rows, 2, Policy { min_count: 2, max_size: 3 })
+  rows[at][0] = ""
+  expect after == rows
+}
