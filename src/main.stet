@@ -1,11 +1,13 @@
 // rarecheck SURVEY --fields A,B,C --min-count N --out COPY
 //
-// Writes a copy of a survey in which no combination of the chosen fields' answers is rare.
+// Writes a copy of a survey in which no combination of the chosen fields' answers is rare, and
+// prints a report of what each field lost.
 import cli
 import csv
 import io
 import system
 import ./rarity { CombinationSize, MinCount, Policy }
+import ./report
 import ./suppression
 import ./survey { Survey }
 
@@ -67,6 +69,10 @@ fn run(options: Options) {
 
   io.save_with(options.out.path(), add => original.write_copy(published, add)) catch e {
     fail Failure.write_failed("the copy wasn't written: {e}")
+  }
+
+  io.write_stdout(report.describe(names, original.columns, published)) catch e {
+    fail Failure.write_failed("the copy was written, but its report wasn't: {e}")
   }
 }
 

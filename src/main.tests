@@ -1,6 +1,7 @@
 // These tests run the real main on a simulated machine.
 import server/scenarios {
-  CommandResult, check_all_or_nothing, check_concurrent, read_file, run_command, write_file,
+  CommandResult, check_all_or_nothing, check_concurrent, read_file, run_command, start_command,
+  write_file,
 }
 import ./model { Sample }
 
@@ -19,7 +20,15 @@ fn with_tool(scene: fn()) {
 
 test "it blanks rare answers in the chosen fields, and leaves the rest" with scenarios {
   with_tool(() => {
-    expect run_command("in --fields age,city --min-count 2 --out out").exit_code == 0
+    stdout = """
+      field  answers  blanked  share  categories  lost
+      age          4        1  25.0%           2     1
+      city         4        1  25.0%           2     1
+
+      2 of 4 records lost an answer.
+
+      """
+    expect run_command("in --fields age,city --min-count 2 --out out") == CommandResult { stdout }
     expect read_file("out")
       == "id,age,city,income\n1,30s,Laval,52000\n2,30s,Laval,61000\n3,,Laval,18000\n4,30s,,75000\n"
     expect read_file("in") == people
@@ -43,15 +52,24 @@ fn as_csv(rows: model.Rows, names: [Text]) -> Text {
   text
 }
 
-test "the copy matches the model's" (sample: Sample) with scenarios {
+test "the copy and the report match the model's" (sample: Sample) with scenarios {
   rows = sample.rows()
   names = List.filled_by(sample.field_count, field => "q{field}")
   options = "-f {names.join(",")} -k {sample.min_count} --max-size {sample.max_size}"
   expected = model.suppressed(rows, sample.min_count, sample.max_size)
   with_tool(() => {
     write_file("sample", as_csv(rows, names))
-    expect run_command("sample {options} -o out").exit_code == 0
-    expect read_file("out") == as_csv(expected, names)
+    outcome = run_command("sample {options} -o out")
+    expect outcome.exit_code == 0 and read_file("out") == as_csv(expected, names)
+
+    for field, name in names {
+      before = rows.map(row => row[field]).filter(answer => answer != "")
+      after = expected.map(row => row[field]).filter(answer => answer != "")
+      words = outcome.stdout.lines()[field + 1].words().list()
+      categories = Set.of(before).size
+      expect words[..3].join(" ") == "{name} {before.size} {before.size - after.size}"
+      expect words[4..].join(" ") == "{categories} {categories - Set.of(after).size}"
+    }
   })
 }
 
@@ -93,6 +111,14 @@ test "a copy that can't be written is an error" with scenarios {
   with_tool(() => {
     message = `the copy wasn't written: "no/out": no such file or folder`
     expect_refusal("in -f age -k 2 -o no/out", 3, message)
+  })
+}
+
+test "a report that can't be printed is an error" with scenarios {
+  with_tool(() => {
+    process = start_command("in -f age -k 2 -o out")
+    process.close_output()
+    expect process.wait_for_exit(1m) == 3
   })
 }
 
