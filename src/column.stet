@@ -12,15 +12,21 @@ pub const blank: Code = 0
 pub data Column { codes: List<Code>, code_limit: Size }
 
 // Returns the records whose answer isn't blank.
-pub fn Column.answered(self) -> BitSet {
+pub fn Column.answered(self) -> BitSet { @records_where(code => code != blank) }
+
+pub inline fn Column.records_where(self, is_wanted: fn(Code) -> Bool) -> BitSet {
   BitSet.of_words(@codes.chunks(64).map(codes => {
     var word: u64 = 0
-    for bit, code in codes { word |= u64(code != blank) << bit }
+    for bit, code in codes { word |= u64(is_wanted(code)) << bit }
     word
   }))
 }
 
 // Packs a record's codes in two columns into one key.
+pub inline fn pair_key(first: Column, second: Column, record: Int) -> u64 {
+  u64(pack(first.codes[record], second.codes[record], second.code_limit))
+}
+
 pub inline fn pack(first: Code, second: Code, second_limit: Size) -> Int {
   Int(first) * second_limit + second
 }

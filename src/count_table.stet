@@ -34,6 +34,11 @@ pub inline fn CountTable.add(edit self, key: u64) -> ignorable Int {
 
 pub inline fn CountTable.count(self, key: u64) -> u32 { @counts[@find_slot(key)] }
 
+// Says whether any key that was added has a count below the limit.
+pub fn CountTable.has_count_below(self, limit: Int) -> Bool {
+  @counts.any(count => 0 < count < limit)
+}
+
 // Every slot's number is below this.
 pub fn CountTable.slot_limit(self) -> Size { @counts.size }
 

@@ -16,6 +16,7 @@ test "a reused table counts as a new Map does" (batches: List<Batch>) {
       expect pick_in_slot.get_or_insert(slot, pick) == pick
     }
 
+    expect table.has_count_below(2) == counts.values().has(1)
     expect pick_in_slot.size == counts.size
     for pick in 0..20 {
       expect Int(table.count(u64(pick * step))) == (counts.get(pick) else 0)

@@ -2,7 +2,7 @@ import ./model { Rows, Sample }
 
 // Returns, for each row, the sets of fields in which the search found a rare combination.
 fn found_sets(rows: Rows, field_count: Size, policy: Policy) -> List<List<List<Size>>> {
-  findings = find_rare(model.columns_of(rows, field_count), policy)
+  findings = find_rare(model.columns_of(rows, field_count), policy, :everyone)
   List.filled_by(rows.size, record => {
     findings.filter(found => found.records.has(record)).map(found => found.fields).sorted()
   })

@@ -3,10 +3,12 @@
 // A blank lowers the counts of the record's other combinations, which can make them rare in other
 // records. So the work goes in rounds. Every record in a round is judged by the same counts, so the
 // result doesn't depend on the order of the records, or on the number of cores.
+import bitset { BitSet }
 import parallel
 import ./choice
 import ./column { Column }
 import ./rarity { Finding, Policy }
+import ./suspects { Suspects }
 
 // Records are handled this many at a time, which is one cache line of each Finding.
 const block_size = 512
@@ -15,21 +17,37 @@ data Cell { field: Size, record: Size }
 
 // The columns are the chosen fields of the same records.
 pub fn suppress(edit columns: [Column], policy: Policy) {
+  var suspected = Suspects.everyone
   loop {
-    findings = rarity.find_rare(columns, policy)
-    if findings.is_empty() { return }
-    for cell in cells_to_blank(findings, columns.size, columns[0].codes.size) {
-      columns[cell.field].codes[cell.record] = column.blank
+    losers = choose_losers(rarity.find_rare(columns, policy, suspected), columns)
+    if losers.all(BitSet.is_empty) { break }
+
+    suspected = Suspects.of_round(columns, losers, with_pairs: policy.max_size > 1)
+    for field, records in losers {
+      for record in records.iter() { columns[field].codes[record] = column.blank }
     }
+  }
+
+  // A slip in the suspects would publish someone's answers, so count everyone once more.
+  if not rarity.find_rare(columns, policy, :everyone).is_empty() {
+    panic("a rare combination was left after the last round")
   }
 }
 
-fn cells_to_blank(findings: [Finding], field_count: Size, record_count: Size) -> List<Cell> {
-  parallel
-    .filled_by(record_count.ceil_div(block_size), block => {
-      cells_in_block(findings, field_count, block * block_size)
-    })
-    .flatten()
+// Returns the records to blank in each field.
+fn choose_losers(findings: [Finding], columns: [Column]) -> List<BitSet> {
+  var losers = columns.map(_ => BitSet.new())
+  if findings.is_empty() { return losers }
+
+  blocks = parallel.filled_by(columns[0].codes.size.ceil_div(block_size), block => {
+    cells_in_block(findings, columns.size, block * block_size)
+  })
+
+  for cells in blocks {
+    for cell in cells { losers[cell.field].add(cell.record) }
+  }
+
+  losers
 }
 
 fn cells_in_block(findings: [Finding], field_count: Size, start: Size) -> List<Cell> {

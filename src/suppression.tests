@@ -53,3 +53,10 @@ test "a rare record is found at either edge of a block" {
   rows[at][0] = ""
   expect after == rows
 }
+
+// The first record loses its last answer, which is never seen with z elsewhere. The second is then
+// alone with its triple, although each of its pairs is still common.
+test "a blank can make another record's triple rare" {
+  others = ".aab .aab .aba .aba .baa .baa zaa. zaa."
+  expect published("zaaa .aaa {others}", 2) == "zaa. .aa. {others}"
+}
