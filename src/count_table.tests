@@ -1,3 +1,15 @@
+fn CountTable.add(edit self, key: u64) -> Int {
+  var found = -1
+  @add_each(BitSet.of([0]), _ => key, (_, slot) => { found = slot })
+  found
+}
+
+fn CountTable.count(self, key: u64) -> Int {
+  var n = 0
+  while @select(BitSet.of([0]), _ => key, count => count == n).is_empty() { n += 1 }
+  n
+}
+
 // Keys come from a small range so that they repeat, and are spread out to make the table hash them.
 data Batch { picks: List<Pick>, is_spread: Bool }
 type Pick = Int where 0 <= it < 20

@@ -49,7 +49,7 @@ pub fn rows_of(drawing: Str) -> Rows {
 pub fn columns_of(rows: Rows, field_count: Size) -> List<Column> {
   List.filled_by(field_count, field => {
     codes = rows.map(row => if row[field] == "" { u32(0) } else { u32(row[field][0] - 'a' + 1) })
-    Column { codes, code_limit: Int(codes.max() else 0) + 1 }
+    Column { codes, code_limit: (codes.max() else 0) + 1 }
   })
 }
 

@@ -5,7 +5,7 @@
 // depends on the answers alone, so the counts that are made are exact.
 import bitset { BitSet }
 import parallel
-import ./column { Column }
+import ./column { Column, PairKeys }
 import ./count_table { CountTable }
 import ./pairs
 import ./suspects { Suspects }
@@ -90,12 +90,14 @@ fn Search.rare_triples(self, a: Size, b: Size, common_pairs: [BitSet]) -> List<F
 // packed from that code and a third, so it fits however many different answers there are.
 fn merge(edit table: CountTable, records: BitSet, first: Column, second: Column) -> Column {
   var codes = List.filled((records.last() else -1) + 1, column.blank)
-  table.reset(first.code_limit * second.code_limit, u32(records.count()))
-  records.each_in(0, codes.size, record => {
-    codes[record] = u32(table.add(column.pair_key(first, second, record)))
-  })
-
-  Column { codes, code_limit: table.slot_limit() }
+  keys = PairKeys(first, second)
+  table.reset(keys.limit, u32(records.count()))
+  table.add_each(
+    records,
+    record => keys.of(record),
+    (record, slot) => { codes[record] = u32(slot) },
+  )
+  Column { codes, code_limit: u32(table.slot_limit()) }
 }
 
 fn Search.remove_rare_pairs(
@@ -106,10 +108,8 @@ fn Search.remove_rare_pairs(
   first: Column,
   second: Column,
 ) {
-  key_limit = first.code_limit * second.code_limit
-  @remove_rare(edit table, edit common, counted, key_limit, record => {
-    column.pair_key(first, second, record)
-  })
+  keys = PairKeys(first, second)
+  @remove_rare(edit table, edit common, counted, keys.limit, record => keys.of(record))
 }
 
 // Counts the keys of the records in `counted`, and removes those with a rare one from `common`.
@@ -121,13 +121,12 @@ inline fn Search.remove_rare(
   key_limit: Int,
   key_of: fn(Int) -> u64,
 ) {
+  min_count = @policy.min_count
   table.reset(key_limit, u32(counted.count()))
-  counted.each_in(0, column.max_records, record => { table.add(key_of(record)) })
-  if not table.has_count_below(@policy.min_count) { return }
-
-  counted.each_in(0, column.max_records, record => {
-    if table.count(key_of(record)) < @policy.min_count { common.remove(record) }
-  })
+  table.add_each(counted, key_of, (_, _) => {})
+  if table.has_count_below(min_count) {
+    common.remove_all(table.select(counted, key_of, count => count < min_count))
+  }
 }
 
 // What a record shows in these fields is rare unless it's known to be common.

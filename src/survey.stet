@@ -69,4 +69,4 @@ fn Encoder.add(edit self, answer: Str) {
   @codes.push(if answer == "" { column.blank } else { @code_of.get_or_insert(answer, unused) })
 }
 
-fn Encoder.column(self) -> Column { Column { codes: @codes, code_limit: @code_of.size + 1 } }
+fn Encoder.column(self) -> Column { Column { codes: @codes, code_limit: u32(@code_of.size + 1) } }

@@ -4,7 +4,7 @@
 // lost a record. Its records are the suspects, and after the first few rounds there are few.
 import bitset { BitSet }
 import parallel
-import ./column { Column }
+import ./column { Column, PairKeys }
 import ./count_table { CountTable }
 import ./pairs
 
@@ -54,16 +54,13 @@ fn sharing_answer(answers: Column, losers: BitSet) -> BitSet {
 }
 
 fn sharing_pair(first: Column, second: Column, losers: BitSet, candidates: BitSet) -> BitSet {
-  var lost = CountTable.new(), found = BitSet.new()
+  keys = PairKeys(first, second)
+  var lost = CountTable.new()
 
   // It's sized for the lookups and not for the few keys, so that it's more often direct.
-  lost.reset(first.code_limit * second.code_limit, u32(candidates.count()))
-  for record in losers.iter() { lost.add(column.pair_key(first, second, record)) }
-  candidates.each_in(0, column.max_records, record => {
-    if lost.count(column.pair_key(first, second, record)) > 0 { found.add(record) }
-  })
-
-  found
+  lost.reset(keys.limit, u32(candidates.count()))
+  lost.add_each(losers, record => keys.of(record), (_, _) => {})
+  lost.select(candidates, record => keys.of(record), count => count > 0)
 }
 
 fn either(take first: BitSet, second: BitSet) -> BitSet {
