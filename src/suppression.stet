@@ -17,6 +17,8 @@ data Cell { field: Size, record: Size }
 
 // The columns are the chosen fields of the same records.
 pub fn suppress(edit columns: [Column], policy: Policy) {
+  claim is_blanked_copy(columns, old columns)
+
   var suspected = Suspects.everyone
   loop {
     losers = choose_losers(rarity.find_rare(columns, policy, suspected), columns)
@@ -31,6 +33,16 @@ pub fn suppress(edit columns: [Column], policy: Policy) {
   // A slip in the suspects would publish someone's answers, so count everyone once more.
   if not rarity.find_rare(columns, policy, :everyone).is_empty() {
     panic("a rare combination was left after the last round")
+  }
+}
+
+// Every record is still in its place, and each of its answers is unchanged or blank.
+spec fn is_blanked_copy(published: [Column], original: [Column]) -> Bool {
+  published.size == original.size and every field in 0..original.size {
+    published[field].codes.size == original[field].codes.size
+      and every record, code in published[field].codes {
+        code == original[field].codes[record] or code == column.blank
+      }
   }
 }
 
