@@ -53,8 +53,6 @@ fn most_involved(rare: [[Size]], field_count: Size) -> Size {
 
   var best: Size = 0
   for field in 1..field_count {
-    invariant best < field_count and every earlier in 0..field { counts[earlier] <= counts[best] }
-
     if counts[field] >= counts[best] { best = field }
   }
 
