@@ -53,9 +53,10 @@ fn category_count(answers: Column) -> Int {
   seen.count()
 }
 
-// It rounds up, so that 0.0% always means that nothing was lost.
+// It rounds to the nearest tenth, except that 0.0% always means that nothing was lost.
 fn percentage(part: Int, whole: Int) -> Text {
   if whole == 0 { return "-" }
-  tenths = (1000 * part).ceil_div(whole)
+  tenths = (1000 * part + whole / 2) / whole
+  if tenths == 0 and part > 0 { return "<0.1%" }
   "{tenths / 10}.{tenths % 10}%"
 }

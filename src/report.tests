@@ -3,9 +3,10 @@ import ./model
 test percentage {
   0, 0         => "-"
   0, 7         => "0.0%"
-  1, 1_000_000 => "0.1%"
+  1, 1_000_000 => "<0.1%"
   1, 8         => "12.5%"
-  1, 3         => "33.4%"
+  1, 3         => "33.3%"
+  2, 3         => "66.7%"
   7, 7         => "100.0%"
 }
 
