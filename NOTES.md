@@ -20,3 +20,17 @@
    that's in the most rare combinations goes first.
 4. The report says exactly how many answers each field lost, and never reveals one of them.
 5. My survey file is never changed, and a run that fails leaves no half-written copy.
+
+## Other rules
+- Answers are compared exactly. Case and spaces matter, and codes such as NA or 99 are ordinary
+  answers. Quoting doesn't matter.
+- All the records in a round are judged by the same counts, so their order doesn't affect the result.
+  A blank is never taken back.
+- The copy keeps the survey's byte-order mark, and ends every row as the survey's first line ends. It
+  quotes a cell only where CSV needs that. An empty line isn't a record, and is left out.
+- A survey is refused if its header repeats a name, or a row has the wrong number of cells.
+- A survey may have up to 500 million records, which keeps the tables' slots within 32 bits.
+- A repeated option, a field that's chosen twice, or an `--out` that is the survey is refused.
+  `--out` can't be a pipe.
+- A name that has a comma is quoted in `--fields` as it is in CSV.
+- The report's share is rounded to the nearest tenth of a percent, but a loss never shows as 0.0%.

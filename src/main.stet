@@ -16,7 +16,7 @@ data Options {
   survey: cli.File,
   fields: Text,  // the fields to check, with commas between. Ties blank the later one
   min_count: MinCount,  // how many records have to show each combination
-  max_size: CombinationSize = 3,  // the most fields in a combination, from 1 to 3
+  max_size: CombinationSize = 3,  // the most fields in a combination
   out: cli.File,  // where to write the copy
 }
 
