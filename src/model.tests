@@ -17,10 +17,17 @@ pub fn field_sets(field_count: Int, max_size: Int) -> List<List<Size>> {
 
 // Returns, for each row, the sets of fields in which it shows a rare combination.
 pub fn rare_sets(rows: Rows, min_count: Int, max_size: Int) -> List<List<List<Size>>> {
-  rows.map(row => field_sets(row.size, max_size).filter(fields => {
-    fields.all(field => row[field] != "")
-      and rows.count(other => fields.all(field => other[field] == row[field])) < min_count
-  }))
+  var rare = rows.map(_ => List<List<Size>>())
+  for fields in field_sets(rows.first()?.size else 0, max_size) {
+    combinations = rows.map(row => fields.map(field => row[field][..]))
+    var counts = Map<List<Str>, Int>()
+    for answers in combinations { counts.increment(answers) }
+    for at, answers in combinations {
+      if not answers.has("") and counts[answers] < min_count { rare[at].push(fields) }
+    }
+  }
+
+  rare
 }
 
 // Blanks every row by the same counts, and counts again until nothing is rare.
@@ -45,12 +52,18 @@ pub fn rows_of(drawing: Str) -> Rows {
   drawing.words().map(word => word.char_list().map(c => if c == '.' { "" } else { "{c}" }))
 }
 
-// Gives each letter its place in the alphabet as its code.
+// Gives each answer its place in `answers_of` as its code.
 pub fn columns_of(rows: Rows, field_count: Size) -> List<Column> {
   List.filled_by(field_count, field => {
-    codes = rows.map(row => if row[field] == "" { u32(0) } else { u32(row[field][0] - 'a' + 1) })
-    Column { codes, code_limit: (codes.max() else 0) + 1 }
+    var code_of = Map<Text, u32>()
+    for code, answer in answers_of(rows, field) { code_of[answer] = u32(code) }
+    Column { codes: rows.map(row => code_of[row[field]]), code_limit: u32(code_of.size) }
   })
+}
+
+// Lists a field's different answers in order, starting with the blank.
+pub fn answers_of(rows: Rows, field: Size) -> List<Text> {
+  Set.of(rows.map(row => row[field]) + [""]).keys().sorted()
 }
 
 pub data Sample { seed: u64, field_count: FieldCount, min_count: SmallCount, max_size: SetSize }
@@ -66,4 +79,17 @@ pub fn Sample.rows(self) -> Rows {
   List.filled_by(row_count, _ => spreads.map(spread => {
     if rng.chance(0.1) { "" } else { "{Char(u8('a' + rng.below(rng.below(spread) + 1)))}" }
   }))
+}
+
+// Makes a larger survey. Early answers are likelier, and some follow from the field before, so that
+// blanks cascade for several rounds.
+pub fn skewed_rows(seed: u64, row_count: Size, spreads: [Int]) -> Rows {
+  var rng = random.new(seed)
+  List.filled_by(row_count, _ => {
+    var answer = 0
+    spreads.map(spread => {
+      answer = if rng.chance(0.3) { answer % spread } else { rng.below(rng.below(spread) + 1) }
+      if rng.chance(0.1) { "" } else { "{answer}" }
+    })
+  })
 }

@@ -3,10 +3,10 @@ import ./model { Rows, Sample }
 fn suppressed(rows: Rows, field_count: Size, policy: Policy) -> Rows {
   var columns = model.columns_of(rows, field_count)
   suppress(edit columns, policy)
-  List.filled_by(rows.size, record => columns.map(each => match each.codes[record] {
-    0 => ""
-    code => "{Char(u8('a' + code - 1))}"
-  }))
+  answers = List.filled_by(field_count, field => model.answers_of(rows, field))
+  List.filled_by(rows.size, record => {
+    List.filled_by(field_count, field => answers[field][columns[field].codes[record]])
+  })
 }
 
 fn published(drawing: Str, min_count: rarity.MinCount) -> Text {
@@ -35,6 +35,21 @@ test "it blanks the same answers as the model" (sample: Sample) {
   policy = Policy { min_count: sample.min_count, max_size: sample.max_size }
   expect suppressed(rows, sample.field_count, policy)
     == model.suppressed(rows, sample.min_count, sample.max_size)
+}
+
+// These have counts and codes of over a byte, and fields of every size.
+test "it blanks the same answers as the model in larger surveys" {
+  set_time_limit(120s)
+  (row_count, spreads, min_count): (Size, List<Int>, rarity.MinCount) = each(
+    (2000, [3, 40, 2, 12, 5], 4),
+    (2000, [600, 2, 600], 2),
+    (600, [13, 2, 14, 20, 9, 12, 3], 2),
+    (3000, [2, 3, 2, 4], 256),
+    (3000, [3, 2, 50], 257),
+  )
+  rows = model.skewed_rows(1, row_count, spreads)
+  policy = Policy { min_count, max_size: 3 }
+  expect suppressed(rows, spreads.size, policy) == model.suppressed(rows, min_count, 3)
 }
 
 test "nobody can be singled out afterward, in whatever order the records came" (sample: Sample) {
