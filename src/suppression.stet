@@ -5,19 +5,15 @@
 // result doesn't depend on the order of the records, or on the number of cores.
 import bitset { BitSet }
 import parallel
-import ./choice
 import ./column { Column }
+import ./marks { Marks, block_size, block_words }
+import ./ranking { Rare }
 import ./rarity { Finding, Policy }
 import ./suspects { Suspects }
 
-// Records are handled this many at a time, which is one cache line of each Finding.
-const block_size = 512
-
-data Cell { field: Size, record: Size }
-
 // The columns are the chosen fields of the same records.
 pub fn suppress(edit columns: [Column], policy: Policy) {
-  claim is_blanked_copy(columns, old columns)
+  tested claim is_blanked_copy(columns, old columns)
 
   var suspected = Suspects.everyone
   loop {
@@ -48,34 +44,24 @@ spec fn is_blanked_copy(published: [Column], original: [Column]) -> Bool {
 
 // Returns the records to blank in each field.
 fn choose_losers(findings: [Finding], columns: [Column]) -> List<BitSet> {
-  var losers = columns.map(_ => BitSet.new())
-  if findings.is_empty() { return losers }
-
   blocks = parallel.filled_by(columns[0].codes.size.ceil_div(block_size), block => {
-    cells_in_block(findings, columns.size, block * block_size)
+    ranking.choose_losers(findings.filter_map(finding => rare_in(finding, block)), columns.size)
   })
 
-  for cells in blocks {
-    for cell in cells { losers[cell.field].add(cell.record) }
-  }
-
-  losers
+  List.filled_by(
+    columns.size,
+    field => BitSet.of_words(blocks.flat_map(losers => losers[field].list())),
+  )
 }
 
-fn cells_in_block(findings: [Finding], field_count: Size, start: Size) -> List<Cell> {
-  var rare_by_record = List.filled_by(block_size, _ => List<[Size]>())
-  for finding in findings {
-    finding.records.each_in(start, start + block_size, record => {
-      rare_by_record[record - start].push(finding.fields)
-    })
+fn rare_in(finding: Finding, block: Size) -> Rare? {
+  var records = marks.nobody
+  for k in 0..block_words {
+    records[k] = finding.records.key().get(block_words * block + k) else 0
   }
 
-  var cells = List<Cell>()
-  for offset, rare in take rare_by_record {
-    for field in choice.fields_to_blank(rare, field_count) {
-      cells.push(Cell { field, record: start + offset })
-    }
-  }
-
-  cells
+  if not marks.has_any(records) { return none }
+  last = finding.fields.size - 1
+  fields = [u32(finding.fields[0]), u32(finding.fields[min(1, last)]), u32(finding.fields[last])]
+  Rare { fields, records }
 }

@@ -1,0 +1,46 @@
+// Records are judged a block at a time, with a bit for each, so that one operation serves them all.
+
+pub const block_words = 8
+pub const block_size = 64 * block_words
+
+// Some of a block's records.
+pub type Marks = [u64; block_words]
+pub const nobody: Marks = [0; block_words]
+
+pub inline fn combine(a: Marks, b: Marks, operation: fn(u64, u64) -> u64) -> Marks {
+  var combined = nobody
+  for k in 0..block_words { combined[k] = operation(a[k], b[k]) }
+  combined
+}
+
+pub inline fn both(a: Marks, b: Marks) -> Marks { combine(a, b, (x, y) => x & y) }
+pub inline fn either(a: Marks, b: Marks) -> Marks { combine(a, b, (x, y) => x | y) }
+pub inline fn only_one(a: Marks, b: Marks) -> Marks { combine(a, b, (x, y) => x ^ y) }
+pub inline fn without(a: Marks, b: Marks) -> Marks { combine(a, b, (x, y) => x & ~y) }
+
+pub inline fn has_any(records: Marks) -> Bool {
+  var any_word: u64 = 0
+  for k in 0..block_words { any_word |= records[k] }
+  any_word != 0
+}
+
+// `offset` is a record's place in its block.
+pub inline fn has(records: Marks, offset: Size) -> Bool {
+  (records[offset / 64] >> (offset % 64)) & 1 == 1
+}
+
+pub inline fn add(edit records: Marks, offset: Size) {
+  records[offset / 64] |= u64(1) << (offset % 64)
+}
+
+pub inline fn each(records: Marks, visit: fn(Size)) {
+  for at, word in records { each_bit(word, bit => visit(64 * at + bit)) }
+}
+
+pub inline fn each_bit(word: u64, visit: fn(Size)) {
+  var remaining = word
+  while remaining != 0 {
+    visit(remaining.trailing_zeros())
+    remaining &= remaining - 1
+  }
+}
