@@ -1,4 +1,5 @@
 // Records are judged a block at a time, with a bit for each, so that one operation serves them all.
+import masks
 
 pub const block_words = 8
 pub const block_size = 64 * block_words
@@ -17,6 +18,23 @@ pub inline fn both(a: Marks, b: Marks) -> Marks { combine(a, b, (x, y) => x & y)
 pub inline fn either(a: Marks, b: Marks) -> Marks { combine(a, b, (x, y) => x | y) }
 pub inline fn only_one(a: Marks, b: Marks) -> Marks { combine(a, b, (x, y) => x ^ y) }
 pub inline fn without(a: Marks, b: Marks) -> Marks { combine(a, b, (x, y) => x & ~y) }
+
+// Marks those of the block's items that pass the test. The last block may be short.
+pub inline fn of_items<T: Plain>(items: [T], is_marked: fn(T) -> Bool) -> Marks {
+  require items.size <= block_size
+
+  var records = nobody
+  for at in 0..items.size / 64 {
+    word = items[64 * at..][..64]
+    records[at] = masks.bitmask_x64(k => is_marked(word[k]))
+  }
+
+  for offset in items.size / 64 * 64..items.size {
+    if is_marked(items[offset]) { add(edit records, offset) }
+  }
+
+  records
+}
 
 pub inline fn has_any(records: Marks) -> Bool {
   var any_word: u64 = 0
