@@ -1,0 +1,150 @@
+// A flat table that counts pairs of codes, each packed into one integer key. It keeps its memory
+// when it's reset, so one table serves many combinations of fields.
+import ./codes { Code, blank }
+import ./counters { Counters }
+import ./marks { block_size }
+
+// A direct slot takes 1 byte. A hashed one takes 9, and there are up to four for each key.
+const direct_advantage = 32
+
+pub inline fn pack(first: Code, second: Code, second_limit: u32) -> u64 {
+  u64(first) * second_limit + second
+}
+
+// Two combinations are never counted as one.
+pub proof fn keys_differ(a: (Code, Code), b: (Code, Code), second_limit: u32) {
+  require a != b, a.1 < second_limit, b.1 < second_limit
+  claim pack(a.0, a.1, second_limit) != pack(b.0, b.1, second_limit)
+}
+
+// Says which slot each key has. If `keys` is empty, a key is its own slot. Otherwise keys are
+// hashed, and a free slot has 0, which is the key of two blanks.
+pub type Slots { second_limit: u32 = 1, keys: List<u64> = [] }
+
+pub fn Slots.direct(second_limit: u32) -> Slots { Slots { second_limit } }
+
+// Finds each pair's slot. A pair that wasn't counted gets a slot whose count is zero.
+pub simd fn Slots.find(self, firsts: [Code], seconds: [Code], edit slots: [u32]) {
+  require firsts.size == slots.size, seconds.size == slots.size
+
+  limit = @second_limit
+  if @keys.is_empty() {
+    for at, edit slot in slots { slot = firsts[at] * limit + seconds[at] }
+  } else {
+    for at, edit slot in slots {
+      slot = u32(probe(@keys, pack(firsts[at], seconds[at], limit)))
+    }
+  }
+}
+
+// Returns the pair that has this slot.
+pub inline fn Slots.pair_in(self, slot: Size) -> (Code, Code) {
+  key = if @keys.is_empty() { u64(slot) } else { @keys[slot] }
+  (Code(key / @second_limit), Code(key % @second_limit))
+}
+
+pub type KeyTable { pub readonly slots: Slots, pub readonly counters: Counters }
+
+pub fn KeyTable.new() -> KeyTable { KeyTable { slots: Slots {}, counters: Counters.new(0) } }
+
+// Empties the table, and makes room for that many additions of codes below these limits.
+pub fn KeyTable.reset(edit self, first_limit: u32, second_limit: u32, additions: Size) {
+  key_limit = Int(first_limit) * second_limit
+  @slots.second_limit = second_limit
+  @slots.keys.clear()
+
+  // Survey questions have few answers, so there's often room to give every key a slot of its own.
+  if key_limit > min(direct_advantage * (additions + 1), u32.max_value()) {
+    @slots.keys.grow_to(hashed_slots(additions), 0)
+  }
+
+  @counters.reset(if @slots.keys.is_empty() { key_limit } else { @slots.keys.size })
+}
+
+// Counts up to a block of pairs. Those that have a blank are skipped.
+pub simd fn KeyTable.add(edit self, firsts: [Code], seconds: [Code]) {
+  require firsts.size <= block_size, seconds.size == firsts.size
+
+  var slots = [u32(0); block_size], amounts = [u8(0); block_size]
+  size = firsts.size
+  find_amounts(firsts, seconds, edit amounts[..size])
+  if @slots.keys.is_empty() {
+    @slots.find(firsts, seconds, edit slots[..size])
+  } else {
+    for at in 0..size {
+      if amounts[at] != 0 { slots[at] = u32(@claim_slot(firsts[at], seconds[at])) }
+    }
+  }
+
+  @counters.add(slots[..size], amounts[..size])
+}
+
+// Takes back up to a block of pairs. A slot is added to `fallen` as it drops below the floor.
+pub simd fn KeyTable.remove(
+  edit self,
+  firsts: [Code],
+  seconds: [Code],
+  floor: Size,
+  edit fallen: List<Int>,
+) {
+  require firsts.size <= block_size, seconds.size == firsts.size
+
+  var slots = [u32(0); block_size], amounts = [u8(0); block_size]
+  size = firsts.size
+  find_amounts(firsts, seconds, edit amounts[..size])
+  @slots.find(firsts, seconds, edit slots[..size])
+  @counters.remove(slots[..size], amounts[..size], floor, edit fallen)
+}
+
+// Returns a copy to keep and remove pairs from. If nearly all the slots are free, it's a smaller
+// table, with no room for more pairs.
+pub fn KeyTable.compacted(self) -> KeyTable {
+  used = @counters.between(1, Int.max_value())
+  pair_count = used.sum(lanes => lanes.count_ones())
+  slot_count = hashed_slots(pair_count)
+  if used.size * counters.lane_count <= slot_count * (if @slots.keys.is_empty() { 18 } else { 1 }) {
+    return self
+  }
+
+  var smaller = KeyTable {
+    slots: Slots { second_limit: @slots.second_limit, keys: List.filled(slot_count, 0) },
+    counters: Counters.new(slot_count),
+  }
+
+  counters.each_slot(used, slot => {
+    (first, second) = @slots.pair_in(slot)
+    new_slot = smaller.claim_slot(first, second)
+    smaller.counters.set(new_slot, @counters.count(slot))
+  })
+
+  smaller
+}
+
+inline fn KeyTable.claim_slot(edit self, first: Code, second: Code) -> Int {
+  key = pack(first, second, @slots.second_limit)
+  slot = probe(@slots.keys, key)
+  @slots.keys[slot] = key
+  slot
+}
+
+inline fn find_amounts(firsts: [Code], seconds: [Code], edit amounts: [u8]) {
+  for at, edit amount in amounts { amount = u8(min(firsts[at], seconds[at]) != blank) }
+}
+
+// A power of two that leaves over half of the slots free, so that a search soon reaches one.
+fn hashed_slots(key_count: Size) -> Size { 2 << u64(key_count).bit_width() }
+
+// Returns the slot that holds the key, or else the free one where it belongs.
+inline fn probe(keys: [u64], key: u64) -> Int {
+  mask = keys.size - 1
+  var slot = Int(hash(key) & u64(mask))
+  while keys[slot] != key and keys[slot] != 0 { slot = (slot + 1) & mask }
+  slot
+}
+
+// Folds the two halves of a product together, so that the low bits depend on all of the key. The
+// factor is 2^64 over the golden ratio.
+pub inline fn hash(key: u64) -> u64 {
+  factor = u64(0x9e37_79b9_7f4a_7c15)
+  (key *% factor) ^ key.mul_high(factor)
+}
