@@ -16,6 +16,12 @@ pub fn Codes.all_blank(size: Size, limit: u32) -> Codes {
   Codes { planes: List.filled_by(plane_count, _ => List.filled(size, u8(0))), limit }
 }
 
+pub fn Codes.of(list: [Code], limit: u32) -> Codes {
+  var codes = Codes.all_blank(list.size, limit)
+  codes.store(0, list)
+  codes
+}
+
 pub inline fn Codes.size(self) -> Size { @planes[0].size }
 pub inline fn Codes.low_bytes(self) -> [u8] { @planes[0] }
 

@@ -1,18 +1,12 @@
 import random
 
-fn stored(list: [Code], limit: u32) -> Codes {
-  var codes = Codes.all_blank(list.size, limit)
-  codes.store(0, list)
-  codes
-}
-
 fn Codes.list(self) -> List<Code> { List.filled_by(@size(), record => @at(record)) }
 
 test "codes take as few bytes as their limit allows" {
   limits: List<u32> = [1, 256, 257, 65_536, 65_537, 1 << 24, (1 << 24) + 1]
-  expect limits.map(limit => stored([], limit).planes.size) == [1, 1, 2, 2, 3, 3, 4]
+  expect limits.map(limit => Codes.of([], limit).planes.size) == [1, 1, 2, 2, 3, 3, 4]
   for limit in limits {
-    expect stored([limit - 1, 0], limit).list() == [limit - 1, 0]
+    expect Codes.of([limit - 1, 0], limit).list() == [limit - 1, 0]
   }
 }
 
@@ -23,7 +17,7 @@ test "every way of reading gives what a plain list does" {
     [blank, 256 % limit, u32(rng.below(limit))][rng.below(3)]
   })
 
-  codes = stored(list, limit)
+  codes = Codes.of(list, limit)
   var loaded = List.filled(list.size, blank)
   codes.load(0, edit loaded)
   expect loaded == list
@@ -42,7 +36,7 @@ test "every way of reading gives what a plain list does" {
 }
 
 test "codes can be blanked and renumbered" {
-  var codes = stored([300, 1, 299], 301)
+  var codes = Codes.of([300, 1, 299], 301)
   codes.blank_out([2])
   expect codes.list() == [300, 1, 0]
 

@@ -1,50 +1,70 @@
 // One field's answers, with a small number in place of each answer's text.
-import bitset { BitSet }
+import ./codes { Code, Codes, blank }
+import ./marks { Marks, block_size }
 
-// With this many records, a pair's slot still fits in 32 bits, and a triple's key in 63.
+// With this many records, a table's slots still fit in 32 bits, and a triple's key in 63.
 pub const max_records = 500_000_000
 
-// Equal answers have equal codes.
-pub type Code = u32
-pub const blank: Code = 0
-
-// Has a code for each record, and all of them are below `code_limit`.
-pub data Column { codes: List<Code>, code_limit: u32 }
-
-// Returns the records whose answer isn't blank.
-pub fn Column.answered(self) -> BitSet { @records_where(code => code != blank) }
-
-pub inline fn Column.records_where(self, is_wanted: fn(Code) -> Bool) -> BitSet {
-  BitSet.of_words(@codes.chunks(64).map(codes => {
-    var word: u64 = 0
-    for bit, code in codes { word |= u64(is_wanted(code)) << bit }
-    word
-  }))
+// `counts` says how many records have each code, and `answered` marks those that aren't blank.
+// Codes change as answers die out, and `labels` has the one that each started with.
+pub type Column {
+  pub readonly codes: Codes,
+  pub readonly counts: List<u32>,
+  pub readonly answered: List<Marks>,
+  labels: List<Code>,
 }
 
-// Two columns, read as one packed key for each record. Loops over records hold this and not the
-// Columns, so that its parts stay in registers.
-pub type PairKeys { first: [Code], second: [Code], second_limit: u32, pub readonly limit: Int }
+pub fn Column.new(take field: Codes) -> Column {
+  labels = List.filled_by(field.limit, code => Code(code))
+  Column { counts: field.counts(), answered: field.answered(), labels, codes: field }
+}
 
-pub inline fn PairKeys.new(first: Column, second: Column) -> PairKeys {
-  PairKeys {
-    first: first.codes,
-    second: second.codes[..first.codes.size],
-    second_limit: second.code_limit,
-    limit: Int(first.code_limit) * second.code_limit,
+pub fn Column.size(self) -> Size { @codes.size() }
+pub fn Column.answer_count(self) -> Int { @size() - @counts[blank] }
+pub fn Column.category_count(self) -> Int { @counts[1..].count(count => count > 0) }
+
+pub inline fn Column.is_answered(self, record: Size) -> Bool {
+  marks.has(@answered[record / block_size], record % block_size)
+}
+
+// Returns the code that the record's answer had when the column was made, or else blank.
+pub fn Column.answer(self, record: Int) -> Code { @labels[@codes.at(record)] }
+
+// None of the records may be blank already.
+pub fn Column.blank_out(edit self, records: [u32]) {
+  for record in records {
+    @counts[@codes.at(record)] -= 1
+    marks.remove(edit @answered[record / block_size], record % block_size)
   }
+
+  @counts[blank] += u32(records.size)
+  @codes.blank_out(records)
 }
 
-pub inline fn PairKeys.of(self, record: Int) -> u64 {
-  pack(@first[record], @second[record], @second_limit)
+// Blanks the answers that fewer records show than the floor. The rest are numbered with no gaps,
+// which keeps the tables small.
+pub fn Column.keep_from(edit self, floor: Int) {
+  if @counts[1..].all(count => count >= floor) { return }
+
+  var new_codes = List.filled(@counts.size, blank)
+  var labels: List<Code> = [blank], counts: List<u32> = [@counts[blank]]
+  for code in 1..@counts.size {
+    if @counts[code] < floor {
+      counts[blank] += @counts[code]
+    } else {
+      new_codes[code] = Code(labels.size)
+      labels.push(@labels[code])
+      counts.push(@counts[code])
+    }
+  }
+
+  var renumbered = Codes.all_blank(@size(), u32(labels.size))
+  renumbered.store_renumbered(0, @codes, new_codes)
+  self = Column { answered: renumbered.answered(), codes: renumbered, counts, labels }
 }
 
-pub inline fn pack(first: Code, second: Code, second_limit: u32) -> u64 {
-  u64(first) * second_limit + second
-}
-
-// Two combinations are never counted as one.
-pub proof fn keys_differ(a: (Code, Code), b: (Code, Code), second_limit: u32) {
-  require a != b, a.1 < second_limit, b.1 < second_limit
-  claim pack(a.0, a.1, second_limit) != pack(b.0, b.1, second_limit)
+// Counts the answers afresh, without trusting the running totals.
+pub fn Column.recount(edit self) {
+  @counts = @codes.counts()
+  @answered = @codes.answered()
 }

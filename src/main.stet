@@ -71,7 +71,9 @@ fn run(options: Options) {
     fail Failure.write_failed("the copy wasn't written: {e}")
   }
 
-  io.write_stdout(report.describe(names, original.columns, published)) catch e {
+  io.write_stdout(
+    report.describe(names, original.columns.map(report.Original.of), published)
+  ) catch e {
     fail Failure.write_failed("the copy was written, but its report wasn't: {e}")
   }
 }

@@ -51,6 +51,12 @@ pub inline fn add(edit records: Marks, offset: Size) {
   records[offset / 64] |= u64(1) << (offset % 64)
 }
 
+pub inline fn remove(edit records: Marks, offset: Size) {
+  records[offset / 64] &= ~(u64(1) << (offset % 64))
+}
+
+pub fn count(records: Marks) -> Int { records.sum(word => word.count_ones()) }
+
 pub inline fn each(records: Marks, visit: fn(Size)) {
   for at, word in records { each_bit(word, bit => visit(64 * at + bit)) }
 }

@@ -1,6 +1,7 @@
 // A slow and obvious version of the spec for the tests to compare with, and surveys to try it on.
 // It works on rows of text, in which "" is a blank.
 import random
+import ./codes { Codes }
 import ./column { Column }
 
 pub type Rows = List<List<Text>>
@@ -57,7 +58,7 @@ pub fn columns_of(rows: Rows, field_count: Size) -> List<Column> {
   List.filled_by(field_count, field => {
     var code_of = Map<Text, u32>()
     for code, answer in answers_of(rows, field) { code_of[answer] = u32(code) }
-    Column { codes: rows.map(row => code_of[row[field]]), code_limit: u32(code_of.size) }
+    Column(Codes.of(rows.map(row => code_of[row[field]]), u32(code_of.size)))
   })
 }
 

@@ -1,5 +1,6 @@
 // Counts a pair of fields, and the triples that the Plan gives to it.
 import ./codes { Code, Codes, blank }
+import ./column { Column }
 import ./counters { Counters, Lanes, lane_count }
 import ./key_table { KeyTable, Slots }
 import ./marks { block_size }
@@ -9,6 +10,8 @@ import ./plan { LaneUse, Member, PairPlan, Plan, pair_lane }
 pub data Sheet { fields: List<read Codes>, lanes: List<List<Lanes>> }
 
 pub fn Sheet.new(take fields: List<read Codes>, layout: Plan) -> Sheet {
+  from fields
+
   var lanes = List<List<Lanes>>()
   for group, members in layout.groups {
     var of_group = List.filled(fields[0].size(), Lanes(0))
@@ -170,17 +173,23 @@ pub fn Showing.count_third(self, rows: Rows, third: Codes, edit table: KeyTable)
   @each_block(third, (_, block_rows, thirds) => table.add(block_rows, thirds))
 }
 
+// Says whether so many records lack the pair that it's quicker to list the rest before counting.
+pub fn is_sparse(columns: [Column], pair: PairPlan) -> Bool {
+  answers = min(columns[pair.first].answer_count(), columns[pair.second].answer_count())
+  2 * answers < columns[pair.first].size()
+}
+
 // Returns the counts for each of the pair's `lane_uses`. If it has `others`, this fills `showing`
-// for them. `is_sparse` says that it's quicker to list the records first in any case.
+// for them.
 pub simd fn count_lanes(
   rows: Rows,
   sheet: Sheet,
   pair: PairPlan,
-  is_sparse: Bool,
+  is_listed: Bool,
   edit showing: Showing,
 ) -> List<Counters> {
   var counts = pair.lane_uses.map(_ => Counters.new(lane_count * Int(rows.limit)))
-  if is_sparse or not pair.others.is_empty() {
+  if is_listed or not pair.others.is_empty() {
     showing.refill(rows, sheet, pair)
     for at, LaneUse { group, lanes, .. } in pair.lane_uses {
       showing.each_block_of_lanes(sheet.lanes[group], lanes, (block_rows, block_lanes) => {

@@ -1,9 +1,3 @@
-fn stored(list: [Code], limit: u32) -> Codes {
-  var field = Codes.all_blank(list.size, limit)
-  field.store(0, list)
-  field
-}
-
 // The pair is the last two fields. The first field is in a group, and the second is too large.
 test "a pair's rows count it and its triples, and skip what's blank or rare" {
   (copies, limit, skips_rare): (Size, u32, Bool) =
@@ -11,7 +5,7 @@ test "a pair's rows count it and its triples, and skip what's blank or rare" {
   records: List<[Code; 4]> = [[1, 9, 5, 6], [2, 9, 5, 6], [0, 0, 5, 6], [1, 9, 7, 6], [1, 9, 0, 6]]
   limits: List<u32> = [3, 40, limit, limit + 1]
   fields = List.filled_by(4, field => {
-    stored(records.map(record => record[field]).repeat(copies), limits[field])
+    Codes.of(records.map(record => record[field]).repeat(copies), limits[field])
   })
 
   layout = Plan(limits, 3)

@@ -1,14 +1,18 @@
-// Finds the rare combinations of answers: first single answers, then pairs, and then triples.
+// Counts every record, and finds the rare combinations of answers.
 //
-// A combination can't occur more often than any part of it. So a record's combination is counted
-// only if all of its parts are common, and is otherwise known to be rare. Whether it's skipped
-// depends on the answers alone, so the counts that are made are exact.
-import bitset { BitSet }
+// A combination can't occur more often than any part of it. So rare single answers are left out of
+// the tables, as are the rare pairs of large fields, and their extensions are known to be rare.
+// Whether one is skipped depends on the answers alone, so the counts that are made are exact.
 import parallel
-import ./column { Column, PairKeys }
-import ./count_table { CountTable }
-import ./pairs
-import ./suspects { Suspects }
+import ./codes { Codes, blank }
+import ./column { Column }
+import ./counters { Lanes }
+import ./key_table { KeyTable }
+import ./losers { Losers, range_blocks, range_size }
+import ./marks { Marks, block_size, both, either, nobody, without }
+import ./pair_table { Rows, Sheet, Showing }
+import ./plan { PairPlan, Plan, Third, pair_lane }
+import ./ranking { Rare }
 
 pub type MinCount = Int where it >= 1
 pub type CombinationSize = Int where 1 <= it <= 3
@@ -16,123 +20,175 @@ pub type CombinationSize = Int where 1 <= it <= 3
 // A combination of up to `max_size` answers is rare if fewer than `min_count` records show it.
 pub data Policy { min_count: MinCount, max_size: CombinationSize }
 
-// Each of these records shows a rare combination in these fields.
-pub data Finding { fields: List<Size>, records: BitSet }
+// Runs one round of blanking, and returns the number of answers that it blanked.
+pub fn blank_rare(edit columns: [Column], policy: Policy) -> Int {
+  shown = drop_rare_answers(edit columns, policy)
+  chosen = choose_losers(Findings(columns, shown, policy))
+  columns.parallel_each((field, edit answers) => {
+    // A rare answer is always chosen, and has been dropped already.
+    answers.blank_out(chosen.by_field[field].filter(record => answers.is_answered(record)))
+  })
 
-// Returns a Finding for each set of fields that has a rare combination.
-pub fn find_rare(columns: [Column], policy: Policy, suspected: Suspects) -> List<Finding> {
-  search = Search { columns, policy, suspected, shown: parallel.map(columns, Column.answered) }
-  common_singles = parallel.filled_by(columns.size, field => search.common_singles(field))
-  var findings = List<Finding>()
-  for field, common in common_singles { search.add_finding(edit findings, [field], common) }
-  if policy.max_size == 1 { return findings }
+  chosen.count()
+}
 
-  field_pairs = pairs.list(columns.size)
-  common_pairs = parallel.map(field_pairs, ((a, b)) => search.common_pairs(a, b, common_singles))
-  for at, (a, b) in field_pairs { search.add_finding(edit findings, [a, b], common_pairs[at]) }
-  if policy.max_size == 2 { return findings }
+// Returns the records that were answered in each field before.
+fn drop_rare_answers(edit columns: [Column], policy: Policy) -> List<List<Marks>> {
+  shown = columns.map(answers => copy answers.answered)
+  columns.parallel_each((_, edit answers) => answers.keep_from(policy.min_count))
+  shown
+}
 
-  for found in take parallel.map(field_pairs, ((a, b)) => search.rare_triples(a, b, common_pairs)) {
-    findings.append(found)
+fn choose_losers(findings: Findings) -> Losers {
+  (field_count, block_count) = (findings.columns.size, findings.shown[0].size)
+  ranges = parallel.filled_by(block_count.ceil_div(range_blocks), range => {
+    var chosen = Losers(field_count)
+    for block in range * range_blocks..min((range + 1) * range_blocks, block_count) {
+      chosen.judge(block, findings.rare_in(block))
+    }
+
+    chosen
+  })
+
+  Losers.join(ranges, field_count)
+}
+
+// What the tables say, in a form that's far smaller than they were. The records in `shown` that
+// the columns lack have a rare answer. There's a Verdict for each of the Plan's pairs.
+type Findings {
+  columns: [Column],
+  shown: [List<Marks>],
+  layout: Plan,
+  sheet: Sheet,
+  verdicts: List<Verdict>,
+}
+
+// `groups` follows the pair's `lane_uses`. For each of its `others`, there are the records that
+// were counted in a rare triple, by block. That list is empty if there are none.
+type Verdict { rows: Rows, groups: List<RareLanes>, others: List<List<Marks>> }
+
+// `by_row` is empty if no row has a rare lane.
+type RareLanes { by_row: List<Lanes>, in_any_row: Lanes }
+
+fn Findings.new(columns: [Column], shown: [List<Marks>], policy: Policy) -> Findings {
+  layout = Plan(columns.map(answers => answers.codes.limit), policy.max_size)
+  sheet = Sheet(columns.map(answers => answers.codes), layout)
+  verdicts = parallel.map(layout.pairs, pair => {
+    judge_pair(sheet, pair, pair_table.is_sparse(columns, pair), policy.min_count)
+  })
+
+  Findings { columns, shown, layout, sheet, verdicts }
+}
+
+fn judge_pair(sheet: Sheet, pair: PairPlan, is_sparse: Bool, min_count: MinCount) -> Verdict {
+  var table = KeyTable.new(), showing = Showing.new(), groups = List<RareLanes>()
+  rows = Rows(sheet, pair, min_count, edit table)
+  for at, counts in pair_table.count_lanes(rows, sheet, pair, is_sparse, edit showing) {
+    var by_row = counts.between(1, min_count - 1), in_any_row: Lanes = 0
+    if at == 0 and rows.skips_rare { by_row[0] = pair_lane }
+    for lanes in by_row { in_any_row |= lanes }
+    groups.push(RareLanes { by_row: if in_any_row == 0 { [] } else { by_row }, in_any_row })
   }
 
-  findings
+  others = pair.others.map(third => {
+    showing.count_third(rows, sheet.fields[third.field], edit table)
+    rare_records(showing, sheet.fields[third.field], table, min_count)
+  })
+
+  Verdict { rows, groups, others }
 }
 
-// `shown` has the records that aren't blank in each field.
-type Search { columns: [Column], policy: Policy, suspected: read Suspects, shown: List<BitSet> }
+simd fn rare_records(
+  showing: Showing,
+  third: Codes,
+  table: KeyTable,
+  min_count: MinCount,
+) -> List<Marks> {
+  rare_slots = table.counters.between(1, min_count - 1)
+  if rare_slots.all(lanes => lanes == 0) { return [] }
 
-// Returns the records whose answer in this field is common.
-fn Search.common_singles(self, field: Size) -> BitSet {
-  Column { codes, code_limit } = @columns[field]
-  var table = CountTable.new(), common = copy @shown[field]
-  counted = @suspected.among(common, [field])
-  @remove_rare(edit table, edit common, counted, code_limit, record => u64(codes[record]))
-  common
+  var found = List.filled(third.size().ceil_div(block_size), nobody)
+  var slots = [u32(0); block_size], rare = [u32(0); block_size]
+  showing.each_block(third, (records, rows, thirds) => {
+    table.slots.find(rows, thirds, edit slots[..rows.size])
+    var count = 0
+    for at, slot in slots[..records.size] {
+      rare[count] = records[at]
+      count += (rare_slots[slot / 32] >> Int(slot % 32)) & 1
+    }
+
+    for record in rare[..count] {
+      marks.add(edit found[record / block_size], record % block_size)
+    }
+  })
+
+  found
 }
 
-// Returns the records whose pair of answers in these fields is common.
-fn Search.common_pairs(self, a: Size, b: Size, common_singles: [BitSet]) -> BitSet {
-  var table = CountTable.new(), common = copy common_singles[a]
-  common.retain_all(common_singles[b])
-  counted = @suspected.among(common, [a, b])
-  @remove_rare_pairs(edit table, edit common, counted, @columns[a], @columns[b])
-  common
-}
+// Returns each set of fields in which any of the block's records shows a rare combination.
+simd fn Findings.rare_in(self, block: Size) -> List<Rare> {
+  shown = @shown.map(blocks => blocks[block])
+  rare_answers =
+    List.filled_by(shown.size, field => without(shown[field], @columns[field].answered[block]))
 
-// A triple that ends with the field `last`. `common` starts as the records whose three pairs are
-// common, and `counted` has the suspects among those.
-type Triple { last: Size, common: BitSet, counted: BitSet }
+  var rare = List<Rare>()
+  for field, records in rare_answers { add_rare(edit rare, @layout.sets[field], records) }
+  has_rare_answers = not rare.is_empty()
 
-// Searches the triples that are made of these two fields and a later one.
-fn Search.rare_triples(self, a: Size, b: Size, common_pairs: [BitSet]) -> List<Finding> {
-  var triples = List<Triple>(), counted_in_any = BitSet.new()
-  for c in b + 1..@columns.size {
-    var common = copy common_pairs[pairs.index(a, b)]
-    common.retain_all(common_pairs[pairs.index(a, c)])
-    common.retain_all(common_pairs[pairs.index(b, c)])
-    counted = @suspected.among(common, [a, b, c])
-    counted_in_any.add_all(counted)
-    triples.push(Triple { last: c, common, counted })
+  start = block * block_size
+  size = min(block_size, @columns[0].size() - start)
+  var firsts = [blank; block_size], seconds = [blank; block_size], rows = [u32(0); block_size]
+  var rare_lanes = [Lanes(0); block_size]
+  for at, pair in @layout.pairs {
+    verdict = @verdicts[at]
+    if verdict.groups.any(group => group.in_any_row != 0) {
+      @sheet.fields[pair.first].load(start, edit firsts[..size])
+      @sheet.fields[pair.second].load(start, edit seconds[..size])
+      verdict.rows.find(firsts[..size], seconds[..size], edit rows[..size])
+    } else if not has_rare_answers and verdict.others.all(blocks => blocks.is_empty()) {
+      continue
+    }
+
+    shows_pair = both(shown[pair.first], shown[pair.second])
+    var rare_pair = either(rare_answers[pair.first], rare_answers[pair.second])
+    for group, lane_use in pair.lane_uses {
+      RareLanes { by_row, in_any_row } = verdict.groups[group]
+      if in_any_row != 0 {
+        lanes = @sheet.lanes[group][start..][..size]
+        for k, row in rows[..size] { rare_lanes[k] = by_row[row] & lanes[k] }
+      }
+
+      if group == 0 {
+        rare_pair = either(rare_pair, with_any_of(rare_lanes, in_any_row & pair_lane))
+        add_rare(edit rare, @layout.sets[pair.set], both(shows_pair, rare_pair))
+      }
+
+      for Third { field, set, lanes } in lane_use.thirds {
+        extensions = either(rare_pair, rare_answers[field])
+        records = either(extensions, with_any_of(rare_lanes, in_any_row & lanes))
+        add_rare(edit rare, @layout.sets[set], both(records, both(shows_pair, shown[field])))
+      }
+    }
+
+    for other, Third { field, set, .. } in pair.others {
+      var records = either(rare_pair, rare_answers[field])
+      if not verdict.others[other].is_empty() {
+        records = either(records, verdict.others[other][block])
+      }
+
+      add_rare(edit rare, @layout.sets[set], both(records, both(shows_pair, shown[field])))
+    }
   }
 
-  var findings = List<Finding>(), table = CountTable.new()
-  both = merge(edit table, counted_in_any, @columns[a], @columns[b])
-  for edit triple in triples {
-    @remove_rare_pairs(edit table, edit triple.common, triple.counted, both, @columns[triple.last])
-    @add_finding(edit findings, [a, b, triple.last], triple.common)
-  }
-
-  findings
+  rare
 }
 
-// Returns a column that has a code for each of these records' pairs of answers. A triple's key is
-// packed from that code and a third, so it fits however many different answers there are.
-fn merge(edit table: CountTable, records: BitSet, first: Column, second: Column) -> Column {
-  var codes = List.filled((records.last() else -1) + 1, column.blank)
-  keys = PairKeys(first, second)
-  table.reset(keys.limit, u32(records.count()))
-  table.add_each(
-    records,
-    record => keys.of(record),
-    (record, slot) => { codes[record] = u32(slot) },
-  )
-  Column { codes, code_limit: u32(table.slot_limit()) }
+// Marks the records that have any of the wanted lanes.
+inline fn with_any_of(lanes: [Lanes; block_size], wanted: Lanes) -> Marks {
+  if wanted == 0 { return nobody }
+  marks.of_items(lanes, record_lanes => record_lanes & wanted != 0)
 }
 
-fn Search.remove_rare_pairs(
-  self,
-  edit table: CountTable,
-  edit common: BitSet,
-  counted: BitSet,
-  first: Column,
-  second: Column,
-) {
-  keys = PairKeys(first, second)
-  @remove_rare(edit table, edit common, counted, keys.limit, record => keys.of(record))
-}
-
-// Counts the keys of the records in `counted`, and removes those with a rare one from `common`.
-inline fn Search.remove_rare(
-  self,
-  edit table: CountTable,
-  edit common: BitSet,
-  counted: BitSet,
-  key_limit: Int,
-  key_of: fn(Int) -> u64,
-) {
-  min_count = @policy.min_count
-  table.reset(key_limit, u32(counted.count()))
-  table.add_each(counted, key_of, (_, _) => {})
-  if table.has_count_below(min_count) {
-    common.remove_all(table.select(counted, key_of, count => count < min_count))
-  }
-}
-
-// What a record shows in these fields is rare unless it's known to be common.
-fn Search.add_finding(self, edit findings: List<Finding>, take fields: List<Size>, common: BitSet) {
-  var records = copy @shown[fields[0]]
-  for field in fields[1..] { records.retain_all(@shown[field]) }
-  records.remove_all(common)
-  if not records.is_empty() { findings.push(Finding { fields, records }) }
+inline fn add_rare(edit rare: List<Rare>, fields: ranking.FieldSet, records: Marks) {
+  if marks.has_any(records) { rare.push(Rare { fields, records }) }
 }

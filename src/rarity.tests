@@ -1,10 +1,16 @@
-import ./model { Rows, Sample }
+import ./model { Sample }
 
 // Returns, for each row, the sets of fields in which the search found a rare combination.
-fn found_sets(rows: Rows, field_count: Size, policy: Policy) -> List<List<List<Size>>> {
-  findings = find_rare(model.columns_of(rows, field_count), policy, :everyone)
+fn found_sets(rows: model.Rows, field_count: Size, policy: Policy) -> List<List<List<Size>>> {
+  var columns = model.columns_of(rows, field_count)
+  shown = drop_rare_answers(edit columns, policy)
+  findings = Findings(columns, shown, policy)
+  blocks = List.filled_by(rows.size.ceil_div(block_size), block => findings.rare_in(block))
   List.filled_by(rows.size, record => {
-    findings.filter(found => found.records.has(record)).map(found => found.fields).sorted()
+    blocks[record / block_size]
+      .filter(found => marks.has(found.records, record % block_size))
+      .map(found => Set.of(found.fields.map(field => Size(field))).keys().sorted())
+      .sorted()
   })
 }
 
@@ -29,7 +35,7 @@ test "the extensions of a rare answer are rare, unless they have a blank" {
 }
 
 test "the largest survey's slots and keys fit their types" {
-  slot_limit = 3 * (2 << Int(u32(column.max_records).bit_width()))
+  slot_limit = 2 << Int(u32(column.max_records).bit_width())
   expect slot_limit <= u32.max_value()
-  expect slot_limit.checked_mul(column.max_records + 1) is not none
+  expect (column.max_records + 1).checked_mul(column.max_records + 1) is not none
 }

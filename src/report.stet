@@ -1,18 +1,29 @@
 // Says what each field lost. It gives only numbers, since the rare answers are what's being hidden.
-import bitset { BitSet }
 import unicode
 import ./column { Column }
+import ./marks { Marks }
 
 // `answers` counts the cells that weren't blank in the survey, and `categories` the different ones.
 // A category is lost if the copy doesn't show it at all.
 data Loss { answers: Int, blanked: Int, categories: Int, categories_lost: Int }
 
+// What the report needs to know of a field from before it was blanked.
+pub data Original { answered: List<Marks>, answers: Int, categories: Int }
+
+pub fn Original.of(field: Column) -> Original {
+  Original {
+    answered: field.answered,
+    answers: field.answer_count(),
+    categories: field.category_count(),
+  }
+}
+
 // Compares the chosen fields of the survey with those of its copy.
-pub fn describe(names: [Text], original: [Column], published: [Column]) -> Text {
+pub fn describe(names: [Text], original: [Original], published: [Column]) -> Text {
   require names.size > 0, original.size == names.size, published.size == names.size
 
   var rows: List<List<Text>> = [["field", "answers", "blanked", "share", "categories", "lost"]]
-  var changed = BitSet.new()
+  var changed = original[0].answered.map(_ => marks.nobody)
   for field, name in names {
     loss = measure(original[field], published[field])
     rows.push([
@@ -24,33 +35,23 @@ pub fn describe(names: [Text], original: [Column], published: [Column]) -> Text 
       "{loss.categories_lost}",
     ])
 
-    var blanked = original[field].answered()
-    blanked.remove_all(published[field].answered())
-    changed.add_all(blanked)
+    for block, edit records in changed {
+      blanked = marks.without(original[field].answered[block], published[field].answered[block])
+      records = marks.either(records, blanked)
+    }
   }
 
   grid = unicode.format_table(rows, [:left, :right, :right, :right, :right, :right])
-  "{grid}\n{changed.count()} of {original[0].codes.size} records lost an answer.\n"
+  "{grid}\n{changed.sum(marks.count)} of {published[0].size()} records lost an answer.\n"
 }
 
-fn measure(original: Column, published: Column) -> Loss {
-  answers = original.codes.count(code => code != column.blank)
-  categories = category_count(original)
+fn measure(original: Original, published: Column) -> Loss {
   Loss {
-    answers,
-    blanked: answers - published.codes.count(code => code != column.blank),
-    categories,
-    categories_lost: categories - category_count(published),
+    answers: original.answers,
+    blanked: original.answers - published.answer_count(),
+    categories: original.categories,
+    categories_lost: original.categories - published.category_count(),
   }
-}
-
-fn category_count(answers: Column) -> Int {
-  var seen = BitSet.new()
-  for code in answers.codes {
-    if code != column.blank { seen.add(code) }
-  }
-
-  seen.count()
 }
 
 // It rounds to the nearest tenth, except that 0.0% always means that nothing was lost.

@@ -11,7 +11,7 @@ test percentage {
 }
 
 test "an answer that was already blank isn't a loss, and a record is counted once" {
-  original = model.columns_of(model.rows_of("aa. aa. ab. zy. .b."), 3)
+  original = model.columns_of(model.rows_of("aa. aa. ab. zy. .b."), 3).map(Original.of)
   published = model.columns_of(model.rows_of("aa. aa. .b. ... .b."), 3)
   expect describe(["âge", "city", "unasked"], original, published) == """
     field    answers  blanked  share  categories  lost

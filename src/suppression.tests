@@ -1,3 +1,4 @@
+import ./marks { block_size }
 import ./model { Rows, Sample }
 
 fn suppressed(rows: Rows, field_count: Size, policy: Policy) -> Rows {
@@ -5,7 +6,7 @@ fn suppressed(rows: Rows, field_count: Size, policy: Policy) -> Rows {
   suppress(edit columns, policy)
   answers = List.filled_by(field_count, field => model.answers_of(rows, field))
   List.filled_by(rows.size, record => {
-    List.filled_by(field_count, field => answers[field][columns[field].codes[record]])
+    List.filled_by(field_count, field => answers[field][columns[field].answer(record)])
   })
 }
 

@@ -1,6 +1,7 @@
 // Reads the chosen fields of a CSV file into columns, and writes the file's copy.
 import csv
-import ./column { Code, Column }
+import ./codes { Code, Codes, blank }
+import ./column { Column }
 
 const byte_order_mark = "\u{feff}"
 
@@ -47,7 +48,7 @@ pub fn Survey.write_copy<E>(self, published: [Column], add: fn([u8]) fails E) {
     }
 
     for field, position in @positions {
-      if published[field].codes[record] == column.blank { row[position].clear() }
+      if not published[field].is_answered(record) { row[position].clear() }
     }
 
     csv.add_exact_row(edit piece, row, ',', line_ending)
@@ -66,7 +67,7 @@ type Encoder { code_of: Map<Text, Code> = Map(), codes: List<Code> = [] }
 
 fn Encoder.add(edit self, answer: Str) {
   unused = u32(@code_of.size + 1)
-  @codes.push(if answer == "" { column.blank } else { @code_of.get_or_insert(answer, unused) })
+  @codes.push(if answer == "" { blank } else { @code_of.get_or_insert(answer, unused) })
 }
 
-fn Encoder.column(self) -> Column { Column { codes: @codes, code_limit: u32(@code_of.size + 1) } }
+fn Encoder.column(self) -> Column { Column(Codes.of(@codes, u32(@code_of.size + 1))) }

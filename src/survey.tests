@@ -2,7 +2,7 @@
 fn copied(text: Str, field: Str, blanked: [Size]) -> Text {
   survey = Survey.read(text, [field])
   var published = copy survey.columns, bytes = List<u8>()
-  for record in blanked { published[0].codes[record] = column.blank }
+  for record in blanked { published[0].blank_out([u32(record)]) }
   survey.write_copy(published, piece => bytes.extend(piece))
   bytes.utf8_lossy()
 }
@@ -10,10 +10,7 @@ fn copied(text: Str, field: Str, blanked: [Size]) -> Text {
 test "columns come in the chosen order, and equal answers share a code" {
   survey =
     Survey.read("id,age,city\n1,30,Laval\n2,,\"Laval\"\n3,30,laval\n4, ,\"\"", ["city", "age"])
-  expect survey.columns == [
-    Column { codes: [1, 1, 2, 0], code_limit: 3 },
-    Column { codes: [1, 0, 1, 2], code_limit: 3 },
-  ]
+  expect survey.columns == [Column(Codes.of([1, 1, 2, 0], 3)), Column(Codes.of([1, 0, 1, 2], 3))]
 }
 
 test copied {

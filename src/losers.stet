@@ -1,0 +1,35 @@
+// Collects the records that a round blanks in each field.
+import parallel
+import ./marks { block_size }
+import ./ranking { Rare }
+
+// One core judges this many blocks of records at a time.
+pub const range_blocks = 32
+pub const range_size = range_blocks * block_size
+
+// Each field's records are in order.
+pub data Losers { by_field: List<List<u32>> }
+
+pub fn Losers.new(field_count: Size) -> Losers { Losers { by_field: List.filled(field_count, []) } }
+pub fn Losers.count(self) -> Int { @by_field.sum(records => records.size) }
+
+// Adds the blanks that break a block's rare combinations.
+pub fn Losers.judge(edit self, block: Size, take rare: List<Rare>) {
+  if rare.is_empty() { return }
+  for field, chosen in ranking.choose_losers(rare, @by_field.size) {
+    edit records = @by_field[field]
+    marks.each(chosen, offset => records.push(u32(block * block_size + offset)))
+  }
+}
+
+// Joins the losers of each range of records.
+pub fn Losers.join(ranges: [Losers], field_count: Size) -> Losers {
+  by_field = parallel.filled_by(field_count, field => {
+    var records = List<u32>()
+    records.reserve_exact(ranges.sum(range => range.by_field[field].size))
+    for range in ranges { records.extend(range.by_field[field]) }
+    records
+  })
+
+  Losers { by_field }
+}
