@@ -42,6 +42,16 @@ pub inline fn Codes.load(self, start: Size, edit into: [Code]) {
   }
 }
 
+// Visits the codes a block at a time, with the first one's position.
+pub inline fn Codes.each_block(self, visit: fn(Size, [Code])) {
+  var buffer = [blank; block_size]
+  for start in 0..@size() by block_size {
+    edit block = buffer[..min(block_size, @size() - start)]
+    @load(start, edit block)
+    visit(start, block)
+  }
+}
+
 // Reads these records' codes.
 pub inline fn Codes.gather(self, records: [u32], edit into: [Code]) {
   require into.size == records.size
@@ -104,12 +114,10 @@ pub simd fn Codes.answered(self) -> List<Marks> {
 pub fn Codes.counts(self) -> List<u32> {
   if @fit_in_bytes() { return count_bytes(@planes[0])[..@limit].list() }
 
-  var counts = List.filled(@limit, u32(0)), buffer = [blank; block_size]
-  for start in 0..@size() by block_size {
-    edit block = buffer[..min(block_size, @size() - start)]
-    @load(start, edit block)
+  var counts = List.filled(@limit, u32(0))
+  @each_block((_, block) => {
     for code in block { counts[code] += 1 }
-  }
+  })
 
   counts
 }
