@@ -27,6 +27,8 @@ pub fn Counters.reset(edit self, slot_limit: Size) {
 
 pub fn Counters.count(self, slot: Int) -> Int { 256 * (@carries.get(slot) else 0) + @low[slot] }
 
+pub inline fn Counters.is_used(self, slot: Int) -> Bool { @low[slot] != 0 or @count(slot) != 0 }
+
 pub fn Counters.set(edit self, slot: Int, count: Size) {
   @low[slot] = u8(count % 256)
   if count >= 256 or @carries.has(slot) { @carries[slot] = count / 256 }
@@ -64,13 +66,7 @@ pub simd fn Counters.add_lanes(edit self, rows: [u32], lanes: [Lanes]) {
 
 // Subtracts each amount, which is 0 or 1, from its slot. A slot is added to `fallen` at the moment
 // when its count drops below the floor.
-pub fn Counters.remove(
-  edit self,
-  slots: [u32],
-  amounts: [u8],
-  floor: Size,
-  edit fallen: List<Int>,
-) {
+pub fn Counters.remove(edit self, slots: [u32], amounts: [u8], floor: Int, edit fallen: List<Int>) {
   require amounts.size == slots.size, floor > 0
 
   edit low = @low[..]
@@ -89,7 +85,7 @@ pub simd fn Counters.remove_lanes(
   edit self,
   rows: [u32],
   lanes: [Lanes],
-  floor: Size,
+  floor: Int,
   edit fallen: List<Int>,
 ) {
   require lanes.size == rows.size, floor > 0
@@ -164,7 +160,7 @@ fn carry_lanes(edit carries: Map<Int, Int>, first: Int, lanes: Lanes) {
 }
 
 // Finishes a subtraction that left this byte, and may have to borrow.
-fn settle(edit carries: Map<Int, Int>, slot: Int, left: u8, floor: Size, edit fallen: List<Int>) {
+fn settle(edit carries: Map<Int, Int>, slot: Int, left: u8, floor: Int, edit fallen: List<Int>) {
   hint.no_inline()
   if left == 255 { carries[slot] -= 1 }
   if 256 * (carries.get(slot) else 0) + left == floor - 1 { fallen.push(slot) }

@@ -84,7 +84,7 @@ pub simd fn KeyTable.remove(
   edit self,
   firsts: [Code],
   seconds: [Code],
-  floor: Size,
+  floor: Int,
   edit fallen: List<Int>,
 ) {
   require firsts.size <= block_size, seconds.size == firsts.size

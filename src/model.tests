@@ -62,6 +62,14 @@ pub fn columns_of(rows: Rows, field_count: Size) -> List<Column> {
   })
 }
 
+// Turns the columns that were made from these rows back into text.
+pub fn published(rows: Rows, columns: [Column]) -> Rows {
+  answers = List.filled_by(columns.size, field => answers_of(rows, field))
+  List.filled_by(rows.size, record => {
+    List.filled_by(columns.size, field => answers[field][columns[field].answer(record)])
+  })
+}
+
 // Lists a field's different answers in order, starting with the blank.
 pub fn answers_of(rows: Rows, field: Size) -> List<Text> {
   Set.of(rows.map(row => row[field]) + [""]).keys().sorted()

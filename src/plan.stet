@@ -29,6 +29,11 @@ pub data PairPlan {
   others: List<Third>,
 }
 
+pub fn PairPlan.has_third(self, field: Size) -> Bool {
+  @others.any(third => third.field == field)
+    or @lane_uses.any(lane_use => lane_use.thirds.any(third => third.field == field))
+}
+
 // `sets` starts with the single fields, in their own order. The slowest pairs come first.
 pub data Plan { groups: List<List<Member>>, pairs: List<PairPlan>, sets: List<FieldSet> }
 

@@ -61,7 +61,7 @@ pub fn Index.new(field_count: Size) -> Index {
 // Takes leads in buckets by `anchor_field`, and returns sightings in buckets by range of records.
 pub fn Index.follow(
   edit self,
-  leads: [Buckets<Lead>],
+  leads: [read Buckets<Lead>],
   sets: [FieldSet],
   columns: [Column],
 ) -> List<Buckets<Sighting>> {

@@ -3,16 +3,47 @@
 // A blank lowers the counts of the record's other combinations, which can make them rare in other
 // records. So the work goes in rounds. Every record in a round is judged by the same counts, so the
 // result doesn't depend on the order of the records, or on the number of cores.
+import ./cascade
 import ./codes { blank }
 import ./column { Column }
 import ./rarity { Policy }
+
+// Counting and judging one record in one set of fields takes as long as searching this many.
+const count_cost = 50
 
 // The columns are the chosen fields of the same records.
 pub fn suppress(edit columns: [Column], policy: Policy) {
   tested claim is_blanked_copy(columns, old columns)
 
-  while rarity.blank_rare(edit columns, policy) > 0 {}
+  max_cost = count_cost * columns[0].size() * set_count(columns.size, policy.max_size)
+  loop {
+    answers = columns.sum(field => field.answer_count())
+    blanked = rarity.blank_rare(edit columns, policy)
+    if blanked == 0 { return }
+
+    // While much of the survey is changing, it's quicker to count everyone again.
+    if blanked <= answers / 4 and cascade.follow(edit columns, policy, max_cost) { break }
+  }
+
+  // A slip in the running counts would publish someone's answers, so count everyone once more.
+  columns.parallel_each((_, edit field) => field.recount())
+  if rarity.blank_rare(edit columns, policy) > 0 {
+    panic("a rare combination was left after the last round")
+  }
 }
+
+// Returns the number of ways to choose up to `max_size` of the fields.
+fn set_count(field_count: Size, max_size: Int) -> Int {
+  var total = 0, of_size = 1
+  for size in 1..=max_size {
+    of_size = of_size * (field_count - size + 1) / size
+    total += of_size
+  }
+
+  total
+}
+
+expect set_count(18, 3) == 987 and set_count(2, 3) == 3 and set_count(5, 1) == 5
 
 // Every record is still in its place, and each of its answers is unchanged or blank.
 spec fn is_blanked_copy(published: [Column], original: [Column]) -> Bool {

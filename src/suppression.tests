@@ -4,10 +4,7 @@ import ./model { Rows, Sample }
 fn suppressed(rows: Rows, field_count: Size, policy: Policy) -> Rows {
   var columns = model.columns_of(rows, field_count)
   suppress(edit columns, policy)
-  answers = List.filled_by(field_count, field => model.answers_of(rows, field))
-  List.filled_by(rows.size, record => {
-    List.filled_by(field_count, field => answers[field][columns[field].answer(record)])
-  })
+  model.published(rows, columns)
 }
 
 fn published(drawing: Str, min_count: rarity.MinCount) -> Text {

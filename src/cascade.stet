@@ -1,0 +1,153 @@
+// Runs the later rounds of blanking, in which few records change.
+//
+// The counts are kept from round to round, and each blank is subtracted from them. A combination
+// whose count falls below the minimum is then looked up, to find the records that still show it.
+import parallel
+import ./buckets { Buckets }
+import ./codes { Codes }
+import ./column { Column }
+import ./losers { Losers, range_blocks, range_size }
+import ./marks { block_size, both }
+import ./pair_table { Sheet }
+import ./plan { Plan }
+import ./ranking { FieldSet, Rare }
+import ./rarity { Policy }
+import ./search { Index, Lead, Sighting }
+import ./tally { Tally }
+
+// Runs rounds until nothing is rare, and returns true. It stops and returns false before a round
+// whose searches would cost more than `max_cost`, as `search.cost` measures it.
+pub fn follow(edit columns: [Column], policy: Policy, max_cost: Int) -> Bool {
+  columns.parallel_each((_, edit answers) => answers.keep_from(1))
+  layout = Plan(columns.map(answers => answers.codes.limit), policy.max_size)
+  min_count = policy.min_count
+  var tallies = count_all(columns, layout), index = Index(columns.size)
+  var leads = parallel.filled_by(tallies.size, at => {
+    Leads(tallies[at].rare(layout.pairs[at], min_count), layout.sets, columns)
+  })
+
+  loop {
+    leads.push(Leads(rare_answers(columns, min_count), layout.sets, columns))
+    cost = leads.sum(part => part.cost)
+    if cost == 0 or cost > max_cost { return cost == 0 }
+
+    sightings = index.follow(leads.map(part => part.by_anchor), layout.sets, columns)
+    leads.clear()
+    chosen = choose_losers(sightings, layout.sets, columns)
+    leads = subtract(edit tallies, blank_in_turn(edit columns, chosen), layout, columns, min_count)
+  }
+}
+
+// Rare combinations, in buckets by their anchor's field, and what it would cost to follow them.
+type Leads { by_anchor: Buckets<Lead> = Buckets.empty(), cost: Int = 0 }
+
+fn Leads.new(leads: [Lead], sets: [FieldSet], columns: [Column]) -> Leads {
+  Leads {
+    by_anchor: Buckets.of([leads], columns.size, lead => search.anchor_field(lead, sets, columns)),
+    cost: leads.sum(lead => search.cost(lead, sets, columns)),
+  }
+}
+
+fn count_all(columns: [Column], layout: Plan) -> List<Tally> {
+  sheet = Sheet(columns.map(answers => answers.codes), layout)
+  parallel.map(layout.pairs, pair => Tally(sheet, pair, pair_table.is_sparse(columns, pair)))
+}
+
+fn rare_answers(columns: [Column], min_count: Int) -> List<Lead> {
+  var leads = List<Lead>()
+  for field, answers in columns {
+    for code in 1..answers.counts.size {
+      if 0 < answers.counts[code] < min_count {
+        leads.push(Lead { set: u32(field), codes: [u32(code); 3] })
+      }
+    }
+  }
+
+  leads
+}
+
+fn choose_losers(
+  take sightings: List<Buckets<Sighting>>,
+  sets: [FieldSet],
+  columns: [Column],
+) -> Losers {
+  ranges = parallel.filled_by(columns[0].size().ceil_div(range_size), range => {
+    by_block = Buckets.of(sightings.map(batch => batch.get(range)), range_blocks, found => {
+      found.record / block_size % range_blocks
+    })
+
+    var chosen = Losers(columns.size), places = List.filled(sets.size, u32(0))
+    for k in 0..range_blocks {
+      block = range * range_blocks + k
+      chosen.judge(block, rare_in(block, by_block.get(k), sets, columns, edit places))
+    }
+
+    chosen
+  })
+
+  Losers.join(ranges, columns.size)
+}
+
+// Gathers a block's sightings by their set of fields. `places` is scratch space with a zero for
+// each set, where this notes how far into the result that set is.
+simd fn rare_in(
+  block: Size,
+  sightings: [Sighting],
+  sets: [FieldSet],
+  columns: [Column],
+  edit places: [u32],
+) -> List<Rare> {
+  var set_count: u32 = 0
+  for Sighting { set, .. } in sightings {
+    set_count += u32(places[set] == 0)
+    places[set] = if places[set] == 0 { set_count } else { places[set] }
+  }
+
+  var rare = List.filled(set_count, Rare { fields: [0; 3], records: marks.nobody })
+  for Sighting { record, set } in sightings {
+    edit found = rare[places[set] - 1]
+    found.fields = sets[set]
+    marks.add(edit found.records, record % block_size)
+  }
+
+  for Sighting { set, .. } in sightings { places[set] = 0 }
+
+  // The index isn't told of blanks, so this leaves out the records that have had one since.
+  for edit found in rare {
+    for field in found.fields {
+      found.records = both(found.records, columns[field].answered[block])
+    }
+  }
+
+  rare
+}
+
+// Blanks one field after another, so that a combination that loses two is subtracted only once.
+// For each field, it returns what each field's losers showed in it just before their turn.
+fn blank_in_turn(edit columns: [Column], take chosen: Losers) -> List<List<Codes>> {
+  var before = List.filled(columns.size, List<Codes>())
+  parallel.each_index(columns.size, field => {
+    for turn, records in chosen.by_field {
+      before[field].push(columns[field].codes.select(records))
+      if turn == field { columns[field].blank_out(records) }
+    }
+  })
+
+  before
+}
+
+fn subtract(
+  edit tallies: [Tally],
+  before: [List<Codes>],
+  layout: Plan,
+  columns: [Column],
+  min_count: Int,
+) -> List<Leads> {
+  losses = parallel.filled_by(before.size, turn => Sheet(before.map(turns => turns[turn]), layout))
+  var leads = List.filled(tallies.size, Leads {})
+  parallel.each_index(tallies.size, at => {
+    leads[at] = Leads(tallies[at].remove(layout.pairs[at], losses, min_count), layout.sets, columns)
+  })
+
+  leads
+}
