@@ -2,6 +2,7 @@
 import csv
 import ./codes { Code, Codes, blank }
 import ./column { Column }
+import ./dictionary { Dictionary }
 
 const byte_order_mark = "\u{feff}"
 
@@ -62,12 +63,7 @@ pub fn Survey.write_copy<E>(self, published: [Column], add: fn([u8]) fails E) {
   add(piece)
 }
 
-// Numbers one field's answers from 1, in the order that they're first seen.
-type Encoder { code_of: Map<Text, Code> = Map(), codes: List<Code> = [] }
+type Encoder { answers: Dictionary = Dictionary.new(), codes: List<Code> = [] }
 
-fn Encoder.add(edit self, answer: Str) {
-  unused = u32(@code_of.size + 1)
-  @codes.push(if answer == "" { blank } else { @code_of.get_or_insert(answer, unused) })
-}
-
-fn Encoder.column(self) -> Column { Column(Codes.of(@codes, u32(@code_of.size + 1))) }
+fn Encoder.add(edit self, answer: Str) { @codes.push(@answers.code_of(answer)) }
+fn Encoder.column(self) -> Column { Column(Codes.of(@codes, @answers.code_limit())) }
