@@ -3,9 +3,13 @@
 // Writes a copy of a survey in which no combination of the chosen fields' answers is rare, and
 // prints a report of what each field lost.
 import cli
+import cores
 import csv
+import file_changes
 import io
 import system
+import ./column { Column }
+import ./marks { Marks }
 import ./rarity { CombinationSize, MinCount, Policy }
 import ./report
 import ./suppression
@@ -42,8 +46,31 @@ fn parse_field_names(list: Str) -> List<Text> {
   names
 }
 
-fn read_survey(text: Str, names: [Text]) -> Survey {
-  Survey.read(text, names) catch e {
+// Where the survey's text is. It's held in memory only if it can't be read a piece at a time.
+type Source = file(io.File) | text(Text)
+
+fn Source.read_at(self, at: Int, edit buffer: [u8]) -> Int {
+  match self {
+    :file(file) => file.read_at(at, edit buffer)
+    :text(text) => {
+      buffer.copy_from(text.bytes[at..][..buffer.size])
+      buffer.size
+    }
+  }
+}
+
+data Input { source: Source, original: Survey, columns: List<Column> }
+
+fn read_survey(options: Options, names: [Text]) -> Input {
+  if (read_in_pieces(options.survey.path(), names) catch _ { none }) is some(input) {
+    refuse_overwriting(options)
+    return input
+  }
+
+  // This way also reads pipes and cells with line breaks, and it says what's wrong with a survey.
+  text = io.read_text(options.survey.path()) catch e { fail Failure.bad_survey("{e}") }
+  refuse_overwriting(options)
+  (original, columns) = survey.read_text(text, names, survey.default_piece_size) catch e {
     fail Failure.bad_survey(match e {
       csv.ParseError(reason) => "the survey isn't valid CSV: {reason}"
       survey.Problem(:no_header) => "the survey has no header row"
@@ -51,29 +78,79 @@ fn read_survey(text: Str, names: [Text]) -> Survey {
       survey.Problem(:too_many_records) => "the survey has more than 500 million records"
     })
   }
+
+  Input { source: :text(text), original, columns }
 }
 
-fn run(options: Options) {
-  names = parse_field_names(options.fields)
-  text = io.read_text(options.survey.path()) catch e { fail Failure.bad_survey("{e}") }
+fn read_in_pieces(path: Path, names: [Text]) -> Input? {
+  if (try io.stat(path)).kind is not :file { return none }
+  file = io.open(path)
+  (original, columns) = file.fail_if_changed(() => {
+    survey.read_by_lines(file.size(), names, survey.default_piece_size, (at, edit buffer) => {
+      file.read_at(at, edit buffer)
+    })
+  })
+
+  Input { source: :file(file), original, columns }
+}
+
+fn refuse_overwriting(options: Options) {
   overwrites_survey = io.is_same_file(options.survey.path(), options.out.path()) catch e {
     fail Failure.write_failed("the copy wasn't written: {e}")
   }
 
   if overwrites_survey { fail Failure.bad_options("--out is the survey itself") }
+}
 
-  original = read_survey(text, names)
-  policy = Policy { min_count: options.min_count, max_size: options.max_size }
-  var published = copy original.columns
-  suppression.suppress(edit published, policy)
+fn copy_of(
+  source: Source,
+  original: Survey,
+  part: survey.Piece,
+  blanked: [List<Marks>],
+) -> List<u8> {
+  original.copy_of(part, blanked, (at, edit buffer) => source.read_at(at, edit buffer)) catch e {
+    fail Failure.bad_survey(match e {
+      io.Error(reason) => "{reason}"
+      survey.Changed(_) => "the survey changed while it was being checked"
+    })
+  }
+}
 
-  io.save_with(options.out.path(), add => original.write_copy(published, add)) catch e {
+fn write_copy(path: Path, source: Source, original: Survey, blanked: [List<Marks>]) {
+  file_changes.save_by_writer(path, out => {
+    out.add(original.header)
+    out = cores.fold(
+      original.pieces,
+      :in_order,
+      out.take(),
+      part => copy_of(source, original, part, blanked),
+      (edit writer, take copied) => writer.add(copied),
+    )
+  }) catch io.Error { reason: :invalid, .. } {
+    // Only this slower call accepts /dev/null, for a run that just wants the report.
+    io.save_with(path, add => {
+      add(original.header)
+      for part in original.pieces { add(copy_of(source, original, part, blanked)) }
+    })
+  }
+}
+
+fn run(options: Options) {
+  names = parse_field_names(options.fields)
+  Input { source, original, columns } = take read_survey(options, names)
+  before = columns.map(report.Original.of)
+  var published = columns
+  suppression.suppress(edit published, Policy {
+    min_count: options.min_count,
+    max_size: options.max_size,
+  })
+
+  blanked = List.filled_by(names.size, field => before[field].blanked_in(published[field]))
+  write_copy(options.out.path(), source, original, blanked) catch io.Error(e) {
     fail Failure.write_failed("the copy wasn't written: {e}")
   }
 
-  io.write_stdout(
-    report.describe(names, original.columns.map(report.Original.of), published)
-  ) catch e {
+  io.write_stdout(report.describe(names, before, published)) catch e {
     fail Failure.write_failed("the copy was written, but its report wasn't: {e}")
   }
 }

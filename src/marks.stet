@@ -61,6 +61,16 @@ pub inline fn each(records: Marks, visit: fn(Size)) {
   for at, word in records { each_bit(word, bit => visit(64 * at + bit)) }
 }
 
+// Visits the marked records from `start` up to `end`, given the marks of all the blocks.
+pub inline fn each_between(blocks: [Marks], start: Size, end: Size, visit: fn(Size)) {
+  for at in start / 64..end.ceil_div(64) {
+    var word = blocks[at / block_words][at % block_words]
+    if 64 * at < start { word &= u64.max_value() <<% (start % 64) }
+    if 64 * at + 64 > end { word &= ~(u64.max_value() <<% (end % 64)) }
+    each_bit(word, bit => visit(64 * at + bit))
+  }
+}
+
 pub inline fn each_bit(word: u64, visit: fn(Size)) {
   var remaining = word
   while remaining != 0 {

@@ -18,6 +18,14 @@ pub fn Original.of(field: Column) -> Original {
   }
 }
 
+// Returns the records that lost their answer, by block.
+pub fn Original.blanked_in(self, published: Column) -> List<Marks> {
+  List.filled_by(
+    @answered.size,
+    block => marks.without(@answered[block], published.answered[block]),
+  )
+}
+
 // Compares the chosen fields of the survey with those of its copy.
 pub fn describe(names: [Text], original: [Original], published: [Column]) -> Text {
   require names.size > 0, original.size == names.size, published.size == names.size
@@ -35,9 +43,8 @@ pub fn describe(names: [Text], original: [Original], published: [Column]) -> Tex
       "{loss.categories_lost}",
     ])
 
-    for block, edit records in changed {
-      blanked = marks.without(original[field].answered[block], published[field].answered[block])
-      records = marks.either(records, blanked)
+    for block, records in original[field].blanked_in(published[field]) {
+      changed[block] = marks.either(changed[block], records)
     }
   }
 

@@ -1,69 +1,239 @@
-// Reads the chosen fields of a CSV file into columns, and writes the file's copy.
+// Reads the chosen fields of a CSV file into columns, and makes the file's copy.
+//
+// The file is cut into pieces, which the cores share. Its text isn't kept, so each piece is read
+// again for the copy. `read` fills a buffer from an offset in the file, and returns the bytes read.
+import cores
+import crc
 import csv
-import ./codes { Code, Codes, blank }
+import parallel
+import csv/split
+import ./codes { Codes }
 import ./column { Column }
 import ./dictionary { Dictionary }
+import ./marks { Marks }
+import ./piece { Format, Malformed, byte_order_mark }
 
-const byte_order_mark = "\u{feff}"
+// A piece is about this many bytes, so that it stays in the cache while it's worked on.
+pub const default_piece_size = 1 << 17
 
-// The copy is passed on in pieces of about this many bytes.
-const piece_size = 1 << 16
+// One core reads this many pieces with the same dictionaries.
+const batch_size = 32
+
+const quote_or_newline = ascii_set("\"\n")
+const line_endings = ascii_set("\r\n")
 
 pub type Problem = no_header | unknown_field(Text) | too_many_records
 
-// `positions` says where each chosen field is in a row, and `columns` has its answers. The other
-// fields stay in `text`, which is read again for the copy.
-pub type Survey { text: Str, positions: List<Size>, pub readonly columns: List<Column> }
+// The file's bytes aren't the ones that were read before.
+pub data Changed {}
 
-pub fn Survey.read(text: Str, chosen: [Text]) -> Survey {
-  var reader = csv.named_reader(text, ',')
-  if reader.names.is_empty() { fail Problem.no_header }
-  positions: List<Size> =
-    chosen.map(name => reader.names.find(name) else fail Problem.unknown_field(name))
+// `header` is the start of the copy. It keeps the original's byte-order mark, without which Excel
+// garbles accents, and its kind of line ending.
+pub type Survey { pub readonly header: Text, format: Format, pub readonly pieces: List<Piece> }
 
-  var encoders = chosen.map(_ => Encoder {}), record_count = 0
+data Span { start: Int, size: Int }
+
+pub type Piece {
+  span: Span,
+  checksum: u32,
+  is_plain: Bool,
+  record_count: Size,
+  first_record: Size = 0,
+}
+
+// Reads a survey that's all in memory, and says what's wrong with a bad one.
+pub fn read_text(text: Str, chosen: [Text], piece_size: Size) -> (Survey, List<Column>) {
+  header_size = header_size(text) else text.size
+  survey = Survey.new(text[..header_size], chosen)
+  ends = split.split_offsets(text.bytes[header_size..], piece_size).map(end => header_size + end)
+  read_pieces(survey, spans(header_size, ends, text.size), (at, edit buffer) => {
+    buffer.copy_from(text.bytes[at..][..buffer.size])
+    buffer.size
+  }) catch e {
+    match e {
+      Problem(problem) => fail problem
+      else => {
+        find_fault(text)
+        panic("a piece was refused, but the survey is valid")
+      }
+    }
+  }
+}
+
+// Reads a survey of this size a piece at a time, guessing that the pieces can be cut at any line.
+// A wrong guess leaves a quote open. So if this fails, only `read_text` can say that the survey is
+// bad.
+pub fn read_by_lines<E: Copy>(
+  size: Size,
+  chosen: [Text],
+  piece_size: Size,
+  read: concurrent fn(Int, edit [u8]) -> Int fails E,
+) -> (Survey, List<Column>) {
+  var buffer = List.filled(min(size, piece_size), u8(0))
+  buffer.truncate(read(0, edit buffer))
+  header_size = header_size(buffer) else fail Malformed {}
+  survey = Survey.new(buffer[..header_size].utf8() else fail Malformed {}, chosen)
+
+  var ends = List<Int>(), at = header_size + piece_size, nearby = [u8(0); 1024]
+  while at < size {
+    if nearby[..read(at, edit nearby)].find('\n') is some(offset) {
+      ends.push(at + offset + 1)
+      at += offset + 1 + piece_size
+    } else {
+      at += nearby.size
+    }
+  }
+
+  read_pieces(survey, spans(header_size, ends, size), read)
+}
+
+// Returns where the first row ends, after any empty lines.
+fn header_size(text: [u8]) -> Int? {
+  var at = text.skip(
+    if text.starts_with(byte_order_mark) { byte_order_mark.size } else { 0 },
+    line_endings,
+  )
+  var is_quoted = false
+  loop {
+    at += try text[at..].find_in(quote_or_newline) + 1
+    if text[at - 1] == '"' { is_quoted = not is_quoted } else if not is_quoted { return at }
+  }
+}
+
+fn Survey.new(header: Str, chosen: [Text]) -> Survey {
+  names = csv.named_reader(header, ',').names
+  if names.is_empty() { fail Problem.no_header }
+  positions: List<Size> = chosen.map(name => names.find(name) else fail Problem.unknown_field(name))
+
+  line_ending: csv.LineEnding = if header.cut('\n').0.ends_with("\r") { :crlf } else { :lf }
+  var copied: Text = if header.starts_with(byte_order_mark) { byte_order_mark } else { "" }
+  csv.add_exact_row(edit copied, names, ',', line_ending)
+  Survey {
+    header: copied,
+    format: Format { width: names.size, positions, line_ending },
+    pieces: [],
+  }
+}
+
+fn spans(first: Int, ends: [Int], size: Int) -> List<Span> {
+  var found = List<Span>(), start = first
+  for end in ends + [size] {
+    if start < end <= size {
+      found.push(Span { start, size: end - start })
+      start = end
+    }
+  }
+
+  found
+}
+
+// Fails with the first thing that's wrong with the survey's records.
+fn find_fault(text: Str) {
+  var reader = csv.named_reader(text, ','), record_count = 0
   while reader.next() {
     if record_count == column.max_records { fail Problem.too_many_records }
     record_count += 1
-    for field, position in positions { encoders[field].add(reader.row[position]) }
   }
-
-  Survey { text, positions, columns: encoders.map(Encoder.column) }
 }
 
-// Writes the survey as CSV, without the answers that are blank in `published`. It keeps the
-// original's byte-order mark, without which Excel garbles accents, and its kind of line ending.
-pub fn Survey.write_copy<E>(self, published: [Column], add: fn([u8]) fails E) {
-  require published.size == @positions.size
+// Some pieces in a row. For each chosen field, it has a dictionary of its own and each piece's
+// codes.
+type Batch { pieces: List<Piece>, dictionaries: List<Dictionary>, fields: List<List<Codes>> }
 
-  line_ending: csv.LineEnding = if @text.cut('\n').0.ends_with("\r") { :crlf } else { :lf }
-  var reader = csv.named_reader(@text, ',') catch _ { panic("the header was read before") }
-  var piece = "", row = List<Text>.filled(reader.names.size, ""), record = 0
-  if @text.starts_with(byte_order_mark) { piece.add(byte_order_mark) }
-  csv.add_exact_row(edit piece, reader.names, ',', line_ending)
+fn read_pieces<E: Copy>(
+  take survey: Survey,
+  all_spans: [Span],
+  read: concurrent fn(Int, edit [u8]) -> Int fails E,
+) -> (Survey, List<Column>) {
+  batches = cores.map(
+    all_spans.chunks(batch_size).list(),
+    some_spans => read_batch(some_spans, survey.format, read),
+  )
 
-  while reader.next() catch _ { panic("the records were read before") } {
-    for position, answer in reader.row {
-      row[position].clear()
-      row[position].add(answer)
-    }
-
-    for field, position in @positions {
-      if not published[field].is_answered(record) { row[position].clear() }
-    }
-
-    csv.add_exact_row(edit piece, row, ',', line_ending)
-    record += 1
-    if piece.size >= piece_size {
-      add(piece)
-      piece.clear()
+  var record_count = 0
+  for batch in batches {
+    for found in batch.pieces {
+      survey.pieces.push(Piece { ..found, first_record: record_count })
+      record_count += found.record_count
     }
   }
 
-  add(piece)
+  if record_count > column.max_records { fail Problem.too_many_records }
+  columns = parallel.filled_by(
+    survey.format.positions.size,
+    field => join_batches(batches, field, record_count),
+  )
+  (survey, columns)
 }
 
-type Encoder { answers: Dictionary = Dictionary.new(), codes: List<Code> = [] }
+fn read_batch<E>(
+  some_spans: [Span],
+  format: Format,
+  read: fn(Int, edit [u8]) -> Int fails E,
+) -> Batch {
+  field_count = format.positions.size
+  var batch = Batch {
+    pieces: [],
+    dictionaries: List.filled(field_count, Dictionary.new()),
+    fields: List.filled(field_count, []),
+  }
 
-fn Encoder.add(edit self, answer: Str) { @codes.push(@answers.code_of(answer)) }
-fn Encoder.column(self) -> Column { Column(Codes.of(@codes, @answers.code_limit())) }
+  for span in some_spans {
+    padded = load(span, read)
+    encoded = piece.encode(padded, format, edit batch.dictionaries)
+    record_count = encoded.fields[0].size()
+    batch.pieces.push(Piece {
+      span,
+      checksum: crc.crc32c(0, padded),
+      is_plain: encoded.is_plain,
+      record_count,
+    })
+
+    for field, found in take encoded.fields { batch.fields[field].push(found) }
+  }
+
+  batch
+}
+
+fn load<E>(span: Span, read: fn(Int, edit [u8]) -> Int fails E) -> List<u8> {
+  var padded = List.filled(span.size + piece.padding, u8(0))
+  if read(span.start, edit padded[..span.size]) < span.size { fail Changed {} }
+  padded
+}
+
+fn join_batches(batches: [Batch], field: Size, record_count: Size) -> Column {
+  var answers = Dictionary.new()
+  new_codes = batches.map(batch => answers.merge(batch.dictionaries[field]))
+  var joined = Codes.all_blank(record_count, answers.code_limit()), start = 0
+  for at, batch in batches {
+    for found in batch.fields[field] {
+      joined.store_renumbered(start, found, new_codes[at])
+      start += found.size()
+    }
+  }
+
+  Column(joined)
+}
+
+// Returns a piece's copy. `blanked` has the records that lost each chosen field, by block.
+pub fn Survey.copy_of<E>(
+  self,
+  original: Piece,
+  blanked: [List<Marks>],
+  read: fn(Int, edit [u8]) -> Int fails E,
+) -> List<u8> {
+  // Answers that have changed since they were checked mustn't be published.
+  padded = load(original.span, read)
+  if crc.crc32c(0, padded) != original.checksum { fail Changed {} }
+
+  Piece { first_record, record_count, is_plain, .. } = original
+  var cells = List.filled((record_count * @format.width).ceil_div(64), u64(0))
+  for field, position in @format.positions {
+    marks.each_between(blanked[field], first_record, first_record + record_count, record => {
+      cell = (record - first_record) * @format.width + position
+      cells[cell / 64] |= u64(1) << (cell % 64)
+    })
+  }
+
+  piece.with_blanks(padded, @format, is_plain, record_count, cells)
+}
