@@ -145,9 +145,14 @@ fn read_pieces<E: Copy>(
   all_spans: [Span],
   read: concurrent fn(Int, edit [u8]) -> Int fails E,
 ) -> (Survey, List<Column>) {
-  batches = cores.map(
+  // A `cores.map` would do, but one over text in memory makes every loop in the program test
+  // whether it should pause.
+  batches = cores.fold(
     all_spans.chunks(batch_size).list(),
+    :in_order,
+    List<Batch>(),
     some_spans => read_batch(some_spans, survey.format, read),
+    (edit done, take batch) => done.push(batch),
   )
 
   var record_count = 0
