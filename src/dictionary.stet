@@ -8,7 +8,7 @@ const max_packed = 15
 // `encode` reads this many bytes from where an answer starts, however short it is.
 pub const read_size = 16
 
-data Packed { low: u64, high: u64 }
+pub type Packed { low: u64, high: u64 }
 const not_packed = Packed { low: 0, high: u64.max_value() }
 
 // For each size, this has the bits that hold the answer.
@@ -38,33 +38,61 @@ pub fn Dictionary.code_of(edit self, answer: [u8]) -> Code {
   @code_of_packed(pack(padded, answer.size))
 }
 
-// Fills in the code of each answer, given where it starts in the text and its size.
-pub inline fn Dictionary.encode(
-  edit self,
-  text: [u8],
-  edit found: [Code],
-  cell: fn(Int) -> (Int, Int),
-) {
+// Where one field's answers are in a text. `starts` says where each cell starts, and the field has
+// every `stride`th cell from the first one on. The last `separator_size` bytes aren't the answer's.
+pub data Cells { text: [u8], starts: [u32], stride: u32, separator_size: u8 }
+
+// Fills in each answer's code. Each of the two loops is short enough to keep its values in
+// registers.
+pub fn Dictionary.encode(edit self, cells: Cells, edit found: [Code], edit scratch: List<Packed>) {
+  scratch.grow_to(found.size, not_packed)
+  edit packed = scratch[..found.size]
+  pack_all(cells, edit packed)
+
   var at = 0
-  while at < found.size {
-    // This loop only reads the dictionary, so that its parts stay in registers.
-    (answers, slots) = (@answers[..], @slots[..])
-    while at < found.size {
-      (start, size) = cell(at)
-      if size > max_packed { break }
-      packed = pack(text[start..start + read_size], size)
-      code = slots[probe(answers, slots, packed)]
-      if answers[code] != packed { break }
-      found[at] = code
-      at += 1
+  loop {
+    at += find_known(@answers, @slots, packed[at..], edit found[at..])
+    if at == found.size { return }
+
+    bounds = cells.starts[at * cells.stride..]
+    found[at] = @code_of(cells.text[bounds[0]..bounds[1] - cells.separator_size])
+    at += 1
+  }
+}
+
+simd fn pack_all(cells: Cells, edit packed: [Packed]) {
+  Cells { text, starts, stride, separator_size } = cells
+  var cell: Size = 0
+  for edit answer in packed {
+    (end, start) = (Int(starts[cell + 1]) - separator_size, Int(starts[cell]))
+    size = end - start
+    answer = if 0 <= size <= max_packed {
+      pack(text[start..start + read_size], size)
+    } else {
+      not_packed
     }
 
-    if at < found.size {
-      (start, size) = cell(at)
-      found[at] = @code_of(text[start..start + size])
-      at += 1
+    cell += stride
+  }
+}
+
+// Stops at the first answer that's new or long, and returns how many codes it filled in.
+simd fn find_known(answers: [Packed], slots: [Code], packed: [Packed], edit found: [Code]) -> Int {
+  require found.size == packed.size, slots.size > 0
+
+  mask = slots.size - 1
+  for at, answer in packed {
+    var slot = first_slot(answer, mask)
+    loop {
+      code = slots[slot]
+      found[at] = code
+      if answers[code] == answer { break }
+      if code == blank { return at }
+      slot = (slot + 1) & mask
     }
   }
+
+  packed.size
 }
 
 // Adds the other's answers, and returns the code here for each of its codes.
@@ -107,10 +135,14 @@ inline fn pack(bytes: [u8], size: Int) -> Packed {
   }
 }
 
+inline fn first_slot(packed: Packed, mask: Int) -> Int {
+  Int(key_table.hash(packed.low ^ (packed.high *% 0xff51_afd7_ed55_8ccd)) & u64(mask))
+}
+
 // Returns the slot that holds the answer, or else the free one where it belongs.
 inline fn probe(answers: [Packed], slots: [Code], packed: Packed) -> Int {
   mask = slots.size - 1
-  var slot = Int(key_table.hash(packed.low +% packed.high *% 0xff51_afd7_ed55_8ccd) & u64(mask))
+  var slot = first_slot(packed, mask)
   while answers[slots[slot]] != packed and slots[slot] != blank { slot = (slot + 1) & mask }
   slot
 }

@@ -15,15 +15,16 @@ test "answers are numbered as a Map numbers them" (others: List<List<u8>>) {
   var one_by_one = Dictionary.new()
   expect answers.map(answer => one_by_one.code_of(answer)) == expected
 
-  var together = Dictionary.new(), text = List<u8>(), starts = List<Int>()
+  var together = Dictionary.new(), text = List<u8>(), starts = List<u32>()
   for answer in answers {
-    starts.push(text.size)
-    text.extend(answer)
+    starts.push(u32(text.size))
+    text.extend(answer + [u8(',')])
   }
 
+  starts.push(u32(text.size))
   text.grow_by(read_size, 255)
-  var found = answers.map(_ => blank)
-  together.encode(text, edit found, at => (starts[at], answers[at].size))
+  var found = answers.map(_ => blank), scratch = List<Packed>()
+  together.encode(Cells { text, starts, stride: 1, separator_size: 1 }, edit found, edit scratch)
   expect found == expected and together.code_limit() == plain.size
 }
 

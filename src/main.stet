@@ -5,7 +5,6 @@
 import cli
 import cores
 import csv
-import file_changes
 import io
 import system
 import ./column { Column }
@@ -14,6 +13,8 @@ import ./rarity { CombinationSize, MinCount, Policy }
 import ./report
 import ./suppression
 import ./survey { Survey }
+
+const write_batch_size = 32
 
 // Copies a survey's CSV file, and blanks answers until no combination of them is rare.
 data Options {
@@ -116,23 +117,16 @@ fn copy_of(
   }
 }
 
+// All the writes come from this core, since only then does the disk start on them before the sync.
 fn write_copy(path: Path, source: Source, original: Survey, blanked: [List<Marks>]) {
-  file_changes.save_by_writer(path, out => {
-    out.add(original.header)
-    out = cores.fold(
-      original.pieces,
-      :in_order,
-      out.take(),
-      part => copy_of(source, original, part, blanked),
-      (edit writer, take copied) => writer.add(copied),
-    )
-  }) catch io.Error { reason: :invalid, .. } {
-    // Only this slower call accepts /dev/null, for a run that just wants the report.
-    io.save_with(path, add => {
-      add(original.header)
-      for part in original.pieces { add(copy_of(source, original, part, blanked)) }
-    })
-  }
+  io.save_with(path, add => {
+    add(original.header)
+    for batch in original.pieces.chunks(write_batch_size) {
+      for copied in cores.map(batch, part => copy_of(source, original, part, blanked)) {
+        add(copied)
+      }
+    }
+  })
 }
 
 fn run(options: Options) {

@@ -159,26 +159,24 @@ inline fn place_starts<n>(edit places: [u32], after: u32, edit separators: u64) 
   }
 }
 
-// Returns the size of what ends a cell.
-fn Format.separator_size(self, position: Size) -> Int {
-  if position == @width - 1 and @line_ending is :crlf { 2 } else { 1 }
-}
-
 simd fn encode_plain(
   padded: [u8],
   starts: [u32],
   format: Format,
   edit dictionaries: [Dictionary],
 ) -> List<Codes> {
-  width = format.width
-  var found = List.filled(starts.size / width, blank), fields = List<Codes>()
+  var found = List.filled(starts.size / format.width, blank), scratch = List<dictionary.Packed>()
+  var fields = List<Codes>()
   for field, position in format.positions {
-    separator_size = format.separator_size(position)
-    dictionaries[field].encode(padded, edit found, row => {
-      cell = starts[row * width + position..][..2]
-      (Int(cell[0]), Int(cell[1]) - cell[0] - separator_size)
-    })
+    ends_in_crlf = position == format.width - 1 and format.line_ending is :crlf
+    cells = dictionary.Cells {
+      text: padded,
+      starts: starts[position..],
+      stride: u32(format.width),
+      separator_size: if ends_in_crlf { 2 } else { 1 },
+    }
 
+    dictionaries[field].encode(cells, edit found, edit scratch)
     fields.push(Codes.of(found, dictionaries[field].code_limit()))
   }
 
