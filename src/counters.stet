@@ -1,18 +1,19 @@
 // A flat array of exact counts that takes about a byte for each.
 //
 // Nearly all counts are small, and small tables stay in the cache. So the array has only each
-// count's lowest byte, and the few counts that pass 255 carry into a Map.
+// count's lowest byte, and the few counts that pass 255 carry into a small table.
 import hint
 import masks
+import ./carries { Carries }
 import ./marks
 
 // This many neighboring counters make a row, which one vector instruction can add to. Each of them
 // is a lane, and a `Lanes` has a bit for each.
-pub const lane_count = 32
-pub type Lanes = u32
+pub const lane_count = 64
+pub type Lanes = u64
 
 // A slot's count is its byte of `low`, plus 256 for each of its `carries`.
-pub type Counters { low: List<u8> = [], carries: Map<Int, Int> = Map() }
+pub type Counters { low: List<u8> = [], carries: Carries = Carries.new() }
 
 pub fn Counters.new(slot_limit: Size) -> Counters {
   Counters { low: List.filled(slot_limit.round_up(lane_count), 0) }
@@ -22,44 +23,43 @@ pub fn Counters.new(slot_limit: Size) -> Counters {
 pub fn Counters.reset(edit self, slot_limit: Size) {
   @low.clear()
   @low.grow_to(slot_limit.round_up(lane_count), 0)
-  @carries.clear()
+  @carries = Carries.new()
 }
 
-pub fn Counters.count(self, slot: Int) -> Int { 256 * (@carries.get(slot) else 0) + @low[slot] }
+pub fn Counters.count(self, slot: Int) -> Int { 256 * @carries.of(slot) + @low[slot] }
 
 pub inline fn Counters.is_used(self, slot: Int) -> Bool { @low[slot] != 0 or @count(slot) != 0 }
 
+// The slot's count has to be zero.
 pub fn Counters.set(edit self, slot: Int, count: Size) {
   @low[slot] = u8(count % 256)
-  if count >= 256 or @carries.has(slot) { @carries[slot] = count / 256 }
+  if count >= 256 { @carries.add(slot, u32(count / 256)) }
 }
 
-// Adds each amount to its slot.
-pub fn Counters.add(edit self, slots: [u32], amounts: [u8]) {
-  require amounts.size == slots.size
-
+// Adds an amount to a slot, for each number below `count`.
+pub inline fn Counters.add(edit self, count: Size, slot_and_amount: fn(Size) -> (Int, u8)) {
   edit low = @low[..]
-  for at, slot in slots {
-    sum = low[slot] +% amounts[at]
+  for at in 0..count {
+    (slot, amount) = slot_and_amount(at)
+    sum = low[slot] +% amount
     low[slot] = sum
-    if sum < amounts[at] { carry(edit @carries, slot) }
+    if sum < amount { carry(edit @carries, slot) }
   }
 }
 
-// Adds one to the given lanes of each row.
-pub simd fn Counters.add_lanes(edit self, rows: [u32], lanes: [Lanes]) {
-  require lanes.size == rows.size
-
+// Adds one to some lanes of each row. `lanes_of` is given the row's place in the list.
+pub inline fn Counters.add_lanes(edit self, rows: [u32], lanes_of: fn(Size) -> Lanes) {
   edit low = @low[..]
   for at, row in rows {
     first = lane_count * Int(row)
     edit bytes = low[first..first + lane_count]
-    step = minus_one_in(lanes[at])
+    lanes = lanes_of(at)
+    step = minus_one_in(lanes)
     var sums = [u8(0); lane_count]
     for k in 0..lane_count { sums[k] = bytes[k] -% step[k] }
     for k in 0..lane_count { bytes[k] = sums[k] }
 
-    wrapped = masks.bitmask_x32(k => sums[k] == 0) & lanes[at]
+    wrapped = masks.bitmask_x64(k => sums[k] == 0) & lanes
     if wrapped != 0 { carry_lanes(edit @carries, first, wrapped) }
   }
 }
@@ -80,27 +80,28 @@ pub fn Counters.remove(edit self, slots: [u32], amounts: [u8], floor: Int, edit 
   }
 }
 
-// Subtracts one from the given lanes of each row, and fills `fallen` as `remove` does.
-pub simd fn Counters.remove_lanes(
+// Subtracts one from some lanes of each row, and fills `fallen` as `remove` does.
+pub inline fn Counters.remove_lanes(
   edit self,
   rows: [u32],
-  lanes: [Lanes],
   floor: Int,
   edit fallen: List<Int>,
+  lanes_of: fn(Size) -> Lanes,
 ) {
-  require lanes.size == rows.size, floor > 0
+  require floor > 0
 
   edit low = @low[..]
   below = u8((floor - 1) % 256)
   for at, row in rows {
     first = lane_count * Int(row)
     edit bytes = low[first..first + lane_count]
-    step = minus_one_in(lanes[at])
+    lanes = lanes_of(at)
+    step = minus_one_in(lanes)
     var left = [u8(0); lane_count]
     for k in 0..lane_count { left[k] = bytes[k] +% step[k] }
     for k in 0..lane_count { bytes[k] = left[k] }
 
-    unsettled = masks.bitmask_x32(k => (left[k] == below) | (left[k] == 255)) & lanes[at]
+    unsettled = masks.bitmask_x64(k => (left[k] == below) | (left[k] == 255)) & lanes
     marks.each_bit(unsettled, lane => {
       settle(edit @carries, first + lane, low[first + lane], floor, edit fallen)
     })
@@ -117,15 +118,15 @@ pub simd fn Counters.between(self, least: Int, most: Int) -> List<Lanes> {
     low = @low[..]
     for row, edit lanes in found {
       bytes = low[lane_count * row..][..lane_count]
-      lanes = masks.bitmask_x32(k => bytes[k] -% lowest <= span)
+      lanes = masks.bitmask_x64(k => bytes[k] -% lowest <= span)
     }
   }
 
-  for slot, carried in @carries {
+  @carries.each((slot, carried) => {
     lane = Lanes(1) << (slot % lane_count)
     edit lanes = found[slot / lane_count]
     lanes = if least <= 256 * carried + @low[slot] <= most { lanes | lane } else { lanes & ~lane }
-  }
+  })
 
   found
 }
@@ -149,19 +150,19 @@ inline fn minus_one_in(lanes: Lanes) -> [u8; lane_count] {
   step
 }
 
-fn carry(edit carries: Map<Int, Int>, slot: Int) {
+fn carry(edit carried: Carries, slot: Int) {
   hint.no_inline()
-  carries.increment(slot)
+  carried.add(slot, 1)
 }
 
-fn carry_lanes(edit carries: Map<Int, Int>, first: Int, lanes: Lanes) {
+fn carry_lanes(edit carried: Carries, first: Int, lanes: Lanes) {
   hint.no_inline()
-  marks.each_bit(lanes, lane => carries.increment(first + lane))
+  marks.each_bit(lanes, lane => carried.add(first + lane, 1))
 }
 
 // Finishes a subtraction that left this byte, and may have to borrow.
-fn settle(edit carries: Map<Int, Int>, slot: Int, left: u8, floor: Int, edit fallen: List<Int>) {
+fn settle(edit carried: Carries, slot: Int, left: u8, floor: Int, edit fallen: List<Int>) {
   hint.no_inline()
-  if left == 255 { carries[slot] -= 1 }
-  if 256 * (carries.get(slot) else 0) + left == floor - 1 { fallen.push(slot) }
+  if left == 255 { carried.borrow(slot) }
+  if 256 * carried.of(slot) + left == floor - 1 { fallen.push(slot) }
 }

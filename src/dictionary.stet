@@ -1,6 +1,6 @@
 // Numbers one field's answers from 1, in the order that they're first seen.
 import ./codes { Code, blank }
-import ./key_table
+import ./hashing { hash }
 
 // An answer of up to this many bytes is packed into two words, with its size in the last byte.
 const max_packed = 15
@@ -136,7 +136,7 @@ inline fn pack(bytes: [u8], size: Int) -> Packed {
 }
 
 inline fn first_slot(packed: Packed, mask: Int) -> Int {
-  Int(key_table.hash(packed.low ^ (packed.high *% 0xff51_afd7_ed55_8ccd)) & u64(mask))
+  Int(hash(packed.low ^ (packed.high *% 0xff51_afd7_ed55_8ccd)) & u64(mask))
 }
 
 // Returns the slot that holds the answer, or else the free one where it belongs.

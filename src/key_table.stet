@@ -2,6 +2,7 @@
 // when it's reset, so one table serves many combinations of fields.
 import ./codes { Code, blank }
 import ./counters { Counters }
+import ./hashing { hash }
 import ./marks { block_size }
 
 // A direct slot takes 1 byte. A hashed one takes 9, and there are up to four for each key.
@@ -37,6 +38,37 @@ pub simd fn Slots.find(self, firsts: [Code], seconds: [Code], edit slots: [u32])
   }
 }
 
+// Visits the slot of each pair that `pair_at` gives, with that pair's number.
+pub inline fn Slots.each(
+  self,
+  count: Size,
+  pair_at: fn(Size) -> (Code, Code),
+  visit: fn(Size, Int),
+) {
+  (limit, keys) = (@second_limit, @keys[..])
+  if keys.is_empty() {
+    for at in 0..count {
+      (first, second) = pair_at(at)
+      visit(at, Int(pack(first, second, limit)))
+    }
+  } else {
+    for at in 0..count {
+      (first, second) = pair_at(at)
+      visit(at, probe(keys, pack(first, second, limit)))
+    }
+  }
+}
+
+// Does what `find` does, but faster, if both codes are bytes and the keys aren't hashed.
+pub inline fn Slots.find_bytes(self, firsts: [u8], seconds: [u8], edit slots: [u32]) {
+  require @keys.is_empty(), firsts.size == slots.size, seconds.size == slots.size
+
+  limit = u32(u16(@second_limit))
+  for at, edit slot in slots { slot = u32(firsts[at]) * limit + seconds[at] }
+}
+
+pub inline fn Slots.are_direct(self) -> Bool { @keys.is_empty() }
+
 // Returns the pair that has this slot.
 pub inline fn Slots.pair_in(self, slot: Size) -> (Code, Code) {
   key = if @keys.is_empty() { u64(slot) } else { @keys[slot] }
@@ -61,22 +93,26 @@ pub fn KeyTable.reset(edit self, first_limit: u32, second_limit: u32, additions:
   @counters.reset(if @slots.keys.is_empty() { key_limit } else { @slots.keys.size })
 }
 
-// Counts up to a block of pairs. Those that have a blank are skipped.
-pub simd fn KeyTable.add(edit self, firsts: [Code], seconds: [Code]) {
-  require firsts.size <= block_size, seconds.size == firsts.size
-
-  var slots = [u32(0); block_size], amounts = [u8(0); block_size]
-  size = firsts.size
-  find_amounts(firsts, seconds, edit amounts[..size])
+// Counts the pairs that `pair_at` gives for the numbers below `count`. Those that have a blank are
+// skipped.
+pub inline fn KeyTable.add(edit self, count: Size, pair_at: fn(Size) -> (Code, Code)) {
+  limit = @slots.second_limit
   if @slots.keys.is_empty() {
-    @slots.find(firsts, seconds, edit slots[..size])
+    @counters.add(count, at => {
+      (first, second) = pair_at(at)
+      (Int(pack(first, second, limit)), u8(min(first, second) != blank))
+    })
   } else {
-    for at in 0..size {
-      if amounts[at] != 0 { slots[at] = u32(@claim_slot(firsts[at], seconds[at])) }
-    }
+    edit keys = @slots.keys[..]
+    @counters.add(count, at => {
+      (first, second) = pair_at(at)
+      if min(first, second) == blank {
+        (0, 0)
+      } else {
+        (claim_slot(edit keys, pack(first, second, limit)), 1)
+      }
+    })
   }
-
-  @counters.add(slots[..size], amounts[..size])
 }
 
 // Takes back up to a block of pairs. A slot is added to `fallen` as it drops below the floor.
@@ -113,17 +149,16 @@ pub fn KeyTable.compacted(self) -> KeyTable {
 
   counters.each_slot(used, slot => {
     (first, second) = @slots.pair_in(slot)
-    new_slot = smaller.claim_slot(first, second)
+    new_slot = claim_slot(edit smaller.slots.keys, pack(first, second, @slots.second_limit))
     smaller.counters.set(new_slot, @counters.count(slot))
   })
 
   smaller
 }
 
-inline fn KeyTable.claim_slot(edit self, first: Code, second: Code) -> Int {
-  key = pack(first, second, @slots.second_limit)
-  slot = probe(@slots.keys, key)
-  @slots.keys[slot] = key
+inline fn claim_slot(edit keys: [u64], key: u64) -> Int {
+  slot = probe(keys, key)
+  keys[slot] = key
   slot
 }
 
@@ -140,11 +175,4 @@ inline fn probe(keys: [u64], key: u64) -> Int {
   var slot = Int(hash(key) & u64(mask))
   while keys[slot] != key and keys[slot] != 0 { slot = (slot + 1) & mask }
   slot
-}
-
-// Folds the two halves of a product together, so that the low bits depend on all of the key. The
-// factor is 2^64 over the golden ratio.
-pub inline fn hash(key: u64) -> u64 {
-  factor = u64(0x9e37_79b9_7f4a_7c15)
-  (key *% factor) ^ key.mul_high(factor)
 }

@@ -17,7 +17,7 @@ test "a reused table and its compacted copy count as a new Map does" (batches: L
 
     var counts = Map<(Code, Code), Int>()
     for (first, second) in batch.picks {
-      table.add([first * step], [second * step])
+      table.add(1, _ => (first * step, second * step))
       if first != blank and second != blank { counts.increment((first * step, second * step)) }
     }
 
@@ -44,7 +44,7 @@ test "a search wraps around from the last slot to the first" {
   var table = KeyTable.new()
   table.reset(2, 1000, 7)
   colliding = List.filled_by(999, i => u32(i + 1)).filter(code => hash(1000 + code) & 15 == 15)
-  table.add([1, 1, 1, 1], colliding[..3] + [colliding[2]])
+  table.add(4, at => (1, colliding[min(at, 2)]))
   expect colliding[..4].map(code => table.slot_of(1, code)) == [15, 0, 1, 2]
   expect colliding[..4].map(code => table.counters.count(table.slot_of(1, code))) == [1, 1, 2, 0]
 }
@@ -52,7 +52,7 @@ test "a search wraps around from the last slot to the first" {
 test "a nearly empty table is compacted, and pairs can still be removed from it" {
   var table = KeyTable.new(), fallen = List<Int>()
   table.reset(90, 90, 300)
-  table.add([u32(7); 300], [u32(8); 300])
+  table.add(300, _ => (7, 8))
   table = table.compacted()
   expect table.slots.keys.size == 4
 

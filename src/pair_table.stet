@@ -1,4 +1,5 @@
 // Counts a pair of fields, and the triples that the Plan gives to it.
+import hint
 import ./codes { Code, Codes, blank }
 import ./column { Column }
 import ./counters { Counters, Lanes, lane_count }
@@ -40,15 +41,17 @@ simd fn set_lanes(edit lanes: [Lanes], bytes: [u8], member: Member) {
 //
 // If there are few possible pairs, a pair's key is its row. Otherwise the pairs are counted first,
 // and only those that reach a floor get a row, which is what skips the extensions of a rare pair.
-// Then `ranks` has a word for every 32 slots, with a bit for each that has a row, and above those
-// the first one's row. `row_slots` has each row's slot.
+// Then `ranks` leads from a slot to its row, and `row_slots` leads back.
 pub type Rows {
   slots: Slots,
   pub readonly limit: u32,
   pub readonly skips_rare: Bool = false,
-  ranks: List<u64> = [],
+  ranks: List<Rank> = [],
   row_slots: List<u32> = [],
 }
+
+// Has a bit for each of 32 slots that has a row.
+data Rank { bits: u32, first_row: u32 }
 
 pub fn Rows.new(sheet: Sheet, pair: PairPlan, floor: Int, edit table: KeyTable) -> Rows {
   (first, second) = (sheet.fields[pair.first], sheet.fields[pair.second])
@@ -57,18 +60,19 @@ pub fn Rows.new(sheet: Sheet, pair: PairPlan, floor: Int, edit table: KeyTable) 
     + pair.others.sum(third => Int(sheet.fields[third.field].limit))
 
   // A row for every key saves a pass over the records, but only pays while the table is small.
-  if key_limit <= first.size() / row_bytes {
+  if key_limit <= 4 * first.size() / row_bytes {
     return Rows { slots: Slots.direct(second.limit), limit: u32(key_limit) }
   }
 
   table.reset(first.limit, second.limit, first.size())
-  each_block(first, second, (_, firsts, seconds) => table.add(firsts, seconds))
+  count_pairs(first, second, edit table)
 
   reached = table.counters.between(floor, Int.max_value())
   var row_slots: List<u32> = [0]
-  ranks = List.filled_by(reached.size, at => {
-    rank = (u64(row_slots.size) << 32) | reached[at]
-    marks.each_bit(reached[at], bit => row_slots.push(u32(32 * at + bit)))
+  ranks = List.filled_by(2 * reached.size, at => {
+    bits = u32.wrap(reached[at / 2] >> (32 * (at % 2)))
+    rank = Rank { bits, first_row: u32(row_slots.size) }
+    marks.each_bit(bits, bit => row_slots.push(u32(32 * at + bit)))
     rank
   })
 
@@ -76,24 +80,52 @@ pub fn Rows.new(sheet: Sheet, pair: PairPlan, floor: Int, edit table: KeyTable) 
   Rows { slots: table.slots, limit: u32(row_slots.size), skips_rare, ranks, row_slots }
 }
 
-// Finds the row of each pair of codes.
-pub simd fn Rows.find(self, firsts: [Code], seconds: [Code], edit rows: [u32]) {
-  require firsts.size == rows.size, seconds.size == rows.size
+simd fn count_pairs(first: Codes, second: Codes, edit table: KeyTable) {
+  var firsts = [blank; block_size], seconds = [blank; block_size]
+  for start in 0..first.size() by block_size {
+    size = min(block_size, first.size() - start)
+    first.load(start, edit firsts[..size])
+    second.load(start, edit seconds[..size])
+    table.add(size, at => (firsts[at], seconds[at]))
+  }
+}
 
-  @slots.find(firsts, seconds, edit rows)
+// Finds the rows of up to a block of records, from `start` on.
+pub simd fn Rows.find(self, sheet: Sheet, pair: PairPlan, start: Size, edit rows: [u32]) {
+  require rows.size <= block_size
+
+  hint.no_inline()
+  (first, second) = (sheet.fields[pair.first], sheet.fields[pair.second])
+  if first.fit_in_bytes() and second.fit_in_bytes() and @slots.are_direct() {
+    (firsts, seconds) =
+      (first.low_bytes()[start..][..rows.size], second.low_bytes()[start..][..rows.size])
+    @slots.find_bytes(firsts, seconds, edit rows)
+    @from_slots(edit rows, at => min(firsts[at], seconds[at]) == 0)
+  } else {
+    var firsts = [blank; block_size], seconds = [blank; block_size]
+    first.load(start, edit firsts[..rows.size])
+    second.load(start, edit seconds[..rows.size])
+    @slots.find(firsts[..rows.size], seconds[..rows.size], edit rows)
+    @from_slots(edit rows, at => min(firsts[at], seconds[at]) == blank)
+  }
+}
+
+// Replaces each slot with its row.
+inline fn Rows.from_slots(self, edit slots: [u32], has_blank: fn(Size) -> Bool) {
   if @ranks.is_empty() {
-    for at, edit row in rows {
-      row = if min(firsts[at], seconds[at]) == blank { 0 } else { row }
+    for at, edit slot in slots {
+      slot = if has_blank(at) { 0 } else { slot }
     }
 
     return
   }
 
   ranks = @ranks[..]
-  for edit row in rows {
-    rank = ranks[row / 32]
-    up_to_slot = u32.wrap(rank) <<% Int(31 - row % 32)
-    row = u32((rank >> 32) + u64(up_to_slot.count_ones()) - 1) * (up_to_slot >> 31)
+  for edit slot in slots {
+    Rank { bits, first_row } = ranks[slot / 32]
+    bit = u32(1) << Int(slot % 32)
+    row = first_row + u32((bits & (bit - 1)).count_ones())
+    slot = row * u32(bits & bit != 0)
   }
 }
 
@@ -102,33 +134,26 @@ pub inline fn Rows.pair_in(self, row: Size) -> (Code, Code) {
   @slots.pair_in(if @ranks.is_empty() { row } else { @row_slots[row] })
 }
 
-inline fn each_block(first: Codes, second: Codes, visit: fn(Size, [Code], [Code])) {
-  var firsts = [blank; block_size], seconds = [blank; block_size]
-  for start in 0..first.size() by block_size {
-    size = min(block_size, first.size() - start)
-    first.load(start, edit firsts[..size])
-    second.load(start, edit seconds[..size])
-    visit(start, firsts[..size], seconds[..size])
+inline fn Rows.each_block(self, sheet: Sheet, pair: PairPlan, visit: fn(Size, [u32])) {
+  var rows = [u32(0); block_size]
+  record_count = sheet.fields[pair.first].size()
+  for start in 0..record_count by block_size {
+    edit block = rows[..min(block_size, record_count - start)]
+    @find(sheet, pair, start, edit block)
+    visit(start, block)
   }
 }
 
-inline fn Rows.each_block(self, sheet: Sheet, pair: PairPlan, visit: fn(Size, [u32])) {
-  var rows = [u32(0); block_size]
-  each_block(sheet.fields[pair.first], sheet.fields[pair.second], (start, firsts, seconds) => {
-    @find(firsts, seconds, edit rows[..firsts.size])
-    visit(start, rows[..firsts.size])
-  })
-}
-
 // The records whose pair of answers isn't skipped, and the row of each.
-pub type Showing { records: List<u32> = [], rows: List<u32> = [] }
+pub type Showing { pub readonly records: List<u32> = [], pub readonly rows: List<u32> = [] }
 
 pub fn Showing.new() -> Showing { Showing {} }
-pub fn Showing.size(self) -> Size { @records.size }
 
 pub simd fn Showing.refill(edit self, rows: Rows, sheet: Sheet, pair: PairPlan) {
   @records.clear()
   @rows.clear()
+  @records.reserve(sheet.fields[pair.first].size())
+  @rows.reserve(sheet.fields[pair.first].size())
   var kept_records = [u32(0); block_size], kept_rows = [u32(0); block_size]
   rows.each_block(sheet, pair, (start, block) => {
     var kept = 0
@@ -152,25 +177,15 @@ pub inline fn Showing.each_block(self, third: Codes, visit: fn([u32], [u32], [Co
   }
 }
 
-// Visits the records' rows a block at a time, with those of their lanes that are wanted.
-pub inline fn Showing.each_block_of_lanes(
-  self,
-  lanes: [Lanes],
-  wanted: Lanes,
-  visit: fn([u32], [Lanes]),
-) {
-  var block = [Lanes(0); block_size]
-  for start in 0..@records.size by block_size {
-    records = @records[start..].first_items(block_size)
-    for at, record in records { block[at] = lanes[record] & wanted }
-    visit(@rows[start..][..records.size], block[..records.size])
-  }
-}
-
 // Counts the pair's triples with a field that isn't in a group.
-pub fn Showing.count_third(self, rows: Rows, third: Codes, edit table: KeyTable) {
-  table.reset(rows.limit, third.limit, @size())
-  @each_block(third, (_, block_rows, thirds) => table.add(block_rows, thirds))
+pub simd fn Showing.count_third(self, row_limit: u32, third: Codes, edit table: KeyTable) {
+  table.reset(row_limit, third.limit, @records.size)
+  if third.fit_in_bytes() {
+    (records, rows, bytes) = (@records[..], @rows[..@records.size], third.low_bytes())
+    table.add(records.size, at => (rows[at], bytes[records[at]]))
+  } else {
+    @each_block(third, (_, rows, thirds) => table.add(rows.size, at => (rows[at], thirds[at])))
+  }
 }
 
 // Says whether so many records lack the pair that it's quicker to list the rest before counting.
@@ -179,9 +194,9 @@ pub fn is_sparse(columns: [Column], pair: PairPlan) -> Bool {
   2 * answers < columns[pair.first].size()
 }
 
-// Returns the counts for each of the pair's `lane_uses`. If it has `others`, this fills `showing`
-// for them.
-pub simd fn count_lanes(
+// Returns the counts for each of the pair's `lane_uses`, in which row 0 means nothing. If the pair
+// has `others`, this fills `showing` for them.
+pub fn count_lanes(
   rows: Rows,
   sheet: Sheet,
   pair: PairPlan,
@@ -192,25 +207,36 @@ pub simd fn count_lanes(
   if is_listed or not pair.others.is_empty() {
     showing.refill(rows, sheet, pair)
     for at, LaneUse { group, lanes, .. } in pair.lane_uses {
-      showing.each_block_of_lanes(sheet.lanes[group], lanes, (block_rows, block_lanes) => {
-        counts[at].add_lanes(block_rows, block_lanes)
-      })
+      add_listed(edit counts[at], showing.rows, showing.records, sheet.lanes[group], lanes)
     }
-
-    return counts
+  } else {
+    rows.each_block(sheet, pair, (start, block) => {
+      for at, LaneUse { group, lanes, .. } in pair.lane_uses {
+        add_in_order(edit counts[at], block, sheet.lanes[group][start..][..block.size], lanes)
+      }
+    })
   }
 
-  var block_lanes = [Lanes(0); block_size]
-  rows.each_block(sheet, pair, (start, block_rows) => {
-    for at, LaneUse { group, lanes, .. } in pair.lane_uses {
-      all_lanes = sheet.lanes[group][start..][..block_rows.size]
-      for k, row in block_rows {
-        block_lanes[k] = all_lanes[k] & (if row == 0 { 0 } else { lanes })
-      }
-
-      counts[at].add_lanes(block_rows, block_lanes[..block_rows.size])
-    }
-  })
-
   counts
+}
+
+// These two aren't inlined, so that each gets a version for AVX-512.
+simd fn add_listed(
+  edit counts: Counters,
+  rows: [u32],
+  records: [u32],
+  lanes: [Lanes],
+  wanted: Lanes,
+) {
+  require records.size == rows.size
+
+  hint.no_inline()
+  counts.add_lanes(rows, at => lanes[records[at]] & wanted)
+}
+
+simd fn add_in_order(edit counts: Counters, rows: [u32], lanes: [Lanes], wanted: Lanes) {
+  require lanes.size == rows.size
+
+  hint.no_inline()
+  counts.add_lanes(rows, at => lanes[at] & wanted)
 }

@@ -60,6 +60,7 @@ fn group_fields(fields: [Size], limits: [u32]) -> List<List<Member>> {
   var groups: List<List<Member>> = [[]], used = pair_lane.count_ones()
   for at, field in fields {
     answers = Int(limits[field]) - 1
+    if answers >= lane_count { break }
     if used + answers > lane_count {
       next = fields.get(at + 1) else break
       if answers + limits[next] - 1 > lane_count { break }
@@ -67,7 +68,7 @@ fn group_fields(fields: [Size], limits: [u32]) -> List<List<Member>> {
       used = 0
     }
 
-    groups[groups.size - 1].push(Member { field, lanes: Lanes(((1 << answers) - 1) << used) })
+    groups[groups.size - 1].push(Member { field, lanes: ((Lanes(1) << answers) - 1) <<% used })
     used += answers
   }
 

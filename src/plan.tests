@@ -1,6 +1,6 @@
 import ./model
 
-type Limit = u32 where 1 <= it <= 40
+type Limit = u32 where 1 <= it <= 70
 
 test "every set of fields is counted once, and no two answers share a lane" (
   all_limits: List<Limit>,
@@ -28,8 +28,8 @@ test "every set of fields is counted once, and no two answers share a lane" (
 }
 
 test "small fields are grouped, unless one would be alone" {
-  groups = Plan([3, 30, 17, 17, 31, 100, 100, 14], 3).groups
+  groups = Plan([3, 60, 30, 31, 61, 100, 100, 14], 3).groups
   expect groups.map(members => members.map(member => member.field)) == [[0, 7, 2]]
-  expect Plan([17, 17, 17, 50, 50], 3).groups[1].map(member => member.lanes)
-    == [0xffff, 0xffff_0000]
+  expect Plan([33, 33, 33, 50, 50], 3).groups[1].map(member => member.lanes)
+    == [0xffff_ffff, 0xffff_ffff_0000_0000]
 }

@@ -3,11 +3,12 @@
 // A combination can't occur more often than any part of it. So rare single answers are left out of
 // the tables, as are the rare pairs of large fields, and their extensions are known to be rare.
 // Whether one is skipped depends on the answers alone, so the counts that are made are exact.
+import masks
 import parallel
-import ./codes { Codes, blank }
+import ./codes { Code, Codes }
 import ./column { Column }
-import ./counters { Lanes }
-import ./key_table { KeyTable }
+import ./counters { Lanes, lane_count }
+import ./key_table { KeyTable, Slots }
 import ./losers { Losers, range_blocks, range_size }
 import ./marks { Marks, block_size, both, either, nobody, without }
 import ./pair_table { Rows, Sheet, Showing }
@@ -85,13 +86,13 @@ fn judge_pair(sheet: Sheet, pair: PairPlan, is_sparse: Bool, min_count: MinCount
   rows = Rows(sheet, pair, min_count, edit table)
   for at, counts in pair_table.count_lanes(rows, sheet, pair, is_sparse, edit showing) {
     var by_row = counts.between(1, min_count - 1), in_any_row: Lanes = 0
-    if at == 0 and rows.skips_rare { by_row[0] = pair_lane }
+    by_row[0] = if at == 0 and rows.skips_rare { pair_lane } else { 0 }
     for lanes in by_row { in_any_row |= lanes }
     groups.push(RareLanes { by_row: if in_any_row == 0 { [] } else { by_row }, in_any_row })
   }
 
   others = pair.others.map(third => {
-    showing.count_third(rows, sheet.fields[third.field], edit table)
+    showing.count_third(rows.limit, sheet.fields[third.field], edit table)
     rare_records(showing, sheet.fields[third.field], table, min_count)
   })
 
@@ -108,21 +109,39 @@ simd fn rare_records(
   if rare_slots.all(lanes => lanes == 0) { return [] }
 
   var found = List.filled(third.size().ceil_div(block_size), nobody)
-  var slots = [u32(0); block_size], rare = [u32(0); block_size]
-  showing.each_block(third, (records, rows, thirds) => {
-    table.slots.find(rows, thirds, edit slots[..rows.size])
-    var count = 0
-    for at, slot in slots[..records.size] {
-      rare[count] = records[at]
-      count += (rare_slots[slot / 32] >> Int(slot % 32)) & 1
+  if third.fit_in_bytes() {
+    bytes = third.low_bytes()
+    for start in 0..showing.records.size by block_size {
+      records = showing.records[start..].first_items(block_size)
+      rows = showing.rows[start..][..records.size]
+      mark_rare(edit found, records, table.slots, rare_slots, at => (rows[at], bytes[records[at]]))
     }
-
-    for record in rare[..count] {
-      marks.add(edit found[record / block_size], record % block_size)
-    }
-  })
+  } else {
+    showing.each_block(third, (records, rows, thirds) => {
+      mark_rare(edit found, records, table.slots, rare_slots, at => (rows[at], thirds[at]))
+    })
+  }
 
   found
+}
+
+// It takes up to a block of records. The rare ones are listed first, which needs no branch.
+inline fn mark_rare(
+  edit found: [Marks],
+  records: [u32],
+  slots: Slots,
+  rare_slots: [Lanes],
+  pair_at: fn(Size) -> (Code, Code),
+) {
+  var rare = [u32(0); block_size], count = 0
+  slots.each(records.size, pair_at, (at, slot) => {
+    rare[count] = records[at]
+    count += Int((rare_slots[slot / lane_count] >> (slot % lane_count)) & 1)
+  })
+
+  for record in rare[..count] {
+    marks.add(edit found[record / block_size], record % block_size)
+  }
 }
 
 // Returns each set of fields in which any of the block's records shows a rare combination.
@@ -137,14 +156,11 @@ simd fn Findings.rare_in(self, block: Size) -> List<Rare> {
 
   start = block * block_size
   size = min(block_size, @columns[0].size() - start)
-  var firsts = [blank; block_size], seconds = [blank; block_size], rows = [u32(0); block_size]
-  var rare_lanes = [Lanes(0); block_size]
+  var rows = [u32(0); block_size], rare_lanes = [Lanes(0); block_size]
   for at, pair in @layout.pairs {
     verdict = @verdicts[at]
     if verdict.groups.any(group => group.in_any_row != 0) {
-      @sheet.fields[pair.first].load(start, edit firsts[..size])
-      @sheet.fields[pair.second].load(start, edit seconds[..size])
-      verdict.rows.find(firsts[..size], seconds[..size], edit rows[..size])
+      verdict.rows.find(@sheet, pair, start, edit rows[..size])
     } else if not has_rare_answers and verdict.others.all(blocks => blocks.is_empty()) {
       continue
     }
@@ -186,7 +202,12 @@ simd fn Findings.rare_in(self, block: Size) -> List<Rare> {
 // Marks the records that have any of the wanted lanes.
 inline fn with_any_of(lanes: [Lanes; block_size], wanted: Lanes) -> Marks {
   if wanted == 0 { return nobody }
-  marks.of_items(lanes, record_lanes => record_lanes & wanted != 0)
+  var records = nobody
+  for at, edit word in records {
+    word = masks.bitmask_x64(k => lanes[64 * at + k] & wanted != 0)
+  }
+
+  records
 }
 
 inline fn add_rare(edit rare: List<Rare>, fields: ranking.FieldSet, records: Marks) {

@@ -41,7 +41,7 @@ test "it blanks the same answers as the model in larger surveys" {
   (row_count, spreads, min_count): (Size, List<Int>, rarity.MinCount) = each(
     (2000, [3, 40, 2, 12, 5], 4),
     (2000, [600, 2, 600], 2),
-    (600, [13, 2, 14, 20, 9, 12, 3], 2),
+    (600, [27, 2, 30, 40, 19, 25, 3], 2),
     (3000, [2, 3, 2, 4], 256),
     (3000, [3, 2, 50], 257),
   )

@@ -1,4 +1,5 @@
 // Keeps a pair's counts from round to round, and says which combinations have become rare.
+import hint
 import ./codes { Code }
 import ./counters { Counters, Lanes, lane_count }
 import ./key_table { KeyTable }
@@ -15,7 +16,7 @@ pub fn Tally.new(sheet: Sheet, pair: PairPlan, is_sparse: Bool) -> Tally {
   rows = Rows(sheet, pair, 1, edit table)
   groups = pair_table.count_lanes(rows, sheet, pair, is_sparse, edit showing)
   others = pair.others.map(third => {
-    showing.count_third(rows, sheet.fields[third.field], edit table)
+    showing.count_third(rows.limit, sheet.fields[third.field], edit table)
     table.compacted()
   })
 
@@ -27,7 +28,7 @@ pub fn Tally.rare(self, pair: PairPlan, min_count: Int) -> List<Lead> {
   var leads = List<Lead>()
   for at, counts in @groups {
     counters.each_slot(counts.between(1, min_count - 1), slot => {
-      leads.push(lane_lead(@rows, pair, pair.lane_uses[at], slot))
+      if slot >= lane_count { leads.push(lane_lead(@rows, pair, pair.lane_uses[at], slot)) }
     })
   }
 
@@ -53,9 +54,14 @@ pub fn Tally.remove(edit self, pair: PairPlan, losses: [Sheet], min_count: Int) 
     for at, lane_use in pair.lane_uses {
       lost = if is_of_pair { lane_use.lanes } else { lanes_of(field, lane_use) }
       if lost == 0 { continue }
-      showing.each_block_of_lanes(sheet.lanes[lane_use.group], lost, (rows, lanes) => {
-        @groups[at].remove_lanes(rows, lanes, min_count, edit fallen_lanes[at])
-      })
+      remove_lanes(
+        edit @groups[at],
+        showing,
+        sheet.lanes[lane_use.group],
+        lost,
+        min_count,
+        edit fallen_lanes[at],
+      )
     }
 
     for at, third in pair.others {
@@ -83,6 +89,19 @@ pub fn Tally.remove(edit self, pair: PairPlan, losses: [Sheet], min_count: Int) 
   }
 
   leads
+}
+
+simd fn remove_lanes(
+  edit counts: Counters,
+  showing: Showing,
+  lanes: [Lanes],
+  lost: Lanes,
+  min_count: Int,
+  edit fallen: List<Int>,
+) {
+  hint.no_inline()
+  (records, rows) = (showing.records[..], showing.rows[..showing.records.size])
+  counts.remove_lanes(rows, min_count, edit fallen, at => lanes[records[at]] & lost)
 }
 
 fn lanes_of(field: Size, lane_use: LaneUse) -> Lanes {
