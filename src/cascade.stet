@@ -7,7 +7,7 @@ import ./buckets { Buckets }
 import ./codes { Codes }
 import ./column { Column }
 import ./losers { Losers, range_blocks, range_size }
-import ./marks { block_size, both }
+import ./marks { block_size }
 import ./pair_table { Sheet }
 import ./plan { Plan }
 import ./ranking { FieldSet, Rare }
@@ -34,7 +34,9 @@ pub fn follow(edit columns: [Column], policy: Policy, max_cost: Int) -> Bool {
     sightings = index.follow(leads.map(part => part.by_anchor), layout.sets, columns)
     leads.clear()
     chosen = choose_losers(sightings, layout.sets, columns)
-    leads = subtract(edit tallies, blank_in_turn(edit columns, chosen), layout, columns, min_count)
+    index.forget(chosen)
+    before = blank_in_turn(edit columns, chosen)
+    leads = subtract(edit tallies, before, layout, columns, min_count)
   }
 }
 
@@ -79,7 +81,7 @@ fn choose_losers(
     var chosen = Losers(columns.size), places = List.filled(sets.size, u32(0))
     for k in 0..range_blocks {
       block = range * range_blocks + k
-      chosen.judge(block, rare_in(block, by_block.get(k), sets, columns, edit places))
+      chosen.judge(block, rare_in(by_block.get(k), sets, edit places))
     }
 
     chosen
@@ -90,13 +92,7 @@ fn choose_losers(
 
 // Gathers a block's sightings by their set of fields. `places` is scratch space with a zero for
 // each set, where this notes how far into the result that set is.
-simd fn rare_in(
-  block: Size,
-  sightings: [Sighting],
-  sets: [FieldSet],
-  columns: [Column],
-  edit places: [u32],
-) -> List<Rare> {
+fn rare_in(sightings: [Sighting], sets: [FieldSet], edit places: [u32]) -> List<Rare> {
   var set_count: u32 = 0
   for Sighting { set, .. } in sightings {
     set_count += u32(places[set] == 0)
@@ -111,13 +107,6 @@ simd fn rare_in(
   }
 
   for Sighting { set, .. } in sightings { places[set] = 0 }
-
-  // The index isn't told of blanks, so this leaves out the records that have had one since.
-  for edit found in rare {
-    for field in found.fields {
-      found.records = both(found.records, columns[field].answered[block])
-    }
-  }
 
   rare
 }

@@ -6,6 +6,7 @@ import ./counters { Counters, Lanes, lane_count }
 import ./key_table { KeyTable, Slots }
 import ./marks { block_size }
 import ./plan { LaneUse, Member, PairPlan, Plan, pair_lane }
+import ./ranked_set { RankedSet }
 
 // Some records' codes in each field, and for each of the Plan's groups, the lanes of their answers.
 pub data Sheet { fields: List<read Codes>, lanes: List<List<Lanes>> }
@@ -46,12 +47,9 @@ pub type Rows {
   slots: Slots,
   pub readonly limit: u32,
   pub readonly skips_rare: Bool = false,
-  ranks: List<Rank> = [],
+  ranks: RankedSet? = none,
   row_slots: List<u32> = [],
 }
-
-// Has a bit for each of 32 slots that has a row.
-data Rank { bits: u32, first_row: u32 }
 
 pub fn Rows.new(sheet: Sheet, pair: PairPlan, floor: Int, edit table: KeyTable) -> Rows {
   (first, second) = (sheet.fields[pair.first], sheet.fields[pair.second])
@@ -69,13 +67,8 @@ pub fn Rows.new(sheet: Sheet, pair: PairPlan, floor: Int, edit table: KeyTable) 
 
   reached = table.counters.between(floor, Int.max_value())
   var row_slots: List<u32> = [0]
-  ranks = List.filled_by(2 * reached.size, at => {
-    bits = u32.wrap(reached[at / 2] >> (32 * (at % 2)))
-    rank = Rank { bits, first_row: u32(row_slots.size) }
-    marks.each_bit(bits, bit => row_slots.push(u32(32 * at + bit)))
-    rank
-  })
-
+  counters.each_slot(reached, slot => row_slots.push(u32(slot)))
+  ranks = RankedSet.of_bits(reached)
   skips_rare = floor > 1 and table.counters.between(1, floor - 1).any(lanes => lanes != 0)
   Rows { slots: table.slots, limit: u32(row_slots.size), skips_rare, ranks, row_slots }
 }
@@ -112,26 +105,18 @@ pub simd fn Rows.find(self, sheet: Sheet, pair: PairPlan, start: Size, edit rows
 
 // Replaces each slot with its row.
 inline fn Rows.from_slots(self, edit slots: [u32], has_blank: fn(Size) -> Bool) {
-  if @ranks.is_empty() {
+  if @ranks is some(ranks) {
+    ranks.rank_each(edit slots)
+  } else {
     for at, edit slot in slots {
       slot = if has_blank(at) { 0 } else { slot }
     }
-
-    return
-  }
-
-  ranks = @ranks[..]
-  for edit slot in slots {
-    Rank { bits, first_row } = ranks[slot / 32]
-    bit = u32(1) << Int(slot % 32)
-    row = first_row + u32((bits & (bit - 1)).count_ones())
-    slot = row * u32(bits & bit != 0)
   }
 }
 
 // Returns the pair of codes that has this row.
 pub inline fn Rows.pair_in(self, row: Size) -> (Code, Code) {
-  @slots.pair_in(if @ranks.is_empty() { row } else { @row_slots[row] })
+  @slots.pair_in(if @ranks is none { row } else { @row_slots[row] })
 }
 
 inline fn Rows.each_block(self, sheet: Sheet, pair: PairPlan, visit: fn(Size, [u32])) {

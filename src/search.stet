@@ -3,14 +3,15 @@
 // The search starts from the combination's least common answer, its anchor. An index lists the
 // records that gave each uncommon answer, and has a copy of their other answers in the same order,
 // so that vector instructions can compare them.
-import arrays
+import hint
 import masks
 import parallel
 import ./buckets { Buckets }
 import ./codes { Code, blank }
 import ./column { Column }
-import ./losers { range_size }
+import ./losers { Losers, range_size }
 import ./marks
+import ./ranked_set { RankedSet }
 import ./ranking { FieldSet }
 
 // An answer is listed if at most one record in this many gave it. A commoner one is seldom an
@@ -23,7 +24,7 @@ const batch_size = 4096
 // A combination to look for. It has a code for each field of one of the Plan's sets.
 pub data Lead { set: u32, codes: [Code; 3] }
 
-// This record showed a lead in this set of fields. It may have lost one of those answers since.
+// This record shows a lead in this set of fields.
 pub data Sighting { record: u32, set: u32 }
 
 // Returns the field of the lead's anchor.
@@ -47,12 +48,19 @@ inline fn anchor(lead: Lead, sets: [FieldSet], columns: [Column]) -> u64 {
   least
 }
 
-// It's filled in as it's needed, and stays valid for as long as answers are only blanked.
+// It's filled in as it's needed, and has to be told of each round's blanks.
 pub type Index { by_field: List<Listing> }
 
 // The records that have a code run from its start to the next one. `bytes` has their codes' low
-// bytes for each field that has been needed.
-type Listing { starts: List<u32> = [], records: List<u32> = [], bytes: List<List<u8>> = [] }
+// bytes for each field that has been needed, and then a spare byte. A record's rank in `listed`
+// leads through `positions` to its place in those lists, and rank 0 leads to the spare.
+type Listing {
+  starts: List<u32> = [],
+  records: List<u32> = [],
+  bytes: List<List<u8>> = [],
+  listed: RankedSet = RankedSet.empty(),
+  positions: List<u32> = [],
+}
 
 pub fn Index.new(field_count: Size) -> Index {
   Index { by_field: List.filled(field_count, Listing {}) }
@@ -76,6 +84,19 @@ pub fn Index.follow(
   all
 }
 
+// Blanks the index's copies of the answers that a round took.
+pub fn Index.forget(edit self, chosen: Losers) {
+  @by_field.parallel_each((_, edit listing) => {
+    for field, edit bytes in listing.bytes {
+      if bytes.is_empty() or listing.positions.size == 1 { continue }
+      var ranks = copy chosen.by_field[field]
+      listing.listed.rank_each(edit ranks)
+      positions = listing.positions[..]
+      for rank in ranks { bytes[positions[rank]] = 0 }
+    }
+  })
+}
+
 fn Listing.follow(
   edit self,
   field: Size,
@@ -87,9 +108,8 @@ fn Listing.follow(
   if @starts.is_empty() { self = Listing.new(columns[field], columns.size) }
 
   // Leads with the same anchor read the same memory, so they're followed together.
-  by_anchor = Buckets.of(parts, columns[field].counts.size, lead => {
-    lead.codes[place_of(field, sets[lead.set])]
-  })
+  by_anchor =
+    Buckets.of(parts, columns[field].counts.size, lead => { anchor_code(lead, field, sets) })
 
   var is_needed = List.filled(columns.size, false)
   for lead in by_anchor.items {
@@ -98,7 +118,7 @@ fn Listing.follow(
 
   records = @records[..]
   @bytes.parallel_each((other, edit bytes) => {
-    if is_needed[other] and bytes.is_empty() and other != field {
+    if is_needed[other] and bytes.is_empty() {
       bytes = codes.select_bytes(columns[other].codes.low_bytes(), records)
     }
   })
@@ -120,27 +140,38 @@ fn Listing.new(answers: Column, field_count: Size) -> Listing {
     starts.push(starts[code] + if code != blank and count <= most { count } else { 0 })
   }
 
-  // The records that aren't listed all go to a spare place at the end.
+  // The spare place has record 0, only so that it has some byte.
   spare = starts[answers.counts.size]
-  var next = List.filled_by(answers.counts.size, code => {
-    if starts[code] < starts[code + 1] { starts[code] } else { spare }
-  })
-
-  var records = List.filled(spare + 1, u32(0))
+  var records = List.filled(spare + 1, u32(0)), positions: List<u32> = [spare], next = copy starts
+  var bits = List.filled(answers.size().ceil_div(64), u64(0))
   if spare > 0 {
+    positions.reserve_exact(spare)
+    is_listed = List.filled_by(answers.counts.size, code => starts[code] < starts[code + 1])
     answers.codes.each_block((start, block) => {
-      for at, code in block {
-        place = next[code]
-        records[place] = u32(start + at)
-        next[code] = place + u32(place != spare)
+      for at in 0..block.size.ceil_div(64) {
+        var word: u64 = 0
+        for bit, code in block.chunk_up_to(at, 64) { word |= u64(is_listed[code]) << bit }
+        bits[start / 64 + at] = word
+        marks.each_bit(word, bit => {
+          edit position = next[block[64 * at + bit]]
+          records[position] = u32(start + 64 * at + bit)
+          positions.push(position)
+          position += 1
+        })
       }
     })
   }
 
-  records.truncate(spare)
-  Listing { starts, records, bytes: List.filled(field_count, []) }
+  Listing {
+    starts,
+    records,
+    bytes: List.filled(field_count, []),
+    listed: RankedSet.of_bits(bits),
+    positions,
+  }
 }
 
+// The leads are in order of their anchors, which are in this field.
 simd fn Listing.sightings(
   self,
   field: Size,
@@ -148,122 +179,108 @@ simd fn Listing.sightings(
   sets: [FieldSet],
   columns: [Column],
 ) -> List<Sighting> {
-  var found = List<Sighting>(), matches = [Match { at: 0, bits: 0 }; stretch_words + 1]
-  for lead in leads {
-    fields = sets[lead.set]
-    place = place_of(field, fields)
-    (start, end) = (@starts[lead.codes[place]], @starts[lead.codes[place] + 1])
-    wanted = arrays.map(lead.codes, code => u8.wrap(code))
-    first_found = found.size
-
-    // A single answer has no others to compare, and a pair has the same one twice.
-    second = if fields[(place + 1) % 3] == field { (place + 2) % 3 } else { (place + 1) % 3 }
-    third = if fields[(place + 2) % 3] == field { second } else { (place + 2) % 3 }
-    if start == end {
-      bytes = arrays.map(fields, other => columns[other].codes.low_bytes())
-      find_matches(
-        bytes[second],
-        bytes[third],
-        wanted[second],
-        wanted[third],
-        edit matches,
-        record => {
-          if bytes[place][record] == wanted[place] {
-            found.push(Sighting { record: u32(record), set: lead.set })
-          }
-        },
-      )
-    } else if fields[second] == field {
-      for record in @records[start..end] { found.push(Sighting { record, set: lead.set }) }
-    } else {
-      records = @records[start..end]
-      (seconds, thirds) = (@bytes[fields[second]][start..end], @bytes[fields[third]][start..end])
-      find_matches(seconds, thirds, wanted[second], wanted[third], edit matches, at => {
-        found.push(Sighting { record: records[at], set: lead.set })
+  whole_columns = columns.map(answers => answers.codes.low_bytes())
+  var found = List<Sighting>(), stretch = Stretch.new(columns.size)
+  for same_anchor in leads.chunks_by(lead => anchor_code(lead, field, sets)) {
+    code = anchor_code(same_anchor[0], field, sets)
+    (start, end) = (Int(@starts[code]), Int(@starts[code + 1]))
+    is_listed = start < end
+    bytes = if is_listed { @bytes.map(listed => listed[..]) } else { copy whole_columns }
+    last = if is_listed { end } else { columns[field].size() }
+    for from in (if is_listed { start } else { 0 })..last by stretch_size {
+      stretch.reset(from, min(from + stretch_size, last))
+      stretch.each_match(same_anchor, sets, bytes, (lead, position) => {
+        record = if is_listed { @records[position] } else { u32(position) }
+        if shows(record, lead, sets[lead.set], columns) {
+          found.push(Sighting { record, set: lead.set })
+        }
       })
-    }
-
-    if not fields.all(other => columns[other].codes.fit_in_bytes()) {
-      drop_lookalikes(edit found, first_found, lead, fields, columns)
     }
   }
 
   found
 }
 
-// Only low bytes were compared, so this checks the whole codes of the sightings from `start` on.
-fn drop_lookalikes(
-  edit found: List<Sighting>,
-  start: Size,
-  lead: Lead,
-  fields: FieldSet,
-  columns: [Column],
+// Finishes comparing a record with a lead, given that their low bytes are the same.
+inline fn shows(record: u32, lead: Lead, fields: FieldSet, columns: [Column]) -> Bool {
+  for k, field in fields {
+    answers = columns[field].codes
+    if not answers.fit_in_bytes() and answers.at(record) != lead.codes[k] { return false }
+  }
+
+  true
+}
+
+inline fn anchor_code(lead: Lead, field: Size, sets: [FieldSet]) -> Code {
+  fields = sets[lead.set]
+  lead.codes[Int(fields[0] != field) * (1 + Int(fields[1] != field))]
+}
+
+// Has a bit for each position of a stretch.
+type Bits = [u64; 64]
+const stretch_size = 64 * 64
+
+// The positions from `start` to `end` of the bytes that are being searched. Leads with the same
+// anchor have many other answers in common, so each answer's positions are found only once.
+// `places` says how far into `answers` and `bits` each of a field's 256 bytes is, or else has 0.
+type Stretch {
+  start: Int = 0,
+  end: Int = 0,
+  places: List<u32>,
+  answers: List<Int> = [],
+  bits: List<Bits> = [],
+}
+
+fn Stretch.new(field_count: Size) -> Stretch {
+  Stretch { places: List.filled(256 * field_count, 0) }
+}
+
+fn Stretch.reset(edit self, start: Int, end: Int) {
+  for answer in @answers { @places[answer] = 0 }
+  @answers.clear()
+  (@start, @end) = (start, end)
+}
+
+// Visits each position whose bytes are the low bytes of a lead's codes.
+inline fn Stretch.each_match(
+  edit self,
+  leads: [Lead],
+  sets: [FieldSet],
+  bytes: [[u8]],
+  visit: fn(Lead, Int),
 ) {
-  var kept = start
-  for at in start..found.size {
-    sighting = found[at]
-    var is_same = true
-    for k, field in fields {
-      is_same = is_same & (columns[field].codes.at(sighting.record) == lead.codes[k])
+  for lead in leads {
+    var places = [0; 3]
+    for k, field in sets[lead.set] {
+      answer = 256 * Int(field) + lead.codes[k] % 256
+      if @places[answer] == 0 { @add_answer(answer, bytes[field]) }
+      places[k] = @places[answer] - 1
     }
 
-    found[kept] = sighting
-    kept += Int(is_same)
-  }
-
-  found.truncate(kept)
-}
-
-inline fn place_of(field: Size, fields: FieldSet) -> Int {
-  Int(fields[0] != field) * (1 + Int(fields[1] != field))
-}
-
-// Has a bit for each of the 64 positions from `at` on that matched.
-data Match { at: Int, bits: u64 }
-const stretch_words = 256
-
-// Visits the positions where both lists have the wanted bytes. Matches are too rare to predict, so
-// those in a stretch are gathered first, with no branch.
-inline fn find_matches(
-  xs: [u8],
-  ys: [u8],
-  x: u8,
-  y: u8,
-  edit matches: [Match; stretch_words + 1],
-  visit: fn(Int),
-) {
-  require ys.size == xs.size
-
-  if xs.size < 64 {
-    for at in 0..xs.size {
-      if (xs[at] == x) & (ys[at] == y) { visit(at) }
-    }
-
-    return
-  }
-
-  last = xs.size - 64
-  for start in 0..xs.size by 64 * stretch_words {
-    var count = 0, at = start
-    end = min(start + 64 * stretch_words, last + 1)
-    while at < end {
-      bits = matching_bits(xs[at..at + 64], ys[at..at + 64], x, y)
-      matches[count] = Match { at, bits }
-      count += Int(bits != 0)
-      at += 64
-    }
-
-    // The last few positions are the top of a word that ends with the lists.
-    if last < at < xs.size {
-      bits = matching_bits(xs[last..], ys[last..], x, y) >> (at - last)
-      matches[count] = Match { at, bits }
-      count += Int(bits != 0 and at < start + 64 * stretch_words)
-    }
-
-    for found in matches[..count] { marks.each_bit(found.bits, bit => visit(found.at + bit)) }
+    (first, second, third) = (@bits[places[0]], @bits[places[1]], @bits[places[2]])
+    words = masks.bitmask_x64(k => first[k] & second[k] & third[k] != 0)
+    marks.each_bit(words, at => {
+      marks.each_bit(first[at] & second[at] & third[at], bit => visit(lead, @start + 64 * at + bit))
+    })
   }
 }
 
-inline fn matching_bits(xs: [u8], ys: [u8], x: u8, y: u8) -> u64 {
-  masks.bitmask_x64(k => (xs[k] == x) & (ys[k] == y))
+simd fn Stretch.add_answer(edit self, answer: Int, all_bytes: [u8]) {
+  hint.no_inline()
+  @bits.grow_to(@answers.size + 1, [0; 64])
+  edit bits = @bits[@answers.size]
+  (bytes, wanted) = (all_bytes[@start..@end], u8(answer % 256))
+  whole_words = bytes.size / 64
+  for at in 0..whole_words {
+    word = bytes[64 * at..][..64]
+    bits[at] = masks.bitmask_x64(k => word[k] == wanted)
+  }
+
+  bits[whole_words..].fill(0)
+  for at in 64 * whole_words..bytes.size {
+    bits[whole_words] |= u64(bytes[at] == wanted) << (at % 64)
+  }
+
+  @answers.push(answer)
+  @places[answer] = u32(@answers.size)
 }

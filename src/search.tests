@@ -1,3 +1,4 @@
+import arrays
 import random
 import ./codes { Codes }
 
@@ -23,29 +24,30 @@ test "it finds the records that show a lead, whether or not its anchor is listed
     found = index.follow([by_field], sets, columns).flat_map(batch => copy batch.items)
     for lead in leads {
       fields = sets[lead.set]
-      shown = found
-        .filter(sighting => sighting.set == lead.set)
-        .map(sighting => Int(sighting.record))
-        .filter(other => fields.all(field => columns[field].is_answered(other)))
+      shown =
+        found.filter(sighting => sighting.set == lead.set).map(sighting => Int(sighting.record))
       expect shown == List.filled_by(columns[0].size(), other => other).filter(other => {
         arrays.map(fields, field => columns[field].codes.at(other)) == lead.codes
       })
     }
 
+    var chosen = Losers(3)
+    chosen.by_field[record % 3].push(u32(record))
+    index.forget(chosen)
     columns[record % 3].blank_out([u32(record)])
   }
 }
 
 test "matches are found at the edges of words and stretches" {
-  stretch = 64 * stretch_words
-  size = each(0, 1, 63, 64, 65, 128, stretch - 1, stretch, stretch + 1, stretch + 64, stretch + 70)
-  expected = Set.of([0, 62, 63, 64, stretch - 1, stretch, size - 2, size - 1])
-    .keys()
-    .sorted()
-    .filter(at => 0 <= at < size)
-  var bytes = List.filled(size, u8(0)), found = List<Int>()
-  for at in expected { bytes[at] = 7 }
-  var matches = [Match { at: 0, bits: 0 }; stretch_words + 1]
-  find_matches(bytes, bytes, 7, 7, edit matches, at => found.push(at))
-  expect found == expected
+  size = each(1, 63, 64, 65, stretch_size - 1, stretch_size, stretch_size + 1, stretch_size + 70)
+  edges = [0, 62, 63, 64, stretch_size - 1, stretch_size, size - 2, size - 1]
+  expected = Set.of(edges).keys().sorted().filter(at => 0 <= at < size)
+  var list = List.filled(size, Code(1))
+  for at in expected { list[at] = 2 }
+
+  // With no records listed, the whole column is searched.
+  listing = Listing { starts: [0, 0, 0, 0] }
+  found =
+    listing.sightings(0, [Lead { set: 0, codes: [2, 2, 2] }], sets, [Column(Codes.of(list, 3))])
+  expect found.map(sighting => Int(sighting.record)) == expected
 }
