@@ -19,7 +19,7 @@ import ./tally { Tally }
 // whose searches would cost more than `max_cost`, as `search.cost` measures it.
 pub fn follow(edit columns: [Column], policy: Policy, max_cost: Int) -> Bool {
   columns.parallel_each((_, edit answers) => answers.keep_from(1))
-  layout = Plan(columns.map(answers => answers.codes.limit), policy.max_size)
+  layout = Plan(columns.map(answers => answers.codes.limit), policy.max_size, columns[0].size())
   min_count = policy.min_count
   var tallies = count_all(columns, layout), index = Index(columns.size)
   var leads = parallel.filled_by(tallies.size, at => {
@@ -52,7 +52,13 @@ fn Leads.new(leads: [Lead], sets: [FieldSet], columns: [Column]) -> Leads {
 
 fn count_all(columns: [Column], layout: Plan) -> List<Tally> {
   sheet = Sheet(columns.map(answers => answers.codes), layout)
-  parallel.map(layout.pairs, pair => Tally(sheet, pair, pair_table.is_sparse(columns, pair)))
+  pair_table.count_all(
+    columns,
+    sheet,
+    layout,
+    1,
+    (pair, take counted) => Tally(sheet, pair, counted),
+  )
 }
 
 fn rare_answers(columns: [Column], min_count: Int) -> List<Lead> {

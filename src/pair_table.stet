@@ -1,8 +1,10 @@
 // Counts a pair of fields, and the triples that the Plan gives to it.
 import hint
+import parallel
 import ./codes { Code, Codes, blank }
 import ./column { Column }
 import ./counters { Counters, Lanes, lane_count }
+import ./cube
 import ./key_table { KeyTable, Slots }
 import ./marks { block_size }
 import ./plan { LaneUse, Member, PairPlan, Plan, pair_lane }
@@ -51,6 +53,12 @@ pub type Rows {
   row_slots: List<u32> = [],
 }
 
+// Gives every key a row.
+pub fn Rows.direct(sheet: Sheet, pair: PairPlan) -> Rows {
+  (first, second) = (sheet.fields[pair.first], sheet.fields[pair.second])
+  Rows { slots: Slots.direct(second.limit), limit: first.limit * second.limit }
+}
+
 pub fn Rows.new(sheet: Sheet, pair: PairPlan, floor: Int, edit table: KeyTable) -> Rows {
   (first, second) = (sheet.fields[pair.first], sheet.fields[pair.second])
   key_limit = Int(first.limit) * second.limit
@@ -58,9 +66,7 @@ pub fn Rows.new(sheet: Sheet, pair: PairPlan, floor: Int, edit table: KeyTable) 
     + pair.others.sum(third => Int(sheet.fields[third.field].limit))
 
   // A row for every key saves a pass over the records, but only pays while the table is small.
-  if key_limit <= 4 * first.size() / row_bytes {
-    return Rows { slots: Slots.direct(second.limit), limit: u32(key_limit) }
-  }
+  if key_limit <= 4 * first.size() / row_bytes { return Rows.direct(sheet, pair) }
 
   table.reset(first.limit, second.limit, first.size())
   count_pairs(first, second, edit table)
@@ -173,14 +179,53 @@ pub simd fn Showing.count_third(self, row_limit: u32, third: Codes, edit table: 
   }
 }
 
+// A pair's rows and the counts for its `lane_uses`, in which row 0 means nothing. If the pair has
+// `others`, `showing` is filled in for them, and `table` is there to be reused.
+pub data Counted {
+  rows: Rows,
+  groups: List<Counters>,
+  showing: Showing = Showing.new(),
+  table: KeyTable = KeyTable.new(),
+}
+
+// Counts all the Plan's pairs, on all cores, and returns what `finish` makes of each. Pairs of
+// large fields that don't reach the floor are skipped.
+pub fn count_all<R: Owned>(
+  columns: [Column],
+  sheet: Sheet,
+  layout: Plan,
+  floor: Int,
+  finish: pure fn(PairPlan, take Counted) -> R,
+) -> List<R> {
+  by_job = parallel.map(layout.jobs, job => {
+    pairs = layout.pairs[job.start..job.end]
+    var finished = List<R>()
+    if job.is_cube {
+      for at, groups in take cube.count(sheet.fields, pairs) {
+        finished.push(finish(pairs[at], Counted { rows: Rows.direct(sheet, pairs[at]), groups }))
+      }
+    } else {
+      var table = KeyTable.new(), showing = Showing.new()
+      rows = Rows(sheet, pairs[0], floor, edit table)
+      groups = count_lanes(rows, sheet, pairs[0], is_sparse(columns, pairs[0]), edit showing)
+      finished.push(finish(pairs[0], Counted { rows, groups, showing, table }))
+    }
+
+    finished
+  })
+
+  var all = List<R>()
+  for finished in take by_job { all.append(finished) }
+  all
+}
+
 // Says whether so many records lack the pair that it's quicker to list the rest before counting.
-pub fn is_sparse(columns: [Column], pair: PairPlan) -> Bool {
+fn is_sparse(columns: [Column], pair: PairPlan) -> Bool {
   answers = min(columns[pair.first].answer_count(), columns[pair.second].answer_count())
   2 * answers < columns[pair.first].size()
 }
 
-// Returns the counts for each of the pair's `lane_uses`, in which row 0 means nothing. If the pair
-// has `others`, this fills `showing` for them.
+// Returns the counts for each of the pair's `lane_uses`, and fills `showing` if it has `others`.
 pub fn count_lanes(
   rows: Rows,
   sheet: Sheet,

@@ -8,7 +8,7 @@ test "a pair's rows count it and its triples, and skip what's blank or rare" {
     Codes.of(records.map(record => record[field]).repeat(copies), limits[field])
   })
 
-  layout = Plan(limits, 3)
+  layout = Plan(limits, 3, 0)
   (sheet, pair) = (Sheet(fields.map(field => field), layout), layout.pairs[0])
   var table = KeyTable.new(), showing = Showing.new(), found = [u32(9); 5]
   rows = Rows(sheet, pair, 2, edit table)

@@ -10,6 +10,10 @@ import ./ranking { FieldSet }
 
 pub const pair_lane: Lanes = 1
 
+// The most slots in a cube, and the most ways to answer its small fields.
+pub const max_cube_size = 1 << 19
+const max_cube_runs = 1 << 13
+
 // A field of a group. Its codes from 1 up have these lanes, in order.
 pub data Member { field: Size, lanes: Lanes }
 
@@ -34,25 +38,87 @@ pub fn PairPlan.has_third(self, field: Size) -> Bool {
     or @lane_uses.any(lane_use => lane_use.thirds.any(third => third.field == field))
 }
 
-// `sets` starts with the single fields, in their own order. The slowest pairs come first.
-pub data Plan { groups: List<List<Member>>, pairs: List<PairPlan>, sets: List<FieldSet> }
+// One core counts the pairs from `start` to `end`. There's just one, unless they make a cube.
+pub data Job { start: Size, end: Size, is_cube: Bool }
+
+// `sets` starts with the single fields, in their own order. The slowest jobs come first.
+pub data Plan {
+  groups: List<List<Member>>,
+  pairs: List<PairPlan>,
+  jobs: List<Job>,
+  sets: List<FieldSet>,
+}
 
 // Each field's codes are below its limit.
-pub fn Plan.new(limits: [u32], max_size: Int) -> Plan {
+pub fn Plan.new(limits: [u32], max_size: Int, record_count: Size) -> Plan {
   fields = List.filled_by(limits.size, field => Size(field))
-  var sets: List<FieldSet> = fields.map(field => [u32(field); 3]), pairs = List<PairPlan>()
-  if max_size == 1 { return Plan { groups: [], pairs, sets } }
+  var layout = Plan { groups: [], pairs: [], jobs: [], sets: fields.map(field => [u32(field); 3]) }
+  if max_size == 1 { return layout }
 
   order = fields.sorted_by(field => limits[field])
-  groups = group_fields(if max_size == 3 { order[..max(order.size - 2, 0)] } else { [] }, limits)
+  layout.groups =
+    group_fields(if max_size == 3 { order[..max(order.size - 2, 0)] } else { [] }, limits)
+
+  // A cube's pairs have no thirds outside the groups.
+  most_in_cube = if max_size == 3 {
+    layout.groups.sum(members => members.size) + 1
+  } else {
+    order.size
+  }
+
+  in_cube = List.filled_by(order.size, a => {
+    cube_width(
+      limits[order[a]],
+      order[..min(a, most_in_cube)].map(field => limits[field]),
+      record_count,
+    )
+  })
+
   for b in reverse 0..order.size {
     for a in reverse b + 1..order.size {
-      thirds = order[..if max_size == 3 { b } else { 0 }]
-      pairs.push(plan_pair(order[a], order[b], thirds, groups, edit sets))
+      if b >= in_cube[a] { layout.add_job(order, a, b, b + 1, max_size, is_cube: false) }
     }
   }
 
-  Plan { groups, pairs, sets }
+  for a in reverse 0..order.size {
+    if in_cube[a] > 0 {
+      layout.add_job(order, a, 0, in_cube[a], max_size, is_cube: true)
+    }
+  }
+
+  layout
+}
+
+// Pairs the field at `a` in the order with each of those from `start` to `end`.
+fn Plan.add_job(
+  edit self,
+  order: [Size],
+  a: Size,
+  start: Size,
+  end: Size,
+  max_size: Int,
+  is_cube: Bool,
+) {
+  @jobs.push(Job { start: @pairs.size, end: @pairs.size + end - start, is_cube })
+  for b in start..end {
+    thirds = order[..if max_size == 3 { b } else { 0 }]
+    @pairs.push(plan_pair(order[a], order[b], thirds, @groups, edit @sets))
+  }
+}
+
+// Returns how many of the small fields can share a cube with a larger one. The cube has to stay in
+// the cache, and both it and its pairs' tables have to be quicker to go through than the records.
+fn cube_width(first_limit: u32, small_limits: [u32], record_count: Size) -> Size {
+  var size = Int(first_limit)
+  for at, limit in small_limits {
+    size *= limit
+    fits = limit <= 256
+      and size <= min(max_cube_size, record_count / 2)
+      and size / first_limit <= max_cube_runs
+    if not fits or Int(first_limit) * limit > record_count / 16 { return at }
+  }
+
+  small_limits.size
 }
 
 // Groups the first of these fields, for as long as at least two fit in a row.

@@ -11,7 +11,7 @@ import ./counters { Lanes, lane_count }
 import ./key_table { KeyTable, Slots }
 import ./losers { Losers, range_blocks, range_size }
 import ./marks { Marks, block_size, both, either, nobody, without }
-import ./pair_table { Rows, Sheet, Showing }
+import ./pair_table { Counted, Rows, Sheet, Showing }
 import ./plan { PairPlan, Plan, Third, pair_lane }
 import ./ranking { Rare }
 
@@ -72,19 +72,23 @@ type Verdict { rows: Rows, groups: List<RareLanes>, others: List<List<Marks>> }
 type RareLanes { by_row: List<Lanes>, in_any_row: Lanes }
 
 fn Findings.new(columns: [Column], shown: [List<Marks>], policy: Policy) -> Findings {
-  layout = Plan(columns.map(answers => answers.codes.limit), policy.max_size)
+  layout = Plan(columns.map(answers => answers.codes.limit), policy.max_size, columns[0].size())
   sheet = Sheet(columns.map(answers => answers.codes), layout)
-  verdicts = parallel.map(layout.pairs, pair => {
-    judge_pair(sheet, pair, pair_table.is_sparse(columns, pair), policy.min_count)
-  })
+  verdicts = pair_table.count_all(
+    columns,
+    sheet,
+    layout,
+    policy.min_count,
+    (pair, take counted) => { judge_pair(sheet, pair, counted, policy.min_count) },
+  )
 
   Findings { columns, shown, layout, sheet, verdicts }
 }
 
-fn judge_pair(sheet: Sheet, pair: PairPlan, is_sparse: Bool, min_count: MinCount) -> Verdict {
-  var table = KeyTable.new(), showing = Showing.new(), groups = List<RareLanes>()
-  rows = Rows(sheet, pair, min_count, edit table)
-  for at, counts in pair_table.count_lanes(rows, sheet, pair, is_sparse, edit showing) {
+fn judge_pair(sheet: Sheet, pair: PairPlan, take counted: Counted, min_count: MinCount) -> Verdict {
+  rows = take counted.rows
+  var groups = List<RareLanes>()
+  for at, counts in take counted.groups {
     var by_row = counts.between(1, min_count - 1), in_any_row: Lanes = 0
     by_row[0] = if at == 0 and rows.skips_rare { pair_lane } else { 0 }
     for lanes in by_row { in_any_row |= lanes }
@@ -92,8 +96,8 @@ fn judge_pair(sheet: Sheet, pair: PairPlan, is_sparse: Bool, min_count: MinCount
   }
 
   others = pair.others.map(third => {
-    showing.count_third(rows.limit, sheet.fields[third.field], edit table)
-    rare_records(showing, sheet.fields[third.field], table, min_count)
+    counted.showing.count_third(rows.limit, sheet.fields[third.field], edit counted.table)
+    rare_records(counted.showing, sheet.fields[third.field], counted.table, min_count)
   })
 
   Verdict { rows, groups, others }

@@ -3,7 +3,7 @@ import hint
 import ./codes { Code }
 import ./counters { Counters, Lanes, lane_count }
 import ./key_table { KeyTable }
-import ./pair_table { Rows, Sheet, Showing }
+import ./pair_table { Counted, Rows, Sheet, Showing }
 import ./plan { LaneUse, PairPlan, Third }
 import ./search { Lead }
 
@@ -11,16 +11,13 @@ import ./search { Lead }
 // and `others` follow the pair's `lane_uses` and `others`.
 pub type Tally { rows: Rows, groups: List<Counters>, others: List<KeyTable> }
 
-pub fn Tally.new(sheet: Sheet, pair: PairPlan, is_sparse: Bool) -> Tally {
-  var table = KeyTable.new(), showing = Showing.new()
-  rows = Rows(sheet, pair, 1, edit table)
-  groups = pair_table.count_lanes(rows, sheet, pair, is_sparse, edit showing)
+pub fn Tally.new(sheet: Sheet, pair: PairPlan, take counted: Counted) -> Tally {
   others = pair.others.map(third => {
-    showing.count_third(rows.limit, sheet.fields[third.field], edit table)
-    table.compacted()
+    counted.showing.count_third(counted.rows.limit, sheet.fields[third.field], edit counted.table)
+    counted.table.compacted()
   })
 
-  Tally { rows, groups, others }
+  Tally { rows: take counted.rows, groups: take counted.groups, others }
 }
 
 // Returns all the combinations that are rare.
