@@ -47,19 +47,25 @@ pub inline fn Counters.add(edit self, count: Size, slot_and_amount: fn(Size) -> 
   }
 }
 
-// Adds one to some lanes of each row. `lanes_of` is given the row's place in the list.
-pub inline fn Counters.add_lanes(edit self, rows: [u32], lanes_of: fn(Size) -> Lanes) {
+// Adds one to some lanes of each row: those that `lanes_of` gives for the row's place in the list,
+// if they're wanted.
+pub inline fn Counters.add_lanes(
+  edit self,
+  rows: [u32],
+  wanted: Lanes,
+  lanes_of: fn(Size) -> Lanes,
+) {
   edit low = @low[..]
+  wanted_bits = spread(wanted)
   for at, row in rows {
     first = lane_count * Int(row)
     edit bytes = low[first..first + lane_count]
-    lanes = lanes_of(at)
-    step = minus_one_in(lanes)
+    step = ones_in(lanes_of(at), wanted_bits)
     var sums = [u8(0); lane_count]
-    for k in 0..lane_count { sums[k] = bytes[k] -% step[k] }
+    for k in 0..lane_count { sums[k] = bytes[k] +% step[k] }
     for k in 0..lane_count { bytes[k] = sums[k] }
 
-    wrapped = masks.bitmask_x64(k => sums[k] == 0) & lanes
+    wrapped = masks.bitmask_x64(k => sums[k] < step[k])
     if wrapped != 0 { carry_lanes(edit @carries, first, wrapped) }
   }
 }
@@ -84,6 +90,7 @@ pub fn Counters.remove(edit self, slots: [u32], amounts: [u8], floor: Int, edit 
 pub inline fn Counters.remove_lanes(
   edit self,
   rows: [u32],
+  wanted: Lanes,
   floor: Int,
   edit fallen: List<Int>,
   lanes_of: fn(Size) -> Lanes,
@@ -92,16 +99,19 @@ pub inline fn Counters.remove_lanes(
 
   edit low = @low[..]
   below = u8((floor - 1) % 256)
+  wanted_bits = spread(wanted)
   for at, row in rows {
+    // These tables have gone cold since the last round.
+    if rows.get(at + 8) is some(later) { low.prefetch(lane_count * Int(later)) }
     first = lane_count * Int(row)
     edit bytes = low[first..first + lane_count]
     lanes = lanes_of(at)
-    step = minus_one_in(lanes)
+    step = ones_in(lanes, wanted_bits)
     var left = [u8(0); lane_count]
-    for k in 0..lane_count { left[k] = bytes[k] +% step[k] }
+    for k in 0..lane_count { left[k] = bytes[k] -% step[k] }
     for k in 0..lane_count { bytes[k] = left[k] }
 
-    unsettled = masks.bitmask_x64(k => (left[k] == below) | (left[k] == 255)) & lanes
+    unsettled = masks.bitmask_x64(k => (left[k] == below) | (left[k] == 255)) & lanes & wanted
     marks.each_bit(unsettled, lane => {
       settle(edit @carries, first + lane, low[first + lane], floor, edit fallen)
     })
@@ -138,16 +148,20 @@ pub inline fn each_slot(found: [Lanes], visit: fn(Size)) {
   }
 }
 
-// Written this way, it takes four vector instructions.
-inline fn minus_one_in(lanes: Lanes) -> [u8; lane_count] {
+// Gives each lane a byte, which has just that lane's bit of a Lanes, or else is 0.
+inline fn spread(lanes: Lanes) -> [u8; lane_count] {
   bytes = lanes.le_bytes()
-  var step = [u8(0); lane_count]
-  for k in 0..lane_count {
-    bit = u8(1) << (k % 8)
-    step[k] = if bytes[k / 8] & bit == bit { 255 } else { 0 }
-  }
+  var bits = [u8(0); lane_count]
+  for k in 0..lane_count { bits[k] = bytes[k / 8] & (u8(1) << (k % 8)) }
+  bits
+}
 
-  step
+// Written this way, it takes four vector instructions.
+inline fn ones_in(lanes: Lanes, wanted_bits: [u8; lane_count]) -> [u8; lane_count] {
+  bytes = lanes.le_bytes()
+  var ones = [u8(0); lane_count]
+  for k in 0..lane_count { ones[k] = min(bytes[k / 8] & wanted_bits[k], 1) }
+  ones
 }
 
 fn carry(edit carried: Carries, slot: Int) {

@@ -11,13 +11,13 @@ test "a count carries past a byte, and falls below the floor just once" {
   by_lanes = each(false, true)
   var counters = Counters.new(128), fallen = List<Int>()
   for count in 1..=600 {
-    if by_lanes { counters.add_lanes([1], _ => 2) } else { counters.add(2, at => (65, u8(at))) }
+    if by_lanes { counters.add_lanes([1], 6, _ => 3) } else { counters.add(2, at => (65, u8(at))) }
     expect counters.count(65) == count
   }
 
   for count in reverse 0..600 {
     if by_lanes {
-      counters.remove_lanes([1, 1], floor, edit fallen, at => Lanes(2 * at))
+      counters.remove_lanes([1, 1], 6, floor, edit fallen, at => Lanes(3 * at))
     } else {
       counters.remove([65, 65], [1, 0], floor, edit fallen)
     }
@@ -32,7 +32,7 @@ test "lanes count as a plain list does" (seed: u64, least: u8, span: u8) {
   var rng = random.new(seed), counters = Counters.new(128), plain = List.filled(128, 0)
   rows = List.filled_by(rng.below(1200), _ => u32(rng.below(2)))
   lanes = rows.map(_ => (Lanes(rng.below(1 << 62)) << 1) | 0x8000_0000_0000_0001)
-  counters.add_lanes(rows, at => lanes[at])
+  counters.add_lanes(rows, Lanes.max_value(), at => lanes[at])
   for at, row in rows {
     marks.each_bit(lanes[at], lane => { plain[64 * row + lane] += 1 })
   }

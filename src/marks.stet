@@ -36,6 +36,22 @@ pub inline fn of_items<T: Plain>(items: [T], is_marked: fn(T) -> Bool) -> Marks 
   records
 }
 
+// Returns a bit for each of 64 words that isn't zero. Eight at a time is what compiles well.
+pub inline fn nonzero_words(word_at: fn(masks.Lane64) -> u64) -> u64 {
+  var found: u64 = 0
+  for eight in 0..8 {
+    var words = [u64(0); 8], bits: u8 = 0
+    for k in 0..8 { words[k] = word_at(8 * eight + k) }
+    for k in 0..8 {
+      bits |= if words[k] != 0 { u8(1) << k } else { 0 }
+    }
+
+    found |= u64(bits) << (8 * eight)
+  }
+
+  found
+}
+
 pub inline fn has_any(records: Marks) -> Bool {
   var any_word: u64 = 0
   for k in 0..block_words { any_word |= records[k] }

@@ -261,12 +261,12 @@ simd fn add_listed(
   require records.size == rows.size
 
   hint.no_inline()
-  counts.add_lanes(rows, at => lanes[records[at]] & wanted)
+  counts.add_lanes(rows, wanted, at => lanes[records[at]])
 }
 
 simd fn add_in_order(edit counts: Counters, rows: [u32], lanes: [Lanes], wanted: Lanes) {
   require lanes.size == rows.size
 
   hint.no_inline()
-  counts.add_lanes(rows, at => lanes[at] & wanted)
+  counts.add_lanes(rows, wanted, at => lanes[at])
 }

@@ -3,7 +3,6 @@
 // A combination can't occur more often than any part of it. So rare single answers are left out of
 // the tables, as are the rare pairs of large fields, and their extensions are known to be rare.
 // Whether one is skipped depends on the answers alone, so the counts that are made are exact.
-import masks
 import parallel
 import ./codes { Code, Codes }
 import ./column { Column }
@@ -207,9 +206,7 @@ simd fn Findings.rare_in(self, block: Size) -> List<Rare> {
 inline fn with_any_of(lanes: [Lanes; block_size], wanted: Lanes) -> Marks {
   if wanted == 0 { return nobody }
   var records = nobody
-  for at, edit word in records {
-    word = masks.bitmask_x64(k => lanes[64 * at + k] & wanted != 0)
-  }
+  for at, edit word in records { word = marks.nonzero_words(k => lanes[64 * at + k] & wanted) }
 
   records
 }

@@ -172,7 +172,7 @@ fn Listing.new(answers: Column, field_count: Size) -> Listing {
 }
 
 // The leads are in order of their anchors, which are in this field.
-simd fn Listing.sightings(
+fn Listing.sightings(
   self,
   field: Size,
   leads: [Lead],
@@ -180,35 +180,39 @@ simd fn Listing.sightings(
   columns: [Column],
 ) -> List<Sighting> {
   whole_columns = columns.map(answers => answers.codes.low_bytes())
-  var found = List<Sighting>(), stretch = Stretch.new(columns.size)
+  listed_bytes = @bytes.map(bytes => bytes[..])
+  var found = List<Sighting>(), stretch = Stretch.new(columns.size), matches = List<Match>()
   for same_anchor in leads.chunks_by(lead => anchor_code(lead, field, sets)) {
     code = anchor_code(same_anchor[0], field, sets)
-    (start, end) = (Int(@starts[code]), Int(@starts[code + 1]))
-    is_listed = start < end
-    bytes = if is_listed { @bytes.map(listed => listed[..]) } else { copy whole_columns }
-    last = if is_listed { end } else { columns[field].size() }
-    for from in (if is_listed { start } else { 0 })..last by stretch_size {
-      stretch.reset(from, min(from + stretch_size, last))
-      stretch.each_match(same_anchor, sets, bytes, (lead, position) => {
-        record = if is_listed { @records[position] } else { u32(position) }
-        if shows(record, lead, sets[lead.set], columns) {
-          found.push(Sighting { record, set: lead.set })
+    (start, end) = (@starts[code], @starts[code + 1])
+    matches.clear()
+    if start < end {
+      stretch.search(listed_bytes, start, end, same_anchor, sets, edit matches)
+      for edit matched in matches { matched.position = @records[matched.position] }
+    } else {
+      stretch.search(whole_columns, 0, columns[field].size(), same_anchor, sets, edit matches)
+    }
+
+    // Only low bytes were compared, but the listing has no other answer than the anchor's or a
+    // blank.
+    is_settled = List.filled_by(columns.size, other => {
+      columns[other].codes.fit_in_bytes() or (other == field and start < end and code % 256 != 0)
+    })
+
+    for Match { position, lead } in matches {
+      Lead { set, codes } = same_anchor[lead]
+      var is_same = true
+      for k, other in sets[set] {
+        if not is_settled[other] {
+          is_same = is_same & (columns[other].codes.at(position) == codes[k])
         }
-      })
+      }
+
+      if is_same { found.push(Sighting { record: position, set }) }
     }
   }
 
   found
-}
-
-// Finishes comparing a record with a lead, given that their low bytes are the same.
-inline fn shows(record: u32, lead: Lead, fields: FieldSet, columns: [Column]) -> Bool {
-  for k, field in fields {
-    answers = columns[field].codes
-    if not answers.fit_in_bytes() and answers.at(record) != lead.codes[k] { return false }
-  }
-
-  true
 }
 
 inline fn anchor_code(lead: Lead, field: Size, sets: [FieldSet]) -> Code {
@@ -241,28 +245,41 @@ fn Stretch.reset(edit self, start: Int, end: Int) {
   (@start, @end) = (start, end)
 }
 
-// Visits each position whose bytes are the low bytes of a lead's codes.
-inline fn Stretch.each_match(
+// The bytes at this position are the low bytes of the codes of the lead at this place in a list.
+data Match { position: u32, lead: u32 }
+
+// Searches each field's bytes from `start` to `end`.
+simd fn Stretch.search(
   edit self,
+  bytes: [[u8]],
+  start: Size,
+  end: Size,
   leads: [Lead],
   sets: [FieldSet],
-  bytes: [[u8]],
-  visit: fn(Lead, Int),
+  edit matches: List<Match>,
 ) {
-  for lead in leads {
-    var places = [0; 3]
-    for k, field in sets[lead.set] {
-      answer = 256 * Int(field) + lead.codes[k] % 256
-      if @places[answer] == 0 { @add_answer(answer, bytes[field]) }
-      places[k] = @places[answer] - 1
+  for from in start..end by stretch_size {
+    @reset(from, min(from + stretch_size, end))
+    for place, lead in leads {
+      fields = sets[lead.set]
+      first = @find(fields[0], lead.codes[0], bytes)
+      second = @find(fields[1], lead.codes[1], bytes)
+      third = @find(fields[2], lead.codes[2], bytes)
+      (xs, ys, zs) = (@bits[first], @bits[second], @bits[third])
+      marks.each_bit(marks.nonzero_words(k => xs[k] & ys[k] & zs[k]), at => {
+        marks.each_bit(xs[at] & ys[at] & zs[at], bit => {
+          matches.push(Match { position: u32(from + 64 * at + bit), lead: u32(place) })
+        })
+      })
     }
-
-    (first, second, third) = (@bits[places[0]], @bits[places[1]], @bits[places[2]])
-    words = masks.bitmask_x64(k => first[k] & second[k] & third[k] != 0)
-    marks.each_bit(words, at => {
-      marks.each_bit(first[at] & second[at] & third[at], bit => visit(lead, @start + 64 * at + bit))
-    })
   }
+}
+
+// Returns where `bits` has the positions of a code's low byte.
+inline fn Stretch.find(edit self, field: u32, code: Code, bytes: [[u8]]) -> Int {
+  answer = 256 * Int(field) + code % 256
+  if @places[answer] == 0 { @add_answer(answer, bytes[field]) }
+  Int(@places[answer]) - 1
 }
 
 simd fn Stretch.add_answer(edit self, answer: Int, all_bytes: [u8]) {

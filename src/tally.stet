@@ -98,7 +98,7 @@ simd fn remove_lanes(
 ) {
   hint.no_inline()
   (records, rows) = (showing.records[..], showing.rows[..showing.records.size])
-  counts.remove_lanes(rows, min_count, edit fallen, at => lanes[records[at]] & lost)
+  counts.remove_lanes(rows, lost, min_count, edit fallen, at => lanes[records[at]])
 }
 
 fn lanes_of(field: Size, lane_use: LaneUse) -> Lanes {
