@@ -155,6 +155,8 @@ fn report_error(exit_code: u8, message: Str) -> u8 {
 }
 
 fn main() -> u8 {
+  cores.use_huge_pages()
+
   // If a second --fields replaced the first, those fields would be published unchecked.
   options = cli.read<Options>("rarecheck", reject_repeats: true) catch e { return cli.report(e) }
   run(options) catch failure {

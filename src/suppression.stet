@@ -9,7 +9,7 @@ import ./column { Column }
 import ./rarity { Policy }
 
 // Counting and judging one record in one set of fields takes as long as searching this many.
-const count_cost = 50
+const count_cost = 300
 
 // The columns are the chosen fields of the same records.
 pub fn suppress(edit columns: [Column], policy: Policy) {
