@@ -5,7 +5,9 @@
 import cli
 import cores
 import csv
+import file_changes
 import io
+import parallel
 import system
 import ./column { Column }
 import ./marks { Marks }
@@ -14,6 +16,7 @@ import ./report
 import ./suppression
 import ./survey { Survey }
 
+// The copy is made this many pieces at a time.
 const write_batch_size = 32
 
 // Copies a survey's CSV file, and blanks answers until no combination of them is rare.
@@ -103,13 +106,8 @@ fn refuse_overwriting(options: Options) {
   if overwrites_survey { fail Failure.bad_options("--out is the survey itself") }
 }
 
-fn copy_of(
-  source: Source,
-  original: Survey,
-  part: survey.Piece,
-  blanked: [List<Marks>],
-) -> List<u8> {
-  original.copy_of(part, blanked, (at, edit buffer) => source.read_at(at, edit buffer)) catch e {
+fn Source.reread(self, part: survey.Piece) -> survey.Reread {
+  part.reread((at, edit buffer) => @read_at(at, edit buffer)) catch e {
     fail Failure.bad_survey(match e {
       io.Error(reason) => "{reason}"
       survey.Changed(_) => "the survey changed while it was being checked"
@@ -117,16 +115,30 @@ fn copy_of(
   }
 }
 
-// All the writes come from this core, since only then does the disk start on them before the sync.
+// The other cores prepare a batch of pieces while this one writes the last. All the writes have to
+// come from one core, or the disk doesn't start on them until the sync.
 fn write_copy(path: Path, source: Source, original: Survey, blanked: [List<Marks>]) {
-  io.save_with(path, add => {
-    add(original.header)
+  file_changes.save_by_writer(path, out => {
+    var ready: List<List<u8>> = [copy original.header.bytes]
     for batch in original.pieces.chunks(write_batch_size) {
-      for copied in cores.map(batch, part => copy_of(source, original, part, blanked)) {
-        add(copied)
-      }
+      texts = cores.map(batch, part => source.reread(part))
+      (_, next) = parallel.both_complete(
+        () => {
+          for copied in ready { out.add(copied) }
+        },
+        () => parallel.map(texts, text => original.copy_of(text, blanked)),
+      )
+      ready = next
     }
-  })
+
+    for copied in ready { out.add(copied) }
+  }) catch io.Error { reason: :invalid, .. } {
+    // Only this slower call accepts /dev/null, for a run that just wants the report.
+    io.save_with(path, add => {
+      add(original.header)
+      for part in original.pieces { add(original.copy_of(source.reread(part), blanked)) }
+    })
+  }
 }
 
 fn run(options: Options) {

@@ -220,18 +220,18 @@ fn join_batches(batches: [Batch], field: Size, record_count: Size) -> Column {
   Column(joined)
 }
 
-// Returns a piece's copy. `blanked` has the records that lost each chosen field, by block.
-pub fn Survey.copy_of<E>(
-  self,
-  original: Piece,
-  blanked: [List<Marks>],
-  read: fn(Int, edit [u8]) -> Int fails E,
-) -> List<u8> {
-  // Answers that have changed since they were checked mustn't be published.
-  padded = load(original.span, read)
-  if crc.crc32c(0, padded) != original.checksum { fail Changed {} }
+// A piece's text, which is the same as when it was checked.
+pub type Reread { original: Piece, padded: List<u8> }
 
-  Piece { first_record, record_count, is_plain, .. } = original
+pub fn Piece.reread<E>(self, read: fn(Int, edit [u8]) -> Int fails E) -> Reread {
+  padded = load(@span, read)
+  if crc.crc32c(0, padded) != @checksum { fail Changed {} }
+  Reread { original: self, padded }
+}
+
+// Returns a piece's copy. `blanked` has the records that lost each chosen field, by block.
+pub fn Survey.copy_of(self, text: Reread, blanked: [List<Marks>]) -> List<u8> {
+  Piece { first_record, record_count, is_plain, .. } = text.original
   var cells = List.filled((record_count * @format.width).ceil_div(64), u64(0))
   for field, position in @format.positions {
     marks.each_between(blanked[field], first_record, first_record + record_count, record => {
@@ -240,5 +240,5 @@ pub fn Survey.copy_of<E>(
     })
   }
 
-  piece.with_blanks(padded, @format, is_plain, record_count, cells)
+  piece.with_blanks(text.padded, @format, is_plain, record_count, cells)
 }

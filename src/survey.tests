@@ -16,9 +16,8 @@ fn Survey.whole_copy(self, text: Str, records: [Size]) -> Text {
   }
 
   for original in @pieces {
-    bytes.append(
-      @copy_of(original, [blanked], (at, edit buffer) => fill_from(text, at, edit buffer))
-    )
+    reread = original.reread((at, edit buffer) => fill_from(text, at, edit buffer))
+    bytes.append(@copy_of(reread, [blanked]))
   }
 
   bytes.utf8_lossy()

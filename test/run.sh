@@ -24,6 +24,15 @@ printf 'age,city\n30s,Laval\n30s,Laval\n,Laval\n' > expected
 expect_exit 0 "$PROGRAM" in --fields age,city --min-count 2 --out copy
 diff expected copy
 
+# A survey can come through a pipe, and the copy can be thrown away, but it can't go to a pipe.
+mkfifo pipe
+cat in > pipe &
+expect_exit 0 "$PROGRAM" pipe --fields age,city --min-count 2 --out piped
+diff expected piped
+expect_exit 0 "$PROGRAM" in --fields age,city --min-count 2 --out /dev/null
+expect_text out '1 of 3 records'
+expect_exit 3 "$PROGRAM" in --fields age,city --min-count 2 --out pipe
+
 cp in original
 ln -s in link
 expect_exit 2 "$PROGRAM" in --fields age,city --min-count 2 --out link
