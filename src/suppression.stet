@@ -11,6 +11,10 @@ import ./rarity { Policy }
 // Counting and judging one record in one set of fields takes as long as searching this many.
 const count_cost = 300
 
+// If a round blanks over one answer in this many, it's quicker to count everyone again for the
+// next.
+const recount_ratio = 12
+
 // The columns are the chosen fields of the same records.
 pub fn suppress(edit columns: [Column], policy: Policy) {
   tested claim is_blanked_copy(columns, old columns)
@@ -21,8 +25,9 @@ pub fn suppress(edit columns: [Column], policy: Policy) {
     blanked = rarity.blank_rare(edit columns, policy)
     if blanked == 0 { return }
 
-    // While much of the survey is changing, it's quicker to count everyone again.
-    if blanked <= answers / 4 and cascade.follow(edit columns, policy, max_cost) { break }
+    if blanked <= answers / recount_ratio and cascade.follow(edit columns, policy, max_cost) {
+      break
+    }
   }
 
   // A slip in the running counts would publish someone's answers, so count everyone once more.
