@@ -24,13 +24,20 @@ pub type Slots { second_limit: u32 = 1, keys: List<u64> = [] }
 
 pub fn Slots.direct(second_limit: u32) -> Slots { Slots { second_limit } }
 
-// Finds each pair's slot. A pair that wasn't counted gets a slot whose count is zero.
+// Finds each pair's slot. A pair that wasn't counted gets a slot whose count is zero, and
+// unless keys are hashed, one that has a blank gets slot 0.
 pub simd fn Slots.find(self, firsts: [Code], seconds: [Code], edit slots: [u32]) {
   require firsts.size == slots.size, seconds.size == slots.size
 
   limit = @second_limit
   if @keys.is_empty() {
-    for at, edit slot in slots { slot = firsts[at] * limit + seconds[at] }
+    for at, edit slot in slots {
+      slot = if min(firsts[at], seconds[at]) == blank {
+        0
+      } else {
+        firsts[at] * limit + seconds[at]
+      }
+    }
   } else {
     for at, edit slot in slots {
       slot = u32(probe(@keys, pack(firsts[at], seconds[at], limit)))
@@ -63,8 +70,12 @@ pub inline fn Slots.each(
 pub inline fn Slots.find_bytes(self, firsts: [u8], seconds: [u8], edit slots: [u32]) {
   require @keys.is_empty(), firsts.size == slots.size, seconds.size == slots.size
 
-  limit = u32(u16(@second_limit))
-  for at, edit slot in slots { slot = u32(firsts[at]) * limit + seconds[at] }
+  // Two bytes pack into 16 bits, so a vector holds twice as many.
+  largest = u16(u8(@second_limit - 1))
+  for at, edit slot in slots {
+    key = u16(firsts[at]) * largest + firsts[at] + seconds[at]
+    slot = if min(firsts[at], seconds[at]) == 0 { 0 } else { key }
+  }
 }
 
 pub inline fn Slots.are_direct(self) -> Bool { @keys.is_empty() }

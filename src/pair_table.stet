@@ -99,25 +99,14 @@ pub simd fn Rows.find(self, sheet: Sheet, pair: PairPlan, start: Size, edit rows
     (firsts, seconds) =
       (first.low_bytes()[start..][..rows.size], second.low_bytes()[start..][..rows.size])
     @slots.find_bytes(firsts, seconds, edit rows)
-    @from_slots(edit rows, at => min(firsts[at], seconds[at]) == 0)
   } else {
     var firsts = [blank; block_size], seconds = [blank; block_size]
     first.load(start, edit firsts[..rows.size])
     second.load(start, edit seconds[..rows.size])
     @slots.find(firsts[..rows.size], seconds[..rows.size], edit rows)
-    @from_slots(edit rows, at => min(firsts[at], seconds[at]) == blank)
   }
-}
 
-// Replaces each slot with its row.
-inline fn Rows.from_slots(self, edit slots: [u32], has_blank: fn(Size) -> Bool) {
-  if @ranks is some(ranks) {
-    ranks.rank_each(edit slots)
-  } else {
-    for at, edit slot in slots {
-      slot = if has_blank(at) { 0 } else { slot }
-    }
-  }
+  if @ranks is some(ranks) { ranks.rank_each(edit rows) }
 }
 
 // Returns the pair of codes that has this row.
