@@ -20,6 +20,10 @@ pub type CombinationSize = Int where 1 <= it <= 3
 // A combination of up to `max_size` answers is rare if fewer than `min_count` records show it.
 pub data Policy { min_count: MinCount, max_size: CombinationSize }
 
+// A verdict is quicker to read for several blocks in a row. So a core looks at as many blocks at
+// once as can't have more than this many Rare sets between them.
+const max_rare = 8192
+
 // Runs one round of blanking, and returns the number of answers that it blanked.
 pub fn blank_rare(edit columns: [Column], policy: Policy) -> Int {
   shown = drop_rare_answers(edit columns, policy)
@@ -41,10 +45,14 @@ fn drop_rare_answers(edit columns: [Column], policy: Policy) -> List<List<Marks>
 
 fn choose_losers(findings: Findings) -> Losers {
   (field_count, block_count) = (findings.columns.size, findings.shown[0].size)
+  at_once = (max_rare / findings.layout.sets.size).clamp(1, range_blocks)
   ranges = parallel.filled_by(block_count.ceil_div(range_blocks), range => {
     var chosen = Losers(field_count)
-    for block in range * range_blocks..min((range + 1) * range_blocks, block_count) {
-      chosen.judge(block, findings.rare_in(block))
+    end = min((range + 1) * range_blocks, block_count)
+    for first in range * range_blocks..end by at_once {
+      for k, rare in take findings.rare_in(first, min(at_once, end - first)) {
+        chosen.judge(first + k, rare)
+      }
     }
 
     chosen
@@ -147,59 +155,95 @@ inline fn mark_rare(
   }
 }
 
-// Returns each set of fields in which any of the block's records shows a rare combination.
-simd fn Findings.rare_in(self, block: Size) -> List<Rare> {
-  shown = @shown.map(blocks => blocks[block])
-  rare_answers =
-    List.filled_by(shown.size, field => without(shown[field], @columns[field].answered[block]))
-
-  var rare = List<Rare>()
-  for field, records in rare_answers { add_rare(edit rare, @layout.sets[field], records) }
-  has_rare_answers = not rare.is_empty()
-
-  start = block * block_size
-  size = min(block_size, @columns[0].size() - start)
+// For each of these blocks, returns the sets of fields in which its records show a rare
+// combination.
+simd fn Findings.rare_in(self, first_block: Size, block_count: Size) -> List<List<Rare>> {
+  var blocks = List.filled_by(block_count, k => @start_block(first_block + k))
+  has_rare_answers = blocks.any(block => not block.rare.is_empty())
   var rows = [u32(0); block_size], rare_lanes = [Lanes(0); block_size]
   for at, pair in @layout.pairs {
     verdict = @verdicts[at]
-    if verdict.groups.any(group => group.in_any_row != 0) {
-      verdict.rows.find(@sheet, pair, start, edit rows[..size])
-    } else if not has_rare_answers and verdict.others.all(blocks => blocks.is_empty()) {
+    has_rare_lanes = verdict.groups.any(group => group.in_any_row != 0)
+    if not (has_rare_lanes
+        or has_rare_answers
+        or verdict.others.any(found => not found.is_empty())) {
       continue
     }
 
-    shows_pair = both(shown[pair.first], shown[pair.second])
-    var rare_pair = either(rare_answers[pair.first], rare_answers[pair.second])
-    for group, lane_use in pair.lane_uses {
-      RareLanes { by_row, in_any_row } = verdict.groups[group]
-      if in_any_row != 0 {
-        lanes = @sheet.lanes[group][start..][..size]
-        for k, row in rows[..size] { rare_lanes[k] = by_row[row] & lanes[k] }
-      }
-
-      if group == 0 {
-        rare_pair = either(rare_pair, with_any_of(rare_lanes, in_any_row & pair_lane))
-        add_rare(edit rare, @layout.sets[pair.set], both(shows_pair, rare_pair))
-      }
-
-      for Third { field, set, lanes } in lane_use.thirds {
-        extensions = either(rare_pair, rare_answers[field])
-        records = either(extensions, with_any_of(rare_lanes, in_any_row & lanes))
-        add_rare(edit rare, @layout.sets[set], both(records, both(shows_pair, shown[field])))
-      }
-    }
-
-    for other, Third { field, set, .. } in pair.others {
-      var records = either(rare_pair, rare_answers[field])
-      if not verdict.others[other].is_empty() {
-        records = either(records, verdict.others[other][block])
-      }
-
-      add_rare(edit rare, @layout.sets[set], both(records, both(shows_pair, shown[field])))
+    for edit block in blocks {
+      start = block.number * block_size
+      edit block_rows = rows[..min(block_size, @columns[0].size() - start)]
+      if has_rare_lanes { verdict.rows.find(@sheet, pair, start, edit block_rows) }
+      @add_pair(edit block, pair, verdict, block_rows, edit rare_lanes)
     }
   }
 
-  rare
+  var found = List<List<Rare>>()
+  for block in take blocks { found.push(take block.rare) }
+  found
+}
+
+// For each field, which of a block's records are answered, and which of those answers are rare.
+type Block { number: Size, shown: List<Marks>, rare_answers: List<Marks>, rare: List<Rare> }
+
+fn Findings.start_block(self, number: Size) -> Block {
+  shown = @shown.map(blocks => blocks[number])
+  rare_answers =
+    List.filled_by(shown.size, field => without(shown[field], @columns[field].answered[number]))
+  var rare = List<Rare>()
+  for field, records in rare_answers { add_rare(edit rare, @layout.sets[field], records) }
+  Block { number, shown, rare_answers, rare }
+}
+
+// Adds a pair and its triples to the block's rare sets. `rare_lanes` is scratch space.
+inline fn Findings.add_pair(
+  self,
+  edit block: Block,
+  pair: PairPlan,
+  verdict: Verdict,
+  rows: [u32],
+  edit rare_lanes: [Lanes; block_size],
+) {
+  shows_pair = both(block.shown[pair.first], block.shown[pair.second])
+  var rare_pair = either(block.rare_answers[pair.first], block.rare_answers[pair.second])
+  for at, lane_use in pair.lane_uses {
+    RareLanes { by_row, in_any_row } = verdict.groups[at]
+    if in_any_row != 0 {
+      lanes = @sheet.lanes[lane_use.group][block.number * block_size..][..rows.size]
+      for k, row in rows { rare_lanes[k] = by_row[row] & lanes[k] }
+    }
+
+    if lane_use.group == 0 {
+      rare_pair = either(rare_pair, with_any_of(rare_lanes, in_any_row & pair_lane))
+      add_rare(edit block.rare, @layout.sets[pair.set], both(shows_pair, rare_pair))
+    }
+
+    for third in lane_use.thirds {
+      counted = with_any_of(rare_lanes, in_any_row & third.lanes)
+      @add_triple(edit block, third, shows_pair, either(rare_pair, counted))
+    }
+  }
+
+  for at, third in pair.others {
+    counted = if verdict.others[at].is_empty() { nobody } else { verdict.others[at][block.number] }
+    @add_triple(edit block, third, shows_pair, either(rare_pair, counted))
+  }
+}
+
+// A triple is rare if it's `known` to be, or if its third answer is.
+inline fn Findings.add_triple(
+  self,
+  edit block: Block,
+  third: Third,
+  shows_pair: Marks,
+  known: Marks,
+) {
+  records = either(known, block.rare_answers[third.field])
+  add_rare(
+    edit block.rare,
+    @layout.sets[third.set],
+    both(records, both(shows_pair, block.shown[third.field])),
+  )
 }
 
 // Marks the records that have any of the wanted lanes.

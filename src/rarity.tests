@@ -5,7 +5,7 @@ fn found_sets(rows: model.Rows, field_count: Size, policy: Policy) -> List<List<
   var columns = model.columns_of(rows, field_count)
   shown = drop_rare_answers(edit columns, policy)
   findings = Findings(columns, shown, policy)
-  blocks = List.filled_by(rows.size.ceil_div(block_size), block => findings.rare_in(block))
+  blocks = findings.rare_in(0, rows.size.ceil_div(block_size))
   List.filled_by(rows.size, record => {
     blocks[record / block_size]
       .filter(found => marks.has(found.records, record % block_size))
