@@ -2,7 +2,6 @@
 //
 // Nearly all counts are small, and small tables stay in the cache. So the array has only each
 // count's lowest byte, and the few counts that pass 255 carry into a small table.
-import hint
 import masks
 import ./carries { Carries }
 import ./marks
@@ -164,19 +163,14 @@ inline fn ones_in(lanes: Lanes, wanted_bits: [u8; lane_count]) -> [u8; lane_coun
   ones
 }
 
-fn carry(edit carried: Carries, slot: Int) {
-  hint.no_inline()
-  carried.add(slot, 1)
-}
+fn carry(edit carried: Carries, slot: Int) { carried.add(slot, 1) }
 
 fn carry_lanes(edit carried: Carries, first: Int, lanes: Lanes) {
-  hint.no_inline()
   marks.each_bit(lanes, lane => carried.add(first + lane, 1))
 }
 
 // Finishes a subtraction that left this byte, and may have to borrow.
 fn settle(edit carried: Carries, slot: Int, left: u8, floor: Int, edit fallen: List<Int>) {
-  hint.no_inline()
   if left == 255 { carried.borrow(slot) }
   if 256 * carried.of(slot) + left == floor - 1 { fallen.push(slot) }
 }

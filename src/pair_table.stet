@@ -1,5 +1,4 @@
 // Counts a pair of fields, and the triples that the Plan gives to it.
-import hint
 import parallel
 import ./codes { Code, Codes, blank }
 import ./column { Column }
@@ -93,7 +92,6 @@ simd fn count_pairs(first: Codes, second: Codes, edit table: KeyTable) {
 pub simd fn Rows.find(self, sheet: Sheet, pair: PairPlan, start: Size, edit rows: [u32]) {
   require rows.size <= block_size
 
-  hint.no_inline()
   (first, second) = (sheet.fields[pair.first], sheet.fields[pair.second])
   if first.fit_in_bytes() and second.fit_in_bytes() and @slots.are_direct() {
     (firsts, seconds) =
@@ -239,7 +237,7 @@ pub fn count_lanes(
   counts
 }
 
-// These two aren't inlined, so that each gets a version for AVX-512.
+// These two are called from a function that isn't `simd`, so that each gets a version for AVX-512.
 simd fn add_listed(
   edit counts: Counters,
   rows: [u32],
@@ -249,13 +247,11 @@ simd fn add_listed(
 ) {
   require records.size == rows.size
 
-  hint.no_inline()
   counts.add_lanes(rows, wanted, at => lanes[records[at]])
 }
 
 simd fn add_in_order(edit counts: Counters, rows: [u32], lanes: [Lanes], wanted: Lanes) {
   require lanes.size == rows.size
 
-  hint.no_inline()
   counts.add_lanes(rows, wanted, at => lanes[at])
 }

@@ -3,7 +3,6 @@
 // The search starts from the combination's least common answer, its anchor. An index lists the
 // records that gave each uncommon answer, and has a copy of their other answers in the same order,
 // so that vector instructions can compare them.
-import hint
 import masks
 import parallel
 import ./buckets { Buckets }
@@ -284,7 +283,6 @@ inline fn Stretch.find(edit self, field: u32, code: Code, bytes: [[u8]]) -> Int 
 }
 
 simd fn Stretch.add_answer(edit self, answer: Int, all_bytes: [u8]) {
-  hint.no_inline()
   @bits.grow_to(@answers.size + 1, [0; 64])
   edit bits = @bits[@answers.size]
   (bytes, wanted) = (all_bytes[@start..@end], u8(answer % 256))

@@ -1,4 +1,3 @@
-import arrays
 import random
 import ./codes { Codes }
 
@@ -13,11 +12,19 @@ fn sample_columns(record_count: Size) -> List<Column> {
   })
 }
 
+fn codes_of(columns: [Column], fields: FieldSet, record: Int) -> [Code; 3] {
+  [
+    columns[fields[0]].codes.at(record),
+    columns[fields[1]].codes.at(record),
+    columns[fields[2]].codes.at(record),
+  ]
+}
+
 test "it finds the records that show a lead, whether or not its anchor is listed" {
   var columns = sample_columns(each(40, 3000)), index = Index(3)
   for record in 0..12 {
     leads = List.filled_by(sets.size, set => {
-      Lead { set: u32(set), codes: arrays.map(sets[set], field => columns[field].codes.at(record)) }
+      Lead { set: u32(set), codes: codes_of(columns, sets[set], record) }
     })
 
     by_field = Buckets.of([leads[..]], 3, lead => anchor_field(lead, sets, columns))
@@ -26,9 +33,9 @@ test "it finds the records that show a lead, whether or not its anchor is listed
       fields = sets[lead.set]
       shown =
         found.filter(sighting => sighting.set == lead.set).map(sighting => Int(sighting.record))
-      expect shown == List.filled_by(columns[0].size(), other => other).filter(other => {
-        arrays.map(fields, field => columns[field].codes.at(other)) == lead.codes
-      })
+      expect shown == List
+        .filled_by(columns[0].size(), other => other)
+        .filter(other => { codes_of(columns, fields, other) == lead.codes })
     }
 
     var chosen = Losers(3)

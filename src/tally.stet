@@ -1,5 +1,4 @@
 // Keeps a pair's counts from round to round, and says which combinations have become rare.
-import hint
 import ./codes { Code }
 import ./counters { Counters, Lanes, lane_count }
 import ./key_table { KeyTable }
@@ -96,7 +95,6 @@ simd fn remove_lanes(
   min_count: Int,
   edit fallen: List<Int>,
 ) {
-  hint.no_inline()
   (records, rows) = (showing.records[..], showing.rows[..showing.records.size])
   counts.remove_lanes(rows, lost, min_count, edit fallen, at => lanes[records[at]])
 }
