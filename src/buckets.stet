@@ -2,8 +2,6 @@
 
 pub type Buckets<T> { pub readonly items: List<T>, starts: List<Int> }
 
-pub fn Buckets.empty<T>() -> Buckets<T> { Buckets { items: [], starts: [] } }
-
 // Takes the items of all the parts. Those in a bucket keep their order.
 pub inline fn Buckets.of<T: Plain>(
   parts: [[T]],

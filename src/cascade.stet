@@ -9,11 +9,14 @@ import ./column { Column }
 import ./losers { Losers, range_blocks, range_size }
 import ./marks { block_size }
 import ./pair_table { Sheet }
-import ./plan { Plan }
+import ./plan { PairPlan, Plan }
 import ./ranking { FieldSet, Rare }
 import ./rarity { Policy }
 import ./search { Index, Lead, Sighting }
 import ./tally { Tally }
+
+// Leads are gathered in at most this many parts, since each part has a bucket for every field.
+const max_parts = 256
 
 // Runs rounds until nothing is rare, and returns true. It stops and returns false before a round
 // whose searches would cost more than `max_cost`, as `search.cost` measures it.
@@ -22,9 +25,8 @@ pub fn follow(edit columns: [Column], policy: Policy, max_cost: Int) -> Bool {
   layout = Plan(columns.map(answers => answers.codes.limit), policy.max_size, columns[0].size())
   min_count = policy.min_count
   var tallies = count_all(columns, layout), index = Index(columns.size)
-  var leads = parallel.filled_by(tallies.size, at => {
-    Leads(tallies[at].rare(layout.pairs[at], min_count), layout.sets, columns)
-  })
+  var leads =
+    gather_leads(edit tallies, layout, columns, (pair, edit counts) => counts.rare(pair, min_count))
 
   loop {
     leads.push(Leads(rare_answers(columns, min_count), layout.sets, columns))
@@ -41,7 +43,7 @@ pub fn follow(edit columns: [Column], policy: Policy, max_cost: Int) -> Bool {
 }
 
 // Rare combinations, in buckets by their anchor's field, and what it would cost to follow them.
-type Leads { by_anchor: Buckets<Lead> = Buckets.empty(), cost: Int = 0 }
+type Leads { by_anchor: Buckets<Lead>, cost: Int }
 
 fn Leads.new(leads: [Lead], sets: [FieldSet], columns: [Column]) -> Leads {
   Leads {
@@ -139,10 +141,29 @@ fn subtract(
   min_count: Int,
 ) -> List<Leads> {
   losses = parallel.filled_by(before.size, turn => Sheet(before.map(turns => turns[turn]), layout))
-  var leads = List.filled(tallies.size, Leads {})
-  parallel.each_index(tallies.size, at => {
-    leads[at] = Leads(tallies[at].remove(layout.pairs[at], losses, min_count), layout.sets, columns)
-  })
+  gather_leads(
+    edit tallies,
+    layout,
+    columns,
+    (pair, edit counts) => counts.remove(pair, losses, min_count),
+  )
+}
 
-  leads
+// Asks each pair's tally for its leads, on all cores.
+inline fn gather_leads(
+  edit tallies: [Tally],
+  layout: Plan,
+  columns: [Column],
+  leads_of: pure fn(PairPlan, edit Tally) -> List<Lead>,
+) -> List<Leads> {
+  part_count = min(tallies.size, max_parts)
+  bounds = List.filled_by(part_count + 1, part => part * tallies.size / max(part_count, 1))
+  parallel.map_parts(edit tallies, bounds, (part, edit some_tallies) => {
+    var leads = List<Lead>()
+    for at, edit one in some_tallies {
+      leads.append(leads_of(layout.pairs[bounds[part] + at], edit one))
+    }
+
+    Leads(leads, layout.sets, columns)
+  })
 }

@@ -91,8 +91,8 @@ fn each_row(padded: [u8], format: Format, visit: fn([Text])) {
 fn plain_cell_starts(padded: [u8], format: Format) -> List<u32>? {
   text = padded[..padded.size - padding]
 
-  // With one field, an empty line would pass for a record.
-  if format.width == 1 or not text.ends_with("\n") or text.size > u32.max_value() { return none }
+  // With one field, an empty line would pass for a record. Positions have to fit in 32 bits.
+  if format.width == 1 or not text.ends_with("\n") or padded.size > u32.max_value() { return none }
 
   found = take_stock(padded)
   is_crlf = format.line_ending is :crlf
