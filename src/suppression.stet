@@ -20,20 +20,18 @@ pub fn suppress(edit columns: [Column], policy: Policy) {
   tested claim is_blanked_copy(columns, old columns)
 
   max_cost = count_cost * columns[0].size() * set_count(columns.size, policy.max_size)
+  var is_finished = false
   loop {
     answers = columns.sum(field => field.answer_count())
     blanked = rarity.blank_rare(edit columns, policy)
     if blanked == 0 { return }
+    if is_finished { panic("a rare combination was left after the last round") }
+    is_finished =
+      blanked <= answers / recount_ratio and cascade.follow(edit columns, policy, max_cost)
 
-    if blanked <= answers / recount_ratio and cascade.follow(edit columns, policy, max_cost) {
-      break
-    }
-  }
-
-  // A slip in the running counts would publish someone's answers, so count everyone once more.
-  columns.parallel_each((_, edit field) => field.recount())
-  if rarity.blank_rare(edit columns, policy) > 0 {
-    panic("a rare combination was left after the last round")
+    // A slip in the running counts would publish someone's answers. So the only way out of this
+    // loop is a round that counts everyone afresh and finds nothing.
+    columns.parallel_each((_, edit field) => field.recount())
   }
 }
 
