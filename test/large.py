@@ -54,6 +54,52 @@ def check_skewed_survey(record_count, category_counts):
         assert filecmp.cmp("copy.csv", other, shallow=False), f"{other} differs"
 
 
+# The plain version of the rounds. It takes and returns a list of answers for each field.
+def suppressed(columns):
+    columns = [list(column) for column in columns]
+    fields = range(len(columns))
+    sets = [chosen for size in (1, 2, 3) for chosen in itertools.combinations(fields, size)]
+    while True:
+        rare = collections.defaultdict(list)
+        for chosen in sets:
+            shown = list(zip(*(columns[field] for field in chosen)))
+            counts = collections.Counter(shown)
+            for record, answers in enumerate(shown):
+                if counts[answers] < MIN_COUNT and "" not in answers:
+                    rare[record].append(chosen)
+
+        if not rare:
+            return columns
+
+        for record, left in rare.items():
+            while left:
+                loser = max(fields, key=lambda field: (sum(field in each for each in left), field))
+                columns[loser][record] = ""
+                left = [each for each in left if loser not in each]
+
+
+# The survey is large enough for several pieces, ranges of records and listed answers. Its forms are
+# read as plain pieces, by the csv library, and whole, since it can't be cut at any line.
+def check_exact_copies(record_count=40_000, category_counts=(3, 400, 6, 70, 25)):
+    rng = random.Random(2)
+    fields = [f"q{field}" for field in range(len(category_counts))]
+
+    def draw(count):
+        return "" if rng.random() < 0.1 else str(int(count * rng.random() ** 4))
+
+    original = [[draw(count) for _ in range(record_count)] for count in category_counts]
+    expected = suppressed(original)
+    forms = {"{}": "\n", "réponse numéro {}": "\r\n", "a,{}": "\n", "a\n{}": "\n"}
+    for form, ending in forms.items():
+        for name, columns in (("survey.csv", original), ("expected.csv", expected)):
+            rows = ([answer and form.format(answer) for answer in row] for row in zip(*columns))
+            with open(name, "w", newline="", encoding="utf-8") as file:
+                csv.writer(file, lineterminator=ending).writerows([fields, *rows])
+
+        run("survey.csv", fields, MIN_COUNT, "copy.csv")
+        assert filecmp.cmp("copy.csv", "expected.csv", shallow=False), f"{form!r} differs"
+
+
 # Three fields with this many answers each have more than 2^64 possible triples.
 def check_many_categories(count=2_700_000):
     with open("many.csv", "w") as survey, open("expected.csv", "w") as expected:
@@ -67,4 +113,5 @@ def check_many_categories(count=2_700_000):
 
 
 check_skewed_survey(200_000, [2, 13, 90, 5, 8, 300, 40, 6])
+check_exact_copies()
 check_many_categories()
