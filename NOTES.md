@@ -29,8 +29,10 @@
 - The copy keeps the survey's byte-order mark, and ends every row as the survey's first line ends. It
   quotes a cell only where CSV needs that. An empty line isn't a record, and is left out.
 - A survey is refused if its header repeats a name, or a row has the wrong number of cells.
+- The survey is read twice. If the bytes that were checked have changed by the second time, the run
+  fails and writes no copy. Rows that were appended meanwhile are left out.
 - A survey may have up to 500 million records, which keeps the tables' slots within 32 bits.
 - A repeated option, a field that's chosen twice, or an `--out` that is the survey is refused.
-  `--out` can't be a pipe.
+  `--out` can't be a pipe, but it can be /dev/null, to get just the report.
 - A name that has a comma is quoted in `--fields` as it is in CSV.
 - The report's share is rounded to the nearest tenth of a percent, but a loss never shows as 0.0%.

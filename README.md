@@ -28,41 +28,55 @@ different answers, and `lost` counts the categories that no longer appear at all
 | `-o`, `--out` | Where to write the copy, which is replaced whole or not at all |
 
 The survey is UTF-8 CSV with a header row, and an empty cell is a blank. The exit code is 1 for a
-survey that can't be read or lacks a chosen field, 2 for bad options, and 3 if the copy or the report
-can't be written.
+survey that can't be read, changes during the run or lacks a chosen field, 2 for bad options, and 3
+if the copy or the report can't be written.
 
 ## How it works
 Each answer gets a small code, and a combination's codes are packed into one integer key. Flat
-tables count single answers, then pairs, then triples, and skip any that has a rare part. In each
-record, the field that's in the most rare combinations is blanked, and then the next, until none is
-left. That can make other records' combinations rare, so the ones that lost a record are counted
-again, round after round. A field with many small categories can lose most of them this way, so
+tables count the keys, in about a byte each. They skip the extensions of a rare answer, and of a rare
+pair in fields with many answers. In each record, the field that's in the most rare combinations is
+blanked, and then the next, until none is left. That can make other records' combinations rare, so
+it goes on, round after round. A field with many small categories can lose most of them this way, so
 group those first.
 
-It uses all cores, and holds the survey in memory. These times are for skewed synthetic answers,
-with `--min-count 5` on four cores:
+| Job | Modules in src/ |
+|-|-|
+| Read the CSV in pieces, and again for the copy | survey, piece, dictionary, column, codes |
+| Count every combination | plan, pair_table, cube, key_table, counters |
+| Run a round that judges every record | rarity |
+| Run the later rounds, by subtracting each blank and looking up what has become rare | cascade, tally, search |
+| Choose what a record loses | ranking, which is tested against choice |
+
+It uses all cores. It keeps only the chosen fields' codes in memory, unless the survey is a pipe or
+has line breaks inside its cells. These times are for skewed synthetic answers, with `--min-count 5`
+on four cores:
 
 | Records | Chosen fields | Combinations of fields | Time | Memory |
 |-:|-:|-:|-:|-:|
-| 1,000,000 | 10 | 175 | 1.7 s | 210 MB |
-| 10,000,000 | 8 | 92 | 8 s | 1.1 GB |
-| 1,000,000 | 20 | 1,350 | 18 s | 450 MB |
-| 100,000 | 50 | 20,875 | 15 s | 430 MB |
+| 1,000,000 | 8 | 92 | 0.1 to 0.4 s | 50 to 100 MB |
+| 1,000,000 | 18 | 987 | 1.1 s | 170 MB |
+| 10,000,000 | 8 | 92 | 1.1 s | 350 MB |
+| 100,000 | 50 | 20,875 | 1.2 s | 85 MB |
+
+The first two rows are for this census-like survey of 90 MB:
+
+    python3 slow/census.py 1000000 tmp/census.csv
+    time PROGRAM=tmp/rarecheck sh slow/load.sh tmp/census.csv tmp/public.csv
 
 ## What's proved, checked and tested
 **Proved:**
-- The blanking rounds leave each answer's code unchanged or blank, and in its place. Turning CSV into
-  codes and writing the copy are only tested.
-- Given a record's rare combinations, the fields that are chosen for blanking break every one of
-  them, and no field is in more of them than the first that's chosen. Finding those combinations is
-  only tested.
-- Two different pairs of codes that are within their field's range never pack into the same key. A
-  triple packs its first pair's slot with a third code, and that slots are unique is only tested.
+- Given a record's rare combinations, the plain way of choosing fields to blank breaks every one of
+  them, and no field is in more of them than the first that's chosen. The command runs a faster way,
+  and that the two agree is only tested.
+- Two different pairs of codes that are within their field's range never pack into the same key. The
+  vector code that computes those keys, and the keys of more than two codes, are only tested.
 
-**Checked on every run:** before it writes the copy, it counts all the records again, and stops if
-any combination is rare. That uses the same counting code as the rounds.
+**Checked on every run:** before it writes the copy, it counts all the records afresh, and goes on
+only if no combination is rare. That uses the same counting code as the rounds. Each piece of the
+survey is copied only if its checksum is the same as when its answers were read.
 
-**Only tested:** the counting, that nothing more is blanked than the rule calls for, and the report.
-They're compared with a slow, plain version on generated surveys, and a script audits the copy of
-200,000 records with separate code. Simulated crashes and disk failures test that the copy is never
-left half-written.
+**Only tested:** that the rounds leave each answer unchanged or blank, the counting, that nothing
+more is blanked than the rule calls for, reading and writing CSV, and the report. They're compared
+with slow, plain versions on generated surveys. A script compares the copy of 40,000 records with
+one that separate code makes, and audits the copy of 200,000. Simulated crashes and disk failures
+test that the copy is never left half-written.

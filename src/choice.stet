@@ -1,4 +1,5 @@
 // Chooses which of one record's answers to blank. A combination is given as a list of its fields.
+// This is the plain version, which `ranking` is tested against.
 
 // Returns the fields to blank, in order, so that the record shows none of these combinations.
 pub fn fields_to_blank(take rare: List<[Size]>, field_count: Size) -> List<Size> {
