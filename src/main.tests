@@ -3,6 +3,7 @@ import server/scenarios {
   CommandResult, check_all_or_nothing, check_concurrent, read_file, run_command, start_command,
   write_file,
 }
+import sim
 import ./model { Sample }
 
 const people = """
@@ -131,4 +132,51 @@ test "whatever fails, the copy is the old one or the new one" with scenarios {
 
 test "two runs that write the same copy don't mix their output" with scenarios {
   with_tool(() => check_concurrent("in -f age,city -k 2 -o out", "in -f id -k 2 -o out"))
+}
+
+// Four records make a piece. They all have the same age, except for the odd one.
+fn long_survey(piece_count: Size, odd_record: Int) -> Text {
+  note = "x".repeat(survey.default_piece_size / 4)
+  ages = List.filled_by(4 * piece_count, record => if record == odd_record { 90 } else { 30 })
+  "age,note\n" + ages.map(age => "{age},{note}\n").join("")
+}
+
+// Another program makes one record unique, before each of the command's file operations in turn. In
+// the longest survey, a batch of the copy has been written by the time that the change is found.
+test "a survey that changes between its readings fails, and leaves an earlier copy" with scenarios {
+  set_time_limit(120s)
+  longest = 2 * write_batch_size + 1
+  (piece_count, odd_record, step): (Size, Int, Size) =
+    each((3, 0, 1), (3, 6, 1), (3, 11, 1), (longest, 4 * longest - 1, longest))
+  (original, changed) = (long_survey(piece_count, -1), long_survey(piece_count, odd_record))
+  message = "rarecheck: the survey changed while it was being checked\n"
+  with_tool(() => {
+    var refusals = 0
+    for operation in step..100 * step by step {
+      write_file("long", original)
+      write_file("out", "an earlier copy")
+      (outcome, change) = sim.pause_at_file_operation(
+        operation,
+        1m,
+        () => run_command("long -f age -k 2 -o out"),
+        _ => write_file("long", changed),
+      )
+
+      if change is none {
+        expect refusals > 0 and outcome.exit_code == 0 and read_file("out") == original
+        return
+      }
+
+      if outcome.exit_code == 0 {
+        // The change came before the first reading had ended, or after the second.
+        expect read_file("out") == original or read_file("out") == changed.replace("90,", ",")
+      } else {
+        refusals += 1
+        expect outcome == CommandResult { exit_code: 1, stderr: message }
+        expect read_file("out") == "an earlier copy"
+      }
+    }
+
+    panic("the command has more file operations than were tried")
+  })
 }
