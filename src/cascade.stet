@@ -5,7 +5,7 @@
 import parallel
 import ./buckets { Buckets }
 import ./codes { Codes }
-import ./column { Column }
+import ./column { Column, is_blanked_copy }
 import ./losers { Losers, range_blocks, range_size }
 import ./marks { block_size }
 import ./pair_table { Sheet }
@@ -21,6 +21,8 @@ const max_parts = 256
 // Runs rounds until nothing is rare, and returns true. It stops and returns false before a round
 // whose searches would cost more than `max_cost`, as `search.cost` measures it.
 pub fn follow(edit columns: [Column], policy: Policy, max_cost: Int) -> Bool {
+  claim is_blanked_copy(columns, old columns)
+
   columns.parallel_each((_, edit answers) => answers.keep_from(1))
   layout = Plan(columns.map(answers => answers.codes.limit), policy.max_size, columns[0].size())
   min_count = policy.min_count
@@ -29,6 +31,8 @@ pub fn follow(edit columns: [Column], policy: Policy, max_cost: Int) -> Bool {
     gather_leads(edit tallies, layout, columns, (pair, edit counts) => counts.rare(pair, min_count))
 
   loop {
+    invariant is_blanked_copy(columns, old columns)
+
     leads.push(Leads(rare_answers(columns, min_count), layout.sets, columns))
     cost = leads.sum(part => part.cost)
     if cost == 0 or cost > max_cost { return cost == 0 }
@@ -122,6 +126,8 @@ fn rare_in(sightings: [Sighting], sets: [FieldSet], edit places: [u32]) -> List<
 // Blanks one field after another, so that a combination that loses two is subtracted only once.
 // For each field, it returns what each field's losers showed in it just before their turn.
 fn blank_in_turn(edit columns: [Column], take chosen: Losers) -> List<List<Codes>> {
+  claim is_blanked_copy(columns, old columns)
+
   var before = List.filled(columns.size, List<Codes>())
   parallel.each_index(columns.size, field => {
     for turn, records in chosen.by_field {

@@ -37,7 +37,7 @@ test "every way of reading gives what a plain list does" {
 
 test "codes can be blanked and renumbered" {
   var codes = Codes.of([300, 1, 299], 301)
-  codes.blank_out([2])
+  codes.blank_out(2)
   expect codes.list() == [300, 1, 0]
 
   var narrow = Codes.all_blank(4, 4)

@@ -13,8 +13,26 @@ pub type Column {
   pub readonly answered: List<Marks>,
   labels: List<Code>,
 }
+  claim @counts.size == @codes.limit and @labels.size == @codes.limit
+  claim every code, count in @counts { count == @codes.count_of(code) }
+  claim @answered.size == @codes.size().ceil_div(block_size)
+  claim every record: Int {
+    marks.includes(@answered, record) == (@codes.code(record) != blank)
+  }
+
+  // No two codes stand for the same answer.
+  claim @labels[blank] == blank and are_rising(@labels)
+
+spec fn are_rising(labels: [Code]) -> Bool {
+  every later in 0..labels.size {
+    every earlier in 0..later { labels[earlier] < labels[later] }
+  }
+}
 
 pub fn Column.new(take field: Codes) -> Column {
+  claim result.size() == (old field).size()
+  claim every record: Int { result.shows(record) == (old field).code(record) }
+
   labels = List.filled_by(field.limit, code => Code(code))
   Column { counts: field.counts(), answered: field.answered(), labels, codes: field }
 }
@@ -27,44 +45,96 @@ pub inline fn Column.is_answered(self, record: Size) -> Bool {
   marks.has(@answered[record / block_size], record % block_size)
 }
 
-// Returns the code that the record's answer had when the column was made, or else blank.
-pub fn Column.answer(self, record: Int) -> Code { @labels[@codes.at(record)] }
+// The code that the record's answer had when the column was made, or else blank.
+pub spec fn Column.shows(self, record: Int) -> Int { @labels.get(@codes.code(record)) else blank }
 
-// None of the records may be blank already.
+pub fn Column.answer(self, record: Int) -> Code {
+  claim result == @shows(record)
+
+  @labels[@codes.at(record)]
+}
+
+// Every record is still in its place, and its answer is unchanged or blank.
+pub spec fn Column.is_blanked_copy_of(self, original: Column) -> Bool {
+  @size() == original.size() and every record in 0..@size() {
+    @shows(record) == original.shows(record) or @shows(record) == blank
+  }
+}
+
+// The same, of each field.
+pub spec fn is_blanked_copy(published: [Column], original: [Column]) -> Bool {
+  published.size == original.size
+    and every field in 0..original.size { published[field].is_blanked_copy_of(original[field]) }
+}
+
 pub fn Column.blank_out(edit self, records: [u32]) {
-  for record in records {
-    @counts[@codes.at(record)] -= 1
-    marks.remove(edit @answered[record / block_size], record % block_size)
+  claim @is_blanked_copy_of(old self)
+  claim every record in 0..@size() {
+    @shows(record)
+      == if records.any(lost => lost == record) { blank } else { (old self).shows(record) }
   }
 
-  @counts[blank] += u32(records.size)
-  @codes.blank_out(records)
+  for done, record in records {
+    invariant @size() == old @size() and @labels == old @labels
+    invariant every other in 0..@size() {
+      @codes.code(other)
+        == if records[..done].any(lost => lost == other) { blank } else { (old @codes).code(other) }
+    }
+
+    @blank_one(record)
+  }
+}
+
+inline fn Column.blank_one(edit self, record: Size) {
+  claim @size() == old @size() and @labels == old @labels
+  claim every other in 0..@size() {
+    @codes.code(other) == if other == record { blank } else { (old @codes).code(other) }
+  }
+
+  @counts[@codes.at(record)] -= 1
+  @counts[blank] += 1
+  marks.remove(edit @answered[record / block_size], record % block_size)
+  @codes.blank_out(record)
 }
 
 // Blanks the answers that fewer records show than the floor. The rest are numbered with no gaps,
 // which keeps the tables small.
 pub fn Column.keep_from(edit self, floor: Int) {
+  claim @is_blanked_copy_of(old self)
+  claim every record in 0..@size() {
+    @shows(record)
+      == if (old @codes).count_of((old @codes).code(record)) < floor {
+        blank
+      } else {
+        (old self).shows(record)
+      }
+  }
+
   if @counts[1..].all(count => count >= floor) { return }
 
-  var new_codes = List.filled(@counts.size, blank)
-  var labels: List<Code> = [blank], counts: List<u32> = [@counts[blank]]
+  var new_codes = List.filled(@counts.size, blank), labels: List<Code> = [blank]
   for code in 1..@counts.size {
-    if @counts[code] < floor {
-      counts[blank] += @counts[code]
-    } else {
+    invariant new_codes.size == @counts.size and 0 < labels.size <= code
+    invariant labels[blank] == blank and are_rising(labels)
+    invariant every label in labels { label <= @labels[code - 1] }
+    invariant every each, new_code in new_codes {
+      new_code < labels.size
+        and labels[new_code]
+          == if each < code and @counts[each] >= floor { @labels[each] } else { blank }
+    }
+
+    if @counts[code] >= floor {
       new_codes[code] = Code(labels.size)
       labels.push(@labels[code])
-      counts.push(@counts[code])
     }
   }
 
   var renumbered = Codes.all_blank(@size(), u32(labels.size))
   renumbered.store_renumbered(0, @codes, new_codes)
-  self = Column { answered: renumbered.answered(), codes: renumbered, counts, labels }
-}
-
-// Counts the answers afresh, without trusting the running totals.
-pub fn Column.recount(edit self) {
-  @counts = @codes.counts()
-  @answered = @codes.answered()
+  self = Column {
+    answered: renumbered.answered(),
+    counts: renumbered.counts(),
+    codes: renumbered,
+    labels,
+  }
 }

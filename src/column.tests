@@ -11,7 +11,10 @@ test "answers keep their labels when rare ones are dropped and the rest are renu
   expect column.answer_count() == 5 and column.category_count() == 2
 
   column.blank_out([3, 6, 7])
-  var recounted = copy column
-  recounted.recount()
-  expect column == recounted and column.category_count() == 1
+  expect column.counts == column.codes.counts() and column.answered == column.codes.answered()
+  expect column.category_count() == 1
+
+  before = copy column
+  column.blank_out([0, 3, 3])
+  expect column == before
 }

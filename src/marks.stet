@@ -8,29 +8,89 @@ pub const block_size = 64 * block_words
 pub type Marks = [u64; block_words]
 pub const nobody: Marks = [0; block_words]
 
-pub inline fn combine(a: Marks, b: Marks, operation: fn(u64, u64) -> u64) -> Marks {
+// `offset` is a record's place in its block.
+pub spec fn is_marked(records: Marks, offset: Int) -> Bool {
+  0 <= offset < block_size and has_bit(records[offset / 64], offset % 64)
+}
+
+// The same, given the marks of all the blocks.
+pub spec fn includes(blocks: [Marks], record: Int) -> Bool {
+  0 <= record < block_size * blocks.size
+    and is_marked(blocks[record / block_size], record % block_size)
+}
+
+pub proof fn nobody_is_marked(offset: Int) {
+  about is_marked(nobody, offset)
+  claim not is_marked(nobody, offset)
+}
+
+inline fn combine(a: Marks, b: Marks, operation: fn(u64, u64) -> u64) -> Marks {
   var combined = nobody
   for k in 0..block_words { combined[k] = operation(a[k], b[k]) }
   combined
 }
 
-pub inline fn both(a: Marks, b: Marks) -> Marks { combine(a, b, (x, y) => x & y) }
-pub inline fn either(a: Marks, b: Marks) -> Marks { combine(a, b, (x, y) => x | y) }
-pub inline fn only_one(a: Marks, b: Marks) -> Marks { combine(a, b, (x, y) => x ^ y) }
-pub inline fn without(a: Marks, b: Marks) -> Marks { combine(a, b, (x, y) => x & ~y) }
-
-// Marks those of the block's items that pass the test. The last block may be short.
-pub inline fn of_items<T: Plain>(items: [T], is_marked: fn(T) -> Bool) -> Marks {
-  require items.size <= block_size
-
-  var records = nobody
-  for at in 0..items.size / 64 {
-    word = items[64 * at..][..64]
-    records[at] = masks.bitmask_x64(k => is_marked(word[k]))
+pub inline fn both(a: Marks, b: Marks) -> Marks {
+  claim every at: Int {
+    is_marked(result, at) == (is_marked(a, at) and is_marked(b, at))
   }
 
-  for offset in items.size / 64 * 64..items.size {
-    if is_marked(items[offset]) { add(edit records, offset) }
+  combine(a, b, (x, y) => x & y)
+}
+
+pub inline fn either(a: Marks, b: Marks) -> Marks {
+  claim every at: Int {
+    is_marked(result, at) == (is_marked(a, at) or is_marked(b, at))
+  }
+
+  combine(a, b, (x, y) => x | y)
+}
+
+pub inline fn only_one(a: Marks, b: Marks) -> Marks {
+  claim every at: Int {
+    is_marked(result, at) == (is_marked(a, at) != is_marked(b, at))
+  }
+
+  combine(a, b, (x, y) => x ^ y)
+}
+
+pub inline fn without(a: Marks, b: Marks) -> Marks {
+  claim every at: Int {
+    is_marked(result, at) == (is_marked(a, at) and not is_marked(b, at))
+  }
+
+  combine(a, b, (x, y) => x & ~y)
+}
+
+pub inline fn all_but(records: Marks) -> Marks {
+  claim every at in 0..block_size { is_marked(result, at) != is_marked(records, at) }
+
+  combine(records, records, (word, _) => ~word)
+}
+
+// Marks those of the block's bytes that aren't zero. The last block may be short.
+pub inline fn of_nonzero(bytes: [u8]) -> Marks {
+  require bytes.size <= block_size
+  claim every at in 0..block_size {
+    is_marked(result, at) == (at < bytes.size and bytes[at] != 0)
+  }
+
+  var records = nobody
+  for done in 0..bytes.size / 64 {
+    invariant every at in 0..block_size {
+      is_marked(records, at) == (at < 64 * done and bytes[at] != 0)
+    }
+
+    word = bytes[64 * done..][..64]
+    records[done] = masks.bitmask_x64(k => word[k] != 0)
+  }
+
+  for offset in bytes.size / 64 * 64..bytes.size {
+    invariant every at in 0..block_size {
+      is_marked(records, at) == (at < offset and bytes[at] != 0)
+    }
+
+    if bytes[offset] != 0 { add(edit records, offset) }
   }
 
   records
@@ -53,21 +113,34 @@ pub inline fn nonzero_words(word_at: fn(masks.Lane64) -> u64) -> u64 {
 }
 
 pub inline fn has_any(records: Marks) -> Bool {
+  claim if not result {
+    every at: Int { not is_marked(records, at) }
+  }
+
   var any_word: u64 = 0
   for k in 0..block_words { any_word |= records[k] }
   any_word != 0
 }
 
-// `offset` is a record's place in its block.
 pub inline fn has(records: Marks, offset: Size) -> Bool {
+  claim result == is_marked(records, offset)
+
   (records[offset / 64] >> (offset % 64)) & 1 == 1
 }
 
 pub inline fn add(edit records: Marks, offset: Size) {
+  claim every at: Int {
+    is_marked(records, at) == (is_marked(old records, at) or at == offset)
+  }
+
   records[offset / 64] |= u64(1) << (offset % 64)
 }
 
 pub inline fn remove(edit records: Marks, offset: Size) {
+  claim every at: Int {
+    is_marked(records, at) == (is_marked(old records, at) and at != offset)
+  }
+
   records[offset / 64] &= ~(u64(1) << (offset % 64))
 }
 

@@ -84,7 +84,7 @@ inline fn find_leaders(
       best[digit] = either(both(best[digit], behind), without(involvement[digit], behind))
     }
 
-    leads = marks.combine(behind, behind, (word, _) => ~word)
+    leads = marks.all_but(behind)
   }
 }
 

@@ -5,7 +5,7 @@
 // Whether one is skipped depends on the answers alone, so the counts that are made are exact.
 import parallel
 import ./codes { Code, Codes }
-import ./column { Column }
+import ./column { Column, is_blanked_copy }
 import ./counters { Lanes, lane_count }
 import ./key_table { KeyTable, Slots }
 import ./losers { Losers, range_blocks, range_size }
@@ -26,6 +26,8 @@ const max_rare = 8192
 
 // Runs one round of blanking, and returns the number of answers that it blanked.
 pub fn blank_rare(edit columns: [Column], policy: Policy) -> Int {
+  claim is_blanked_copy(columns, old columns)
+
   shown = drop_rare_answers(edit columns, policy)
   chosen = choose_losers(Findings(columns, shown, policy))
   columns.parallel_each((field, edit answers) => {
@@ -38,6 +40,8 @@ pub fn blank_rare(edit columns: [Column], policy: Policy) -> Int {
 
 // Returns the records that were answered in each field before.
 fn drop_rare_answers(edit columns: [Column], policy: Policy) -> List<List<Marks>> {
+  claim is_blanked_copy(columns, old columns)
+
   shown = columns.map(answers => copy answers.answered)
   columns.parallel_each((_, edit answers) => answers.keep_from(policy.min_count))
   shown

@@ -5,7 +5,7 @@
 // result doesn't depend on the order of the records, or on the number of cores.
 import ./cascade
 import ./codes { blank }
-import ./column { Column }
+import ./column { Column, is_blanked_copy }
 import ./rarity { Policy }
 
 // Counting and judging one record in one set of fields takes as long as searching this many.
@@ -17,21 +17,22 @@ const recount_ratio = 12
 
 // The columns are the chosen fields of the same records.
 pub fn suppress(edit columns: [Column], policy: Policy) {
-  tested claim is_blanked_copy(columns, old columns)
+  claim is_blanked_copy(columns, old columns)
 
   max_cost = count_cost * columns[0].size() * set_count(columns.size, policy.max_size)
   var is_finished = false
   loop {
+    invariant is_blanked_copy(columns, old columns)
+
     answers = columns.sum(field => field.answer_count())
     blanked = rarity.blank_rare(edit columns, policy)
+
+    // A slip in the running counts would publish someone's answers. So the only way out of this
+    // loop is a round that counts everyone afresh and finds nothing.
     if blanked == 0 { return }
     if is_finished { panic("a rare combination was left after the last round") }
     is_finished =
       blanked <= answers / recount_ratio and cascade.follow(edit columns, policy, max_cost)
-
-    // A slip in the running counts would publish someone's answers. So the only way out of this
-    // loop is a round that counts everyone afresh and finds nothing.
-    columns.parallel_each((_, edit field) => field.recount())
   }
 }
 
@@ -47,14 +48,3 @@ fn set_count(field_count: Size, max_size: Int) -> Int {
 }
 
 expect set_count(18, 3) == 987 and set_count(2, 3) == 3 and set_count(5, 1) == 5
-
-// Every record is still in its place, and each of its answers is unchanged or blank.
-spec fn is_blanked_copy(published: [Column], original: [Column]) -> Bool {
-  published.size == original.size and every field in 0..original.size {
-    published[field].size() == original[field].size()
-      and every record in 0..original[field].size() {
-        published[field].answer(record) == original[field].answer(record)
-          or published[field].answer(record) == blank
-      }
-  }
-}
