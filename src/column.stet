@@ -38,8 +38,61 @@ pub fn Column.new(take field: Codes) -> Column {
 }
 
 pub fn Column.size(self) -> Size { @codes.size() }
-pub fn Column.answer_count(self) -> Int { @size() - @counts[blank] }
-pub fn Column.category_count(self) -> Int { @counts[1..].count(count => count > 0) }
+
+pub fn Column.answer_count(self) -> Int {
+  claim result == range_list(0, @size()).count(record => @shows(record) != blank)
+
+  @size() - @counts[blank]
+}
+
+pub fn Column.category_count(self) -> Int {
+  claim result == @categories_below(1 << 32)
+
+  proof categories_are_counted(self, @counts.size)
+  @counts[1..].count(count => count > 0)
+}
+
+// Some record shows this answer.
+pub spec fn Column.has_category(self, label: Int) -> Bool {
+  any record in 0..@size() { @shows(record) == label }
+}
+
+pub spec fn Column.categories_below(self, end: Int) -> Int {
+  range_list(1, end).count(label => @has_category(label))
+}
+
+// Each code that's in use stands for one category, and no category lies between two codes' labels.
+proof fn categories_are_counted(answers: Column, end: Int) {
+  require 0 < end <= answers.counts.size
+  decreases end
+  claim every bound: Int {
+    if answers.labels[end - 1] < bound
+        and (end == answers.labels.size or bound <= answers.labels[end]) {
+      answers.categories_below(bound) == answers.counts[1..end].count(count => count > 0)
+    }
+  }
+
+  if end > 1 { categories_are_counted(answers, end - 1) }
+  label = answers.labels[end - 1]
+  next = if end == answers.labels.size { 1 << 32 } else { Int(answers.labels[end]) }
+  count_range(range_list(0, answers.size()), record => answers.codes.code(record) == end - 1)
+  prove answers.has_category(label) == (answers.counts[end - 1] > 0)
+  prove answers.categories_below(label + 1) == answers.counts[1..end].count(count => count > 0)
+  prove every other: Int {
+    if label < other and (end == answers.labels.size or other < next) {
+      not answers.has_category(other)
+    }
+  }
+
+  prove every bound: Int {
+    if label < bound and (end == answers.labels.size or bound <= next) {
+      answers.categories_below(bound) == answers.categories_below(label + 1)
+    }
+  } by {
+    range_list_join(1, label + 1, bound)
+    count_range(range_list(label + 1, bound), other => answers.has_category(other))
+  }
+}
 
 pub inline fn Column.is_answered(self, record: Size) -> Bool {
   marks.has(@answered[record / block_size], record % block_size)
@@ -58,6 +111,18 @@ pub fn Column.answer(self, record: Int) -> Code {
 pub spec fn Column.is_blanked_copy_of(self, original: Column) -> Bool {
   @size() == original.size() and every record in 0..@size() {
     @shows(record) == original.shows(record) or @shows(record) == blank
+  }
+}
+
+// The record gave an answer, and no longer shows it.
+pub spec fn Column.has_lost(self, original: Column, record: Int) -> Bool {
+  original.shows(record) != blank and @shows(record) == blank
+}
+
+// `answered` marks just the records that show an answer.
+pub proof fn marks_agree(answers: Column) {
+  claim every record: Int {
+    marks.includes(answers.answered, record) == (answers.shows(record) != blank)
   }
 }
 

@@ -12,8 +12,7 @@ import system
 import ./column { Column }
 import ./marks { Marks }
 import ./rarity { CombinationSize, MinCount, Policy }
-import ./report
-import ./suppression
+import ./release { Release }
 import ./survey { Survey }
 
 // The copy is made this many pieces at a time.
@@ -144,19 +143,17 @@ fn write_copy(path: Path, source: Source, original: Survey, blanked: [List<Marks
 fn run(options: Options) {
   names = parse_field_names(options.fields)
   Input { source, original, columns } = take read_survey(options, names)
-  before = columns.map(report.Original.of)
   var published = columns
-  suppression.suppress(edit published, Policy {
+  Release { blanked, report } = Release.prepare(edit published, Policy {
     min_count: options.min_count,
     max_size: options.max_size,
   })
 
-  blanked = List.filled_by(names.size, field => before[field].blanked_in(published[field]))
   write_copy(options.out.path(), source, original, blanked) catch io.Error(e) {
     fail Failure.write_failed("the copy wasn't written: {e}")
   }
 
-  io.write_stdout(report.describe(names, before, published)) catch e {
+  io.write_stdout(report.describe(names)) catch e {
     fail Failure.write_failed("the copy was written, but its report wasn't: {e}")
   }
 }

@@ -71,6 +71,9 @@ test "the copy and the report match the model's" (sample: Sample) with scenarios
       expect words[..3].join(" ") == "{name} {before.size} {before.size - after.size}"
       expect words[4..].join(" ") == "{categories} {categories - Set.of(after).size}"
     }
+
+    changed = List.filled_by(rows.size, at => rows[at] != expected[at]).count(differs => differs)
+    expect outcome.stdout.ends_with("\n{changed} of {rows.size} records lost an answer.\n")
   })
 }
 

@@ -144,7 +144,29 @@ pub inline fn remove(edit records: Marks, offset: Size) {
   records[offset / 64] &= ~(u64(1) << (offset % 64))
 }
 
-pub fn count(records: Marks) -> Int { records.sum(word => word.count_ones()) }
+// Returns how many records are marked, in all the blocks.
+pub fn count(blocks: [Marks]) -> Int {
+  claim result == marked_before(blocks, block_size * blocks.size)
+
+  var total = 0
+  for at in 0..block_words * blocks.size {
+    invariant total == marked_before(blocks, 64 * at)
+
+    word = blocks[at / block_words][at % block_words]
+    prove every k in 0..64 { includes(blocks, 64 * at + k) == has_bit(word, k) }
+    prove every k in 0..=64 {
+      marked_before(blocks, 64 * at + k) == total + count_ones(word, k)
+    }
+
+    total += word.count_ones()
+  }
+
+  total
+}
+
+pub spec fn marked_before(blocks: [Marks], end: Int) -> Int {
+  range_list(0, end).count(record => includes(blocks, record))
+}
 
 pub inline fn each(records: Marks, visit: fn(Size)) {
   for at, word in records { each_bit(word, bit => visit(64 * at + bit)) }
