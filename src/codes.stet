@@ -145,7 +145,7 @@ pub inline fn Codes.gather(self, records: [u32], edit into: [Code]) {
   }
 }
 
-inline fn Codes.store(edit self, start: Size, codes: [Code]) {
+pub inline fn Codes.store(edit self, start: Size, codes: [Code]) {
   proved require every code in codes { code < @limit }
   claim @size() == old @size() and @limit == old @limit
   claim every record in 0..@size() {
