@@ -24,7 +24,7 @@ pub spec fn Codes.code(self, record: Int) -> Int {
 // How many records have this code.
 pub spec fn Codes.count_of(self, code: Int) -> Int { @count_before(@size(), code) }
 
-spec fn Codes.count_before(self, end: Int, code: Int) -> Int {
+pub spec fn Codes.count_before(self, end: Int, code: Int) -> Int {
   range_list(0, end).count(record => @code(record) == code)
 }
 

@@ -35,6 +35,43 @@ pub fn Joint.of(first: Codes, second: Codes, direct_limit: u32, most: u32) -> Jo
   Joint { codes, used: keys.size }
 }
 
+// Says whether each pair that occurs does so at least `min_count` times.
+pub simd fn Joint.is_common(self, min_count: Int) -> Bool {
+  require min_count > 0
+  claim if result { has_no_rare_code(@codes, min_count) }
+
+  // Counts stop at the minimum, so that records with a common pair don't wait for each other.
+  var counts = List.filled(@used, u32(0)), buffer = [blank; block_size]
+  cap = u32(min(min_count, u32.max_value()))
+  counts[blank] = cap
+  for block in 0..@codes.size().ceil_div(block_size) {
+    invariant are_counted(counts, @codes, min(block_size * block, @codes.size()), cap)
+
+    start = block_size * block
+    edit found = buffer[..min(block_size, @codes.size() - start)]
+    @codes.load(start, edit found)
+    for at, code in found {
+      invariant are_counted(counts, @codes, start + at, cap)
+
+      if counts[code] < cap { counts[code] += 1 }
+    }
+  }
+
+  prove every record in 0..@codes.size() { @codes.count_of(@codes.code(record)) > 0 }
+  counts[1..].all(count => count == 0 or count >= min_count)
+}
+
+pub spec fn has_no_rare_code(field: Codes, min_count: Int) -> Bool {
+  every record in 0..field.size() {
+    field.code(record) == blank or field.count_of(field.code(record)) >= min_count
+  }
+}
+
+spec fn are_counted(counts: [u32], field: Codes, end: Int, cap: Int) -> Bool {
+  (every record in 0..end { field.code(record) < counts.size })
+    and every code in 1..counts.size { counts[code] == min(field.count_before(end, code), cap) }
+}
+
 spec fn key_of(first: Codes, second: Codes, record: Int) -> Int {
   opaque
 

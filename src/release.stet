@@ -1,4 +1,5 @@
 // Decides what the copy leaves out, and what the report says of that.
+import ./audit
 import ./column { Column, is_blanked_copy }
 import ./marks { Marks }
 import ./rarity { Policy }
@@ -10,6 +11,9 @@ pub data Release { blanked: List<List<Marks>>, report: Report }
 
 // Takes the survey's chosen fields, and leaves them as they'll be in the copy.
 pub fn Release.prepare(edit columns: [Column], policy: Policy) -> Release {
+  // Rule 1.
+  claim audit.has_nothing_rare(columns, policy)
+
   // Rule 2: answers are only blanked, and the copy leaves out exactly those.
   claim is_blanked_copy(columns, old columns) and result.blanked.size == columns.size
   claim every field, lost in result.blanked {

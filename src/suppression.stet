@@ -3,8 +3,8 @@
 // A blank lowers the counts of the record's other combinations, which can make them rare in other
 // records. So the work goes in rounds. Every record in a round is judged by the same counts, so the
 // result doesn't depend on the order of the records, or on the number of cores.
+import ./audit { has_nothing_rare }
 import ./cascade
-import ./codes { blank }
 import ./column { Column, is_blanked_copy }
 import ./rarity { Policy }
 
@@ -17,22 +17,28 @@ const recount_ratio = 12
 
 // The columns are the chosen fields of the same records.
 pub fn suppress(edit columns: [Column], policy: Policy) {
+  claim has_nothing_rare(columns, policy)
+  claim is_blanked_copy(columns, old columns)
+
+  run_rounds(edit columns, policy)
+
+  // Nothing is proved of the rounds' counts, and a slip in those would publish someone's answers.
+  if not audit.passes(columns, policy) { panic("a rare combination was left after the last round") }
+}
+
+fn run_rounds(edit columns: [Column], policy: Policy) {
   claim is_blanked_copy(columns, old columns)
 
   max_cost = count_cost * columns[0].size() * set_count(columns.size, policy.max_size)
-  var is_finished = false
   loop {
     invariant is_blanked_copy(columns, old columns)
 
     answers = columns.sum(field => field.answer_count())
     blanked = rarity.blank_rare(edit columns, policy)
-
-    // A slip in the running counts would publish someone's answers. So the only way out of this
-    // loop is a round that counts everyone afresh and finds nothing.
     if blanked == 0 { return }
-    if is_finished { panic("a rare combination was left after the last round") }
-    is_finished =
-      blanked <= answers / recount_ratio and cascade.follow(edit columns, policy, max_cost)
+    if blanked <= answers / recount_ratio and cascade.follow(edit columns, policy, max_cost) {
+      return
+    }
   }
 }
 
