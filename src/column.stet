@@ -196,10 +196,59 @@ pub fn Column.keep_from(edit self, floor: Int) {
 
   var renumbered = Codes.all_blank(@size(), u32(labels.size))
   renumbered.store_renumbered(0, @codes, new_codes)
-  self = Column {
-    answered: renumbered.answered(),
-    counts: renumbered.counts(),
-    codes: renumbered,
-    labels,
+  counts = merged_counts(self, new_codes, proof_only(renumbered), labels.size)
+  self = Column { answered: renumbered.answered(), codes: renumbered, counts, labels }
+}
+
+// Works out the counts of the renumbered codes, without going through the records.
+fn merged_counts(
+  field: Column,
+  new_codes: [Code],
+  renumbered: ProofOnly<Codes>,
+  limit: Size,
+) -> List<u32> {
+  proved require new_codes.size == field.counts.size and renumbered.size() == field.size()
+  proved require every record in 0..field.size() {
+    renumbered.code(record) == new_codes[field.codes.code(record)]
   }
+
+  claim result.size == limit
+  claim every code, count in result { count == renumbered.count_of(code) }
+
+  var counts = List.filled(limit, u32(0))
+  for done, more in field.counts {
+    invariant counts.size == limit
+    invariant every code, count in counts {
+      count == moved_count(field.codes, renumbered, field.size(), done, code)
+    }
+
+    proof moved_counts_grow(field.codes, renumbered, field.size(), done, new_codes[done])
+    counts[new_codes[done]] += more
+  }
+
+  prove every code, count in counts { count == renumbered.count_of(code) } by {
+    all_codes_move(field.codes, renumbered, field.size(), code)
+  }
+
+  counts
+}
+
+// How many of the records before `end` had a code below `bound`, and now have this one.
+spec fn moved_count(was: Codes, now: Codes, end: Int, bound: Int, code: Int) -> Int {
+  range_list(0, end).count(record => was.code(record) < bound and now.code(record) == code)
+}
+
+proof fn moved_counts_grow(was: Codes, now: Codes, end: Size, from: Int, to: Int) {
+  require every record in 0..end { was.code(record) != from or now.code(record) == to }
+  claim every code: Int {
+    moved_count(was, now, end, from + 1, code)
+      == moved_count(was, now, end, from, code)
+        + if code == to { was.count_before(end, from) } else { 0 }
+  }
+
+  if end > 0 { moved_counts_grow(was, now, end - 1, from, to) }
+}
+
+proof fn all_codes_move(was: Codes, now: Codes, end: Size, code: Int) {
+  claim moved_count(was, now, end, was.limit, code) == now.count_before(end, code)
 }
