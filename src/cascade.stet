@@ -4,13 +4,14 @@
 // whose count falls below the minimum is then looked up, to find the records that still show it.
 import parallel
 import ./buckets { Buckets }
+import ./choice { FieldSet }
 import ./codes { Codes }
 import ./column { Column, is_blanked_copy }
 import ./losers { Losers, range_blocks, range_size }
 import ./marks { block_size }
 import ./pair_table { Sheet }
 import ./plan { PairPlan, Plan }
-import ./ranking { FieldSet, Rare }
+import ./ranking { Rare }
 import ./rarity { Policy }
 import ./search { Index, Lead, Sighting }
 import ./tally { Tally }

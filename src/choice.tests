@@ -1,4 +1,6 @@
-fn choose(rare: [List<Size>]) -> List<Size> { fields_to_blank(rare.map(fields => fields[..]), 5) }
+import ./model
+
+fn choose(rare: [List<Size>]) -> List<Int> { fields_to_blank(rare.map(model.field_set), 5) }
 
 test "nothing is blanked if nothing is rare" { expect choose([]).is_empty() }
 

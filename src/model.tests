@@ -1,6 +1,7 @@
 // A slow and obvious version of the spec for the tests to compare with, and surveys to try it on.
 // It works on rows of text, in which "" is a blank.
 import random
+import ./choice { FieldSet }
 import ./codes { Codes }
 import ./column { Column }
 
@@ -14,6 +15,10 @@ pub fn field_sets(field_count: Int, max_size: Int) -> List<List<Size>> {
   }
 
   sets.filter(set => not set.is_empty())
+}
+
+pub fn field_set(fields: [Size]) -> FieldSet {
+  [u32(fields[0]), u32(fields[min(1, fields.size - 1)]), u32(fields[fields.size - 1])]
 }
 
 // Returns, for each row, the sets of fields in which it shows a rare combination.

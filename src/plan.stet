@@ -5,8 +5,8 @@
 // Fields with few answers are grouped, with a lane of the row for each answer, so that one addition
 // counts a triple for every field in the group. The first group's first lane counts the pair
 // itself.
+import ./choice { FieldSet }
 import ./counters { Lanes, lane_count }
-import ./ranking { FieldSet }
 
 pub const pair_lane: Lanes = 1
 

@@ -2,11 +2,8 @@
 //
 // Each record has a number for how many of its rare combinations a field is in. A block's numbers
 // are held sideways, as one Marks for each binary digit, and are added and compared with logic.
-import ./choice
+import ./choice { FieldSet }
 import ./marks { Marks, both, either, nobody, only_one, without }
-
-// The fields of a combination. A smaller one repeats its last field, as in [4, 2, 2] or [4, 4, 4].
-pub type FieldSet = [u32; 3]
 
 // Each of these records shows a rare combination in these fields.
 pub data Rare { fields: FieldSet, records: Marks }
@@ -150,21 +147,18 @@ inline fn drop_broken(edit rare: List<Rare>, chosen: [Marks]) {
 inline fn each_field(fields: FieldSet, visit: fn(Size)) {
   visit(fields[0])
   if fields[1] != fields[0] { visit(fields[1]) }
-  if fields[2] != fields[1] { visit(fields[2]) }
+  if fields[2] != fields[1] and fields[2] != fields[0] { visit(fields[2]) }
 }
 
 // The same choice, made for one record at a time.
 fn plain_losers(take rare: List<Rare>, field_count: Size) -> List<Marks> {
-  sets = rare.map(found => {
-    var fields = List<Size>()
-    each_field(found.fields, field => fields.push(field))
-    if fields.any(field => field >= field_count) { panic("there's no such field") }
-    fields
-  })
+  if rare.any(found => found.fields.any(field => field >= field_count)) {
+    panic("there's no such field")
+  }
 
-  var losers = List.filled(field_count, nobody), rare_by_record = Map<Size, List<[Size]>>()
-  for at, found in rare {
-    marks.each(found.records, offset => rare_by_record.get_or_insert(offset, []).push(sets[at]))
+  var losers = List.filled(field_count, nobody), rare_by_record = Map<Size, List<FieldSet>>()
+  for Rare { fields, records } in rare {
+    marks.each(records, offset => rare_by_record.get_or_insert(offset, []).push(fields))
   }
 
   for offset, shown in rare_by_record {

@@ -1,9 +1,5 @@
 import random
-import ./model
-
-fn field_set(fields: [Size]) -> FieldSet {
-  [u32(fields[0]), u32(fields[min(1, fields.size - 1)]), u32(fields[fields.size - 1])]
-}
+import ./model { field_set }
 
 fn only(offsets: [Size]) -> Marks {
   var records = nobody

@@ -4,6 +4,7 @@
 // the tables, as are the rare pairs of large fields, and their extensions are known to be rare.
 // Whether one is skipped depends on the answers alone, so the counts that are made are exact.
 import parallel
+import ./choice { FieldSet }
 import ./codes { Code, Codes }
 import ./column { Column, is_blanked_copy }
 import ./counters { Lanes, lane_count }
@@ -259,6 +260,6 @@ inline fn with_any_of(lanes: [Lanes; block_size], wanted: Lanes) -> Marks {
   records
 }
 
-inline fn add_rare(edit rare: List<Rare>, fields: ranking.FieldSet, records: Marks) {
+inline fn add_rare(edit rare: List<Rare>, fields: FieldSet, records: Marks) {
   if marks.has_any(records) { rare.push(Rare { fields, records }) }
 }

@@ -6,12 +6,12 @@
 import masks
 import parallel
 import ./buckets { Buckets }
+import ./choice { FieldSet }
 import ./codes { Code, blank }
 import ./column { Column }
 import ./losers { Losers, range_size }
 import ./marks
 import ./ranked_set { RankedSet }
-import ./ranking { FieldSet }
 
 // An answer is listed if at most one record in this many gave it. A commoner one is seldom an
 // anchor, so it isn't worth the memory, and whole columns are searched for it.
