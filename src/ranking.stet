@@ -1,143 +1,249 @@
 // Makes the choice that `choice` describes, for a whole block of records at once.
-//
-// Each record has a number for how many of its rare combinations a field is in. A block's numbers
-// are held sideways, as one Marks for each binary digit, and are added and compared with logic.
-import ./choice { FieldSet }
-import ./marks { Marks, both, either, nobody, only_one, without }
+import ./choice { FieldSet, blank_order, involvement, leader, names }
+import ./marks { Marks, block_size, both, either, is_marked, nobody, without }
+import ./numbers { Numbers, max_digits, shown_count, worth }
 
 // Each of these records shows a rare combination in these fields.
 pub data Rare { fields: FieldSet, records: Marks }
 
+// The rare combinations of the record at this offset.
+pub spec fn shown_by(rare: [Rare], at: Int) -> [FieldSet] {
+  rare.filter(found => is_marked(found.records, at)).map(found => found.fields)
+}
+
 // Returns the records to blank in each field.
 pub simd fn choose_losers(take rare: List<Rare>, field_count: Size) -> List<Marks> {
-  tested claim same as plain_losers
-
-  // A field's combinations are listed in `members`, from its start up to its end.
-  var starts = List.filled(field_count + 1, 0)
-  for found in rare {
-    each_field(found.fields, field => { starts[field + 1] += 1 })
+  claim result.size == field_count
+  claim every field, losers in result {
+    every at in 0..block_size {
+      is_marked(losers, at) == blank_order(shown_by(old rare, at)).has(field)
+    }
   }
 
-  for field in 0..field_count { starts[field + 1] += starts[field] }
-  var members = List.filled(starts[field_count], u32(0)), ends = copy starts
+  // The proof is about calls that return. This tests that they all do.
+  tested claim same as plain_losers
 
+  var members = room_for_members(rare, field_count)
   var losers = List.filled(field_count, nobody), chosen = copy losers
   while not rare.is_empty() {
-    var undecided = nobody
-    ends.copy_from(starts)
-    for at, found in rare {
-      undecided = either(undecided, found.records)
-      each_field(found.fields, field => {
-        members[ends[field]] = u32(at)
-        ends[field] += 1
-      })
+    invariant members.size == field_count
+      and losers.size == field_count
+      and chosen.size == field_count
+    invariant every field in 0..field_count {
+      every at in 0..block_size {
+        blank_order(shown_by(old rare, at)).has(field)
+          == (is_marked(losers[field], at) or blank_order(shown_by(rare, at)).has(field))
+      }
     }
 
-    find_leaders(rare, members, starts, ends, edit chosen)
-
-    // The last field that took a record's lead is the one that it loses.
-    for field in reverse 0..field_count {
-      chosen[field] = both(chosen[field], undecided)
-      undecided = without(undecided, chosen[field])
-      losers[field] = either(losers[field], chosen[field])
-    }
-
+    undecided = list_members(rare, edit members)
+    find_contenders(rare, members, edit chosen)
+    pick_leaders(proof_only(rare), undecided, edit chosen)
+    for field in 0..field_count { losers[field] = either(losers[field], chosen[field]) }
+    spec before = rare
     drop_broken(edit rare, chosen)
+    prove every field in 0..field_count {
+      every at in 0..block_size {
+        blank_order(shown_by(before, at)).has(field)
+          == (is_marked(chosen[field], at) or blank_order(shown_by(rare, at)).has(field))
+      }
+    }
   }
 
   losers
 }
 
-// A number for each record of a block, with the lowest digit first. `members` are 32-bit positions,
-// so no field is in more combinations than these digits can count.
-type Numbers = [Marks; 33]
+// Returns an empty list for each field, with room for its combinations.
+inline fn room_for_members(rare: [Rare], field_count: Size) -> List<List<u32>> {
+  claim result.size == field_count
 
-// For each field, marks the records in which no earlier field is in more combinations.
-inline fn find_leaders(
-  rare: [Rare],
-  members: [u32],
-  starts: [Int],
-  ends: [Int],
-  edit leaders: [Marks],
-) {
-  var best: Numbers = [nobody; 33], involvement = copy best, digits = 3
-  for field, edit leads in leaders {
-    combinations = members[starts[field]..ends[field]]
-    if combinations.is_empty() {
-      leads = nobody
+  var sizes = List.filled(field_count, 0), members = List.filled(field_count, List<u32>())
+  for found in rare {
+    each_field(found.fields, field => { sizes[field] += 1 })
+  }
+
+  for field, edit listed in members { listed.reserve_exact(sizes[field]) }
+  members
+}
+
+// Each field's list has the positions of its combinations.
+spec fn are_listed(rare: [Rare], end: Int, members: [List<u32>]) -> Bool {
+  require 0 <= end <= rare.size
+
+  (every position in 0..end {
+    every field in rare[position].fields { field < members.size }
+  })
+    and every field, listed in members {
+      listed.size <= end and every at in 0..block_size {
+        shown_count(rare, listed, at) == involvement(shown_by(rare[..end], at), field)
+      }
+    }
+}
+
+// Returns the records that show any of the combinations.
+inline fn list_members(rare: [Rare], edit members: [List<u32>]) -> Marks {
+  claim are_listed(rare, rare.size, members) and rare.size <= 1 << 32
+  claim every at in 0..block_size { is_marked(result, at) == (shown_by(rare, at).size > 0) }
+
+  var undecided = nobody
+  for edit listed in members { listed.clear() }
+  for position, found in rare {
+    invariant are_listed(rare, position, members) and position <= 1 << 32
+    invariant every at in 0..block_size {
+      is_marked(undecided, at) == (shown_by(rare[..position], at).size > 0)
+    }
+
+    undecided = either(undecided, found.records)
+    add_member(edit members, found.fields, u32(position))
+    proof one_more_shown(rare, position)
+  }
+
+  undecided
+}
+
+inline fn add_member(edit members: [List<u32>], fields: FieldSet, position: u32) {
+  claim every field in fields { field < members.size }
+  claim every field, listed in members {
+    listed
+      == if names(fields, field) { (old members)[field] + [position] } else { (old members)[field] }
+  }
+
+  each_field(fields, field => members[field].push(position))
+}
+
+proof fn one_more_shown(rare: [Rare], position: Int) {
+  require 0 <= position < rare.size
+  claim every at: Int {
+    shown_by(rare[..position + 1], at)
+      == if is_marked(rare[position].records, at) {
+        shown_by(rare[..position], at) + [rare[position].fields]
+      } else {
+        shown_by(rare[..position], at)
+      }
+  }
+}
+
+// For each field, marks the records in which no earlier field is in more combinations. So the last
+// field that marks a record is its leader.
+inline fn find_contenders(rare: [Rare], members: [List<u32>], edit contenders: [Marks]) {
+  proved require are_listed(rare, rare.size, members) and rare.size <= 1 << 32
+  proved require contenders.size == members.size
+  claim ends_with_leaders(rare, contenders, contenders.size)
+
+  var best: Numbers = [nobody; max_digits], counts = copy best, digits = 3
+  proof numbers.leading_zeros(best, 0, 0, digits)
+  for field, listed in members {
+    invariant 3 <= digits <= max_digits
+      and every digit in digits..max_digits { best[digit] == nobody }
+    invariant ends_with_leaders(rare, contenders, field)
+    invariant every at in 0..block_size {
+      worth(best, 0, digits, at) <= most_involvement(rare, at)
+        and (field <= leader(shown_by(rare, at))
+          or worth(best, 0, digits, at) == most_involvement(rare, at))
+    }
+
+    prove every at in 0..block_size {
+      shown_count(rare, listed, at) == involvement(shown_by(rare, at), field)
+    }
+
+    if listed.is_empty() {
+      contenders[field] = nobody
       continue
     }
 
-    digits = max(digits, u64(combinations.size).bit_width())
-    count_marks(rare, combinations, digits, edit involvement)
+    needed = max(digits, u64(listed.size).bit_width())
+    proof numbers.leading_zeros(best, 0, digits, needed)
+    digits = needed
+    numbers.count_marks(rare, listed, digits, edit counts)
+    behind = numbers.lower_in(counts, best, digits)
+    numbers.replace_except(edit best, counts, behind, digits)
+    contenders[field] = marks.all_but(behind)
+  }
+}
 
-    var behind = nobody
-    for digit in 0..digits {
-      differs = only_one(involvement[digit], best[digit])
-      behind = either(both(differs, best[digit]), without(behind, differs))
+spec fn most_involvement(rare: [Rare], at: Int) -> Int {
+  involvement(shown_by(rare, at), leader(shown_by(rare, at)))
+}
+
+// Of the fields before `end`, a record's leader marks it, and no later one does.
+spec fn ends_with_leaders(rare: [Rare], contenders: [Marks], end: Int) -> Bool {
+  end <= contenders.size and every field in 0..end {
+    every at in 0..block_size {
+      if shown_by(rare, at).size > 0 and field >= leader(shown_by(rare, at)) {
+        is_marked(contenders[field], at) == (field == leader(shown_by(rare, at)))
+      }
+    }
+  }
+}
+
+spec fn is_lost(rare: [Rare], field: Int, at: Int) -> Bool {
+  shown_by(rare, at).size > 0 and field == leader(shown_by(rare, at))
+}
+
+// Leaves each record marked only by the last field that marks it.
+inline fn pick_leaders(rare: ProofOnly<List<Rare>>, records: Marks, edit chosen: [Marks]) {
+  proved require ends_with_leaders(rare, chosen, chosen.size)
+  proved require every at in 0..block_size {
+    is_marked(records, at) == (shown_by(rare, at).size > 0)
+      and (not is_marked(records, at) or leader(shown_by(rare, at)) < chosen.size)
+  }
+
+  claim every field, losers in chosen {
+    every at in 0..block_size { is_marked(losers, at) == is_lost(rare, field, at) }
+  }
+
+  var undecided = records
+  for field in reverse 0..chosen.size {
+    invariant every earlier in 0..field { chosen[earlier] == (old chosen)[earlier] }
+    invariant every at in 0..block_size {
+      is_marked(undecided, at) == (is_marked(records, at) and leader(shown_by(rare, at)) < field)
     }
 
-    for digit in 0..digits {
-      best[digit] = either(both(best[digit], behind), without(involvement[digit], behind))
+    invariant every later in field..chosen.size {
+      every at in 0..block_size { is_marked(chosen[later], at) == is_lost(rare, later, at) }
     }
 
-    leads = marks.all_but(behind)
+    chosen[field] = both(chosen[field], undecided)
+    undecided = without(undecided, chosen[field])
   }
-}
-
-// Counts how many of the combinations each record shows. It adds eight at a time, so that only one
-// carry in eight has to go through the higher digits.
-inline fn count_marks(rare: [Rare], combinations: [u32], digits: Int, edit total: Numbers) {
-  var ones = nobody, twos = nobody, fours = nobody, at = 0
-  for digit in 3..digits { total[digit] = nobody }
-  while at + 8 <= combinations.size {
-    first = add_four(edit ones, edit twos, rare, combinations[at..at + 4])
-    second = add_four(edit ones, edit twos, rare, combinations[at + 4..at + 8])
-    carry_eights(add_two(edit fours, first, second), digits, edit total)
-    at += 8
-  }
-
-  // Seven more can carry at most one eight.
-  var eights = nobody
-  for position in combinations[at..] {
-    carried = add_one(edit twos, add_one(edit ones, rare[position].records))
-    eights = either(eights, add_one(edit fours, carried))
-  }
-
-  carry_eights(eights, digits, edit total)
-  (total[0], total[1], total[2]) = (ones, twos, fours)
-}
-
-inline fn carry_eights(eights: Marks, digits: Int, edit total: Numbers) {
-  var carried = eights
-  for digit in 3..digits { carried = add_one(edit total[digit], carried) }
-}
-
-// These three return what's carried to the next digit.
-inline fn add_one(edit digit: Marks, a: Marks) -> Marks {
-  carried = both(digit, a)
-  digit = only_one(digit, a)
-  carried
-}
-
-inline fn add_two(edit digit: Marks, a: Marks, b: Marks) -> Marks {
-  either(both(a, b), add_one(edit digit, only_one(a, b)))
-}
-
-inline fn add_four(edit ones: Marks, edit twos: Marks, rare: [Rare], four: [u32]) -> Marks {
-  first = add_two(edit ones, rare[four[0]].records, rare[four[1]].records)
-  second = add_two(edit ones, rare[four[2]].records, rare[four[3]].records)
-  add_two(edit twos, first, second)
 }
 
 // Keeps only what the records still show once they've lost the chosen fields.
 inline fn drop_broken(edit rare: List<Rare>, chosen: [Marks]) {
+  proved require every field, losers in chosen {
+    every at in 0..block_size { is_marked(losers, at) == is_lost(rare, field, at) }
+  }
+
+  claim every at in 0..block_size {
+    shown_by(rare, at)
+      == choice.without_field(shown_by(old rare, at), leader(shown_by(old rare, at)))
+  }
+
   var kept = 0
-  for at in 0..rare.size {
-    fields = rare[at].fields
+  for position in 0..rare.size {
+    invariant 0 <= kept <= position and rare.size == old rare.size
+    invariant every later in position..rare.size { rare[later] == (old rare)[later] }
+    invariant every at in 0..block_size {
+      shown_by(rare[..kept], at) == choice.without_field(
+        shown_by((old rare)[..position], at),
+        leader(shown_by(old rare, at)),
+      )
+    }
+
+    fields = rare[position].fields
     broken = either(either(chosen[fields[0]], chosen[fields[1]]), chosen[fields[2]])
-    records = without(rare[at].records, broken)
+    records = without(rare[position].records, broken)
+    prove every at in 0..block_size {
+      is_marked(records, at)
+        == (is_marked((old rare)[position].records, at)
+          and not names(fields, leader(shown_by(old rare, at))))
+    }
+
+    spec before = rare
     rare[kept] = Rare { fields, records }
+    prove rare[..kept] == before[..kept]
+    proof one_more_shown(rare, kept)
+    proof one_more_shown(old rare, position)
     kept += Int(marks.has_any(records))
   }
 
