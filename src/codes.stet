@@ -201,6 +201,7 @@ spec fn byte_of_code(code: Int, place: Int) -> Int {
 
 // Stores another list's codes from `start` on, each with the new code that's listed for it.
 pub simd fn Codes.store_renumbered(edit self, start: Size, source: Codes, new_codes: [Code]) {
+  require start + source.size() <= @size()
   require source.limit <= new_codes.size, new_codes.all(code => code < @limit)
   claim @size() == old @size() and @limit == old @limit
   claim every record in 0..@size() {

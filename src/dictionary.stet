@@ -1,7 +1,7 @@
 // Numbers one field's answers from 1, in the order that they're first seen.
 part proofs/dictionary
 
-import ./codes { Code, blank }
+import ./codes { Code, Codes, blank }
 import ./hashing { hash }
 
 // An answer of up to this many bytes is packed into two words, with its size in the last byte.
@@ -178,10 +178,14 @@ spec fn are_found(answers: [Packed], packed: [Packed], found: [Code], end: Int) 
   }
 }
 
+pub spec fn Dictionary.translates(self, other: Dictionary, new_codes: [Code]) -> Bool {
+  new_codes.size == other.texts.size
+    and every code, text in other.texts { @gives(new_codes[code], text) }
+}
+
 // Adds the other's answers, and returns the code here for each of its codes.
 pub fn Dictionary.merge(edit self, other: Dictionary) -> List<Code> {
-  claim @extends(old self) and result.size == other.texts.size
-  claim every code, new_code in result { @gives(new_code, other.texts[code]) }
+  claim @extends(old self) and @translates(other, result)
 
   var new_codes = List.filled(other.answers.size, blank)
   for done, packed in other.answers {
@@ -319,4 +323,23 @@ inline fn probe(answers: [Packed], slots: [Code], packed: Packed, end: ProofOnly
   }
 
   slot
+}
+
+// Some records' codes in one field, and for proofs, the answers that were in their cells.
+pub data Coded { codes: Codes, cells: ProofOnly<List<List<u8>>> }
+
+pub spec fn Dictionary.explains(self, found: Coded) -> Bool {
+  found.codes.size() == found.cells.size
+    and every record, answer in found.cells { @gives(found.codes.code(record), answer) }
+}
+
+pub spec fn Dictionary.gives_all(self, found: [Code], cells: [List<u8>]) -> Bool {
+  found.size == cells.size and every record, code in found { @gives(code, cells[record]) }
+}
+
+pub fn Dictionary.coded(self, found: [Code], cells: ProofOnly<List<List<u8>>>) -> Coded {
+  proved require @gives_all(found, cells)
+  claim @explains(result) and result.cells == cells
+
+  Coded { codes: Codes.of(found, @code_limit()), cells }
 }

@@ -5,8 +5,8 @@
 // library reads any other.
 import csv
 import masks
-import ./codes { Code, Codes, blank }
-import ./dictionary { Dictionary }
+import ./codes { Code, blank }
+import ./dictionary { Coded, Dictionary }
 import ./marks
 
 pub const byte_order_mark = "\u{feff}"
@@ -21,10 +21,17 @@ pub data Format { width: Size, positions: List<Size>, line_ending: csv.LineEndin
 pub data Malformed {}
 
 // The codes of the piece's records in each chosen field.
-pub data Encoded { fields: List<Codes>, is_plain: Bool }
+pub data Encoded { fields: List<Coded>, is_plain: Bool }
 
 // There's a dictionary for each chosen field.
 pub fn encode(padded: [u8], format: Format, edit dictionaries: [Dictionary]) -> Encoded {
+  require dictionaries.size == format.positions.size
+  claim if succeeds {
+    result.fields.size == dictionaries.size
+      and are_explained(result.fields, dictionaries)
+      and all_extend(dictionaries, old dictionaries)
+  }
+
   if plain_cell_starts(padded, format) is some(starts) {
     return Encoded {
       fields: encode_plain(padded, starts, format, edit dictionaries),
@@ -32,16 +39,49 @@ pub fn encode(padded: [u8], format: Format, edit dictionaries: [Dictionary]) -> 
     }
   }
 
-  var lists = dictionaries.map(_ => List<Code>())
+  var drafts = List.filled(dictionaries.size, Draft {})
   each_row(padded, format, row => {
+    invariant all_extend(dictionaries, old dictionaries) and all_agree(drafts, dictionaries)
+
     for field, position in format.positions {
-      lists[field].push(dictionaries[field].code_of(row[position]))
+      invariant all_extend(dictionaries, old dictionaries) and all_agree(drafts, dictionaries)
+
+      drafts[field].add(row[position], edit dictionaries[field])
     }
   })
 
-  fields =
-    List.filled_by(lists.size, field => Codes.of(lists[field], dictionaries[field].code_limit()))
+  fields = List.filled_by(
+    drafts.size,
+    field => dictionaries[field].coded(drafts[field].codes, drafts[field].cells),
+  )
   Encoded { fields, is_plain: false }
+}
+
+// A `Coded` whose limit isn't known yet.
+type Draft { codes: List<Code> = [], cells: ProofOnly<List<List<u8>>> = proof_only([]) }
+
+inline fn Draft.add(edit self, answer: [u8], edit known: Dictionary) {
+  proved require known.gives_all(@codes, @cells)
+  claim known.gives_all(@codes, @cells) and known.extends(old known)
+  claim @cells == old @cells + [answer]
+
+  @codes.push(known.code_of(answer))
+  @cells = proof_only(@cells + [answer])
+}
+
+spec fn all_agree(drafts: [Draft], dictionaries: [Dictionary]) -> Bool {
+  drafts.size == dictionaries.size
+    and every field, draft in drafts { dictionaries[field].gives_all(draft.codes, draft.cells) }
+}
+
+pub spec fn are_explained(fields: [Coded], dictionaries: [Dictionary]) -> Bool {
+  fields.size <= dictionaries.size
+    and every field, found in fields { dictionaries[field].explains(found) }
+}
+
+pub spec fn all_extend(dictionaries: [Dictionary], earlier: [Dictionary]) -> Bool {
+  dictionaries.size == earlier.size
+    and every field in 0..earlier.size { dictionaries[field].extends(earlier[field]) }
 }
 
 // Returns the copy of a piece that has been encoded. Its cells are numbered from 0, row by row, and
@@ -164,10 +204,16 @@ simd fn encode_plain(
   starts: [u32],
   format: Format,
   edit dictionaries: [Dictionary],
-) -> List<Codes> {
+) -> List<Coded> {
+  claim result.size == format.positions.size and are_explained(result, dictionaries)
+  claim all_extend(dictionaries, old dictionaries)
+
   var found = List.filled(starts.size / format.width, blank), scratch = List<dictionary.Packed>()
-  var fields = List<Codes>()
+  var fields = List<Coded>()
   for field, position in format.positions {
+    invariant fields.size == field and are_explained(fields, dictionaries)
+    invariant all_extend(dictionaries, old dictionaries)
+
     ends_in_crlf = position == format.width - 1 and format.line_ending is :crlf
     cells = dictionary.Cells {
       text: padded,
@@ -177,7 +223,8 @@ simd fn encode_plain(
     }
 
     dictionaries[field].encode(cells, edit found, edit scratch)
-    fields.push(Codes.of(found, dictionaries[field].code_limit()))
+    spec answers = range_list(0, found.size).map(record => cells.answer(record))
+    fields.push(dictionaries[field].coded(found, proof_only(answers)))
   }
 
   fields

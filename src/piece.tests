@@ -61,7 +61,7 @@ test "a plain piece is read and copied as the csv library would" (seed: u64, is_
   expect encoded.is_plain
   for field, position in format.positions {
     for record, row in rows {
-      expect encoded.fields[field].at(record) == dictionaries[field].code_of(row[position])
+      expect encoded.fields[field].codes.at(record) == dictionaries[field].code_of(row[position])
     }
   }
 

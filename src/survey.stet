@@ -7,9 +7,9 @@ import crc
 import csv
 import parallel
 import csv/split
-import ./codes { Codes }
+import ./codes { Code, Codes, blank }
 import ./column { Column }
-import ./dictionary { Dictionary }
+import ./dictionary { Coded, Dictionary }
 import ./marks { Marks }
 import ./piece { Format, Malformed, byte_order_mark }
 
@@ -138,7 +138,14 @@ fn find_fault(text: Str) {
 
 // Some pieces in a row. For each chosen field, it has a dictionary of its own and each piece's
 // codes.
-type Batch { pieces: List<Piece>, dictionaries: List<Dictionary>, fields: List<List<Codes>> }
+type Batch { pieces: List<Piece>, dictionaries: List<Dictionary>, fields: List<List<Coded>> }
+  claim are_all_explained(@fields, @dictionaries)
+
+spec fn are_all_explained(fields: [List<Coded>], dictionaries: [Dictionary]) -> Bool {
+  fields.size == dictionaries.size and every field, parts in fields {
+    every found in parts { dictionaries[field].explains(found) }
+  }
+}
 
 fn read_pieces<E: Copy>(
   take survey: Survey,
@@ -177,27 +184,28 @@ fn read_batch<E>(
   read: fn(Int, edit [u8]) -> Int fails E,
 ) -> Batch {
   field_count = format.positions.size
-  var batch = Batch {
-    pieces: [],
-    dictionaries: List.filled(field_count, Dictionary.new()),
-    fields: List.filled(field_count, []),
-  }
-
+  var pieces = List<Piece>(), dictionaries = List.filled(field_count, Dictionary.new())
+  var fields = List.filled(field_count, List<Coded>())
   for span in some_spans {
+    invariant are_all_explained(fields, dictionaries)
+
     padded = load(span, read)
-    encoded = piece.encode(padded, format, edit batch.dictionaries)
-    record_count = encoded.fields[0].size()
-    batch.pieces.push(Piece {
+    encoded = piece.encode(padded, format, edit dictionaries)
+    pieces.push(Piece {
       span,
       checksum: crc.crc32c(0, padded),
       is_plain: encoded.is_plain,
-      record_count,
+      record_count: encoded.fields[0].codes.size(),
     })
 
-    for field, found in take encoded.fields { batch.fields[field].push(found) }
+    for field, found in take encoded.fields {
+      invariant are_all_explained(fields, dictionaries)
+
+      fields[field].push(found)
+    }
   }
 
-  batch
+  Batch { pieces, dictionaries, fields }
 }
 
 fn load<E>(span: Span, read: fn(Int, edit [u8]) -> Int fails E) -> List<u8> {
@@ -206,18 +214,57 @@ fn load<E>(span: Span, read: fn(Int, edit [u8]) -> Int fails E) -> List<u8> {
   padded
 }
 
+// Two records show the same code just when their cells had the same answer, whichever pieces and
+// batches they were in, and a record is blank just when its cell was empty.
+spec fn stands_for(field: Column, cells: [List<u8>]) -> Bool {
+  field.size() == cells.size and every record, answer in cells {
+    (field.shows(record) == blank) == (answer.size == 0) and every other in 0..cells.size {
+      (field.shows(other) == field.shows(record)) == (cells[other] == answer)
+    }
+  }
+}
+
+spec fn cells_of(batches: [Batch], field: Int) -> [List<u8>] {
+  batches.flat_map(batch => cells_in(batch.fields.get(field) else []))
+}
+
+spec fn cells_in(parts: [Coded]) -> [List<u8>] { parts.flat_map(found => found.cells) }
+
 fn join_batches(batches: [Batch], field: Size, record_count: Size) -> Column {
-  var answers = Dictionary.new()
-  new_codes = batches.map(batch => answers.merge(batch.dictionaries[field]))
+  claim stands_for(result, cells_of(batches, field))
+
+  var answers = Dictionary.new(), new_codes = List<List<Code>>()
+  for at, batch in batches {
+    invariant new_codes.size == at and every done in 0..at {
+      field < batches[done].dictionaries.size
+        and answers.translates(batches[done].dictionaries[field], new_codes[done])
+    }
+
+    new_codes.push(answers.merge(batch.dictionaries[field]))
+  }
+
   var joined = Codes.all_blank(record_count, answers.code_limit()), start = 0
   for at, batch in batches {
-    for found in batch.fields[field] {
-      joined.store_renumbered(start, found, new_codes[at])
-      start += found.size()
+    invariant starts_with(joined, start, cells_of(batches[..at], field), answers)
+
+    spec earlier = cells_of(batches[..at], field)
+    parts = batch.fields[field]
+    for done, found in parts {
+      invariant starts_with(joined, start, earlier + cells_in(parts[..done]), answers)
+
+      joined.store_renumbered(start, found.codes, new_codes[at])
+      start += found.codes.size()
     }
   }
 
+  if start != record_count { panic("a field has the wrong number of records") }
   Column(joined)
+}
+
+spec fn starts_with(joined: Codes, size: Int, cells: [List<u8>], answers: Dictionary) -> Bool {
+  size == cells.size
+    and size <= joined.size()
+    and every record, answer in cells { answers.gives(joined.code(record), answer) }
 }
 
 // A piece's text, which is the same as when it was checked.

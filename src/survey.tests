@@ -152,3 +152,19 @@ test "a survey with no line breaks in its cells can be cut at any line" {
     read_by_lines(text.size, ["a"], 8, (at, edit buffer) => fill_from(text, at, edit buffer))
   expect survey.pieces.size == 4 and survey.whole_copy(text, []) == text
 }
+
+// Each batch meets the answers in another order, and some are too long to pack or are quoted.
+test "an answer has one code in all the pieces and batches" (seed: u64) {
+  var rng = random.new(seed), text: Text = "a,b\n", plain: Map<Text, u32> = Map.of_pairs([("", 0)])
+  expected = List.filled_by(4 * batch_size, _ => {
+    answer = "x".repeat([0, 1, 7, 14, 15][rng.below(5)]) + ["", "y", "\u{0}"][rng.below(3)]
+    text.add(if rng.chance(0.2) { "\"{answer}\",1234\n" } else { "{answer},1234\n" })
+    plain.get_or_insert(answer, u32(plain.size))
+  })
+
+  (survey, columns) = read_survey(text, ["a"])
+  found = List.filled_by(expected.size, record => columns[0].answer(record))
+  expect survey.pieces.size > 2 * batch_size
+  expect found.map(code => (code == blank, found.find(code)))
+    == expected.map(code => (code == blank, expected.find(code)))
+}
