@@ -18,16 +18,45 @@ pub proof fn keys_differ(a: (Code, Code), b: (Code, Code), second_limit: u32) {
   claim pack(a.0, a.1, second_limit) != pack(b.0, b.1, second_limit)
 }
 
+// A triple's key is its third code packed with its pair's row, which may be the pair's own key.
+pub proof fn triple_keys_differ(a: [Code; 3], b: [Code; 3], limits: [u32; 3]) {
+  require a != b, every k in 0..3 { a[k] < limits[k] and b[k] < limits[k] }
+  require limits[0] * limits[1] <= u32.max_value()
+  claim pack(Code(pack(a[0], a[1], limits[1])), a[2], limits[2])
+    != pack(Code(pack(b[0], b[1], limits[1])), b[2], limits[2])
+}
+
 // Says which slot each key has. If `keys` is empty, a key is its own slot. Otherwise keys are
 // hashed, and a free slot has 0, which is the key of two blanks.
-pub type Slots { second_limit: u32 = 1, keys: List<u64> = [] }
+pub type Slots { pub readonly second_limit: u32 = 1, keys: List<u64> = [] }
 
 pub fn Slots.direct(second_limit: u32) -> Slots { Slots { second_limit } }
+
+// A pair's slot holds its key, unless the pair has a blank or was never counted.
+pub spec fn Slots.leads_to(self, first: Int, second: Int, slot: Int) -> Bool {
+  key = first * @second_limit + second
+  if @keys.size == 0 {
+    slot == if first == blank or second == blank { 0 } else { key }
+  } else {
+    0 <= slot < @keys.size and (@keys[slot] == key or @keys[slot] == 0)
+  }
+}
+
+pub spec fn Slots.is_taken(self, slot: Int) -> Bool {
+  if @keys.size == 0 { slot != 0 } else { 0 <= slot < @keys.size and @keys[slot] != 0 }
+}
+
+pub proof fn slots_differ(slots: Slots, slot: Int, a: (Code, Code), b: (Code, Code)) {
+  require slots.is_taken(slot), a.1 < slots.second_limit, b.1 < slots.second_limit
+  require slots.leads_to(a.0, a.1, slot), slots.leads_to(b.0, b.1, slot)
+  claim a == b
+}
 
 // Finds each pair's slot. A pair that wasn't counted gets a slot whose count is zero, and
 // unless keys are hashed, one that has a blank gets slot 0.
 pub simd fn Slots.find(self, firsts: [Code], seconds: [Code], edit slots: [u32]) {
   require firsts.size == slots.size, seconds.size == slots.size
+  claim every at, slot in slots { @leads_to(firsts[at], seconds[at], slot) }
 
   limit = @second_limit
   if @keys.is_empty() {
@@ -69,6 +98,7 @@ pub inline fn Slots.each(
 // Does what `find` does, but faster, if both codes are bytes and the keys aren't hashed.
 pub inline fn Slots.find_bytes(self, firsts: [u8], seconds: [u8], edit slots: [u32]) {
   require @keys.is_empty(), firsts.size == slots.size, seconds.size == slots.size
+  claim every at, slot in slots { @leads_to(firsts[at], seconds[at], slot) }
 
   // Two bytes pack into 16 bits, so a vector holds twice as many.
   largest = u16(u8(@second_limit - 1))
@@ -168,6 +198,10 @@ pub fn KeyTable.compacted(self) -> KeyTable {
 }
 
 inline fn claim_slot(edit keys: [u64], key: u64) -> Int {
+  // No key ever takes another's slot.
+  claim 0 <= result < keys.size and keys[result] == key
+  claim every slot, earlier in old keys { earlier == 0 or keys[slot] == earlier }
+
   slot = probe(keys, key)
   keys[slot] = key
   slot
@@ -182,6 +216,8 @@ fn hashed_slots(key_count: Size) -> Size { 2 << u64(key_count).bit_width() }
 
 // Returns the slot that holds the key, or else the free one where it belongs.
 inline fn probe(keys: [u64], key: u64) -> Int {
+  claim 0 <= result < keys.size and (keys[result] == key or keys[result] == 0)
+
   mask = keys.size - 1
   var slot = Int(hash(key) & u64(mask))
   while keys[slot] != key and keys[slot] != 0 { slot = (slot + 1) & mask }

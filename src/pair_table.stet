@@ -88,9 +88,59 @@ simd fn count_pairs(first: Codes, second: Codes, edit table: KeyTable) {
   }
 }
 
+spec fn Rows.row_in(self, slot: Int) -> Int {
+  if @ranks is some(ranks) { ranks.rank(slot) } else { slot }
+}
+
+// The row comes from the pair's slot.
+pub spec fn Rows.leads_to(self, first: Int, second: Int, row: Int) -> Bool {
+  any slot: u32 {
+    @slots.leads_to(first, second, slot) and row == @row_in(slot)
+  }
+}
+
+// Two triples have the same key only if they're the same. That leaves out row 0, and any row whose
+// slot is free, which only a pair that was never counted could lead to.
+pub proof fn rows_keep_triples_apart(
+  rows: Rows,
+  a: [Code; 3],
+  b: [Code; 3],
+  row_a: u32,
+  row_b: u32,
+  third_limit: u32,
+) {
+  require rows.leads_to(a[0], a[1], row_a), rows.leads_to(b[0], b[1], row_b)
+  require max(a[1], b[1]) < rows.slots.second_limit, max(a[2], b[2]) < third_limit
+  require row_a != 0, every slot: u32 { rows.row_in(slot) != row_a or rows.slots.is_taken(slot) }
+  require key_table.pack(row_a, a[2], third_limit) == key_table.pack(row_b, b[2], third_limit)
+  claim a == b
+
+  prove row_a == row_b and a[2] == b[2]
+  prove every x: u32 {
+    every y: u32 {
+      if rows.slots.leads_to(a[0], a[1], x)
+          and rows.slots.leads_to(b[0], b[1], y)
+          and rows.row_in(x) == row_a
+          and rows.row_in(y) == row_a {
+        a[0] == b[0] and a[1] == b[1]
+      }
+    }
+  } by {
+    if rows.ranks is some(ranks) { ranked_set.ranks_differ(ranks, x, y) }
+    key_table.slots_differ(rows.slots, x, (a[0], a[1]), (b[0], b[1]))
+  }
+}
+
 // Finds the rows of up to a block of records, from `start` on.
 pub simd fn Rows.find(self, sheet: Sheet, pair: PairPlan, start: Size, edit rows: [u32]) {
   require rows.size <= block_size
+  claim every at, row in rows {
+    @leads_to(
+      sheet.fields[pair.first].code(start + at),
+      sheet.fields[pair.second].code(start + at),
+      row,
+    )
+  }
 
   (first, second) = (sheet.fields[pair.first], sheet.fields[pair.second])
   if first.fit_in_bytes() and second.fit_in_bytes() and @slots.are_direct() {
@@ -104,7 +154,13 @@ pub simd fn Rows.find(self, sheet: Sheet, pair: PairPlan, start: Size, edit rows
     @slots.find(firsts[..rows.size], seconds[..rows.size], edit rows)
   }
 
+  spec slots = rows
+  prove every at, slot in slots {
+    @slots.leads_to(first.code(start + at), second.code(start + at), slot)
+  }
+
   if @ranks is some(ranks) { ranks.rank_each(edit rows) }
+  prove every at, row in rows { row == @row_in(slots[at]) }
 }
 
 // Returns the pair of codes that has this row.
