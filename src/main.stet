@@ -15,6 +15,16 @@ import ./rarity { CombinationSize, MinCount, Policy }
 import ./release { Release }
 import ./survey { Survey }
 
+// Only write_copy changes a file. It's called only with the blanks that the claims of
+// Release.prepare are about, and only once --out has been found not to be the survey.
+claim never uses files except [files.read, write_copy]
+
+claim before write_copy(_, _, _, blanked) {
+  last Release.prepare returned prepared and prepared.blanked == blanked
+}
+
+claim before write_copy(_, _, _, _) { io.is_same_file returned false }
+
 // The copy is made this many pieces at a time.
 const write_batch_size = 32
 
