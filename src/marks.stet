@@ -172,14 +172,36 @@ pub inline fn each(records: Marks, visit: fn(Size)) {
   for at, word in records { each_bit(word, bit => visit(64 * at + bit)) }
 }
 
-// Visits the marked records from `start` up to `end`, given the marks of all the blocks.
-pub inline fn each_between(blocks: [Marks], start: Size, end: Size, visit: fn(Size)) {
-  for at in start / 64..end.ceil_div(64) {
-    var word = blocks[at / block_words][at % block_words]
-    if 64 * at < start { word &= u64.max_value() <<% (start % 64) }
-    if 64 * at + 64 > end { word &= ~(u64.max_value() <<% (end % 64)) }
-    each_bit(word, bit => visit(64 * at + bit))
+// Returns the first marked record from `start` on, or `end` if there's none before that.
+pub inline fn next_marked(blocks: [Marks], start: Size, end: Size) -> Size {
+  proved require start <= end
+  claim start <= result <= end and (result == end or includes(blocks, result))
+  claim every record in start..result { not includes(blocks, record) }
+
+  var from = start
+  while from < end {
+    invariant start <= from and every record in start..from { not includes(blocks, record) }
+
+    word = blocks[from / block_size][from / 64 % block_words]
+    next = 64 * (from / 64) + first_bit_from(word, from % 64)
+    prove every record in 64 * (from / 64)..64 * (from / 64) + 64 {
+      includes(blocks, record) == has_bit(word, record % 64)
+    }
+
+    if next / 64 == from / 64 { return min(next, end) }
+    from = next
   }
+
+  end
+}
+
+// Returns 64 if there's none.
+inline fn first_bit_from(word: u64, start: Size) -> Int {
+  proved require start < 64
+  claim start <= result <= 64 and (result == 64 or has_bit(word, result))
+  claim every bit in start..result { not has_bit(word, bit) }
+
+  masks.first_set_bit(word & (u64.max_value() <<% start))
 }
 
 pub inline fn each_bit(word: u64, visit: fn(Size)) {

@@ -7,6 +7,7 @@ import crc
 import csv
 import parallel
 import csv/split
+import ./cell_mask
 import ./codes { Code, Codes, blank }
 import ./column { Column }
 import ./dictionary { Coded, Dictionary }
@@ -279,13 +280,6 @@ pub fn Piece.reread<E>(self, read: fn(Int, edit [u8]) -> Int fails E) -> Reread 
 // Returns a piece's copy. `blanked` has the records that lost each chosen field, by block.
 pub fn Survey.copy_of(self, text: Reread, blanked: [List<Marks>]) -> List<u8> {
   Piece { first_record, record_count, is_plain, .. } = text.original
-  var cells = List.filled((record_count * @format.width).ceil_div(64), u64(0))
-  for field, position in @format.positions {
-    marks.each_between(blanked[field], first_record, first_record + record_count, record => {
-      cell = (record - first_record) * @format.width + position
-      cells[cell / 64] |= u64(1) << (cell % 64)
-    })
-  }
-
+  cells = cell_mask.of_piece(blanked, first_record, record_count, @format)
   piece.with_blanks(text.padded, @format, is_plain, record_count, cells)
 }
