@@ -131,7 +131,6 @@ fn pair_passes(
   // itself.
   var is_done = List.filled(fields.size, false)
   for word in words {
-    invariant is_done.size == fields.size
     invariant every c, done in is_done {
       if done { is_common(fields[a], fields[b], fields[c], min_count) }
     }
@@ -139,11 +138,6 @@ fn pair_passes(
     if not word.members.any(member => is_below(fields, member.field, b)) { continue }
     if not word.are_common(pair.codes, pair.used, u8(min_count)) { return false }
     for member in word.members {
-      invariant is_done.size == fields.size
-      invariant every c, done in is_done {
-        if done { is_common(fields[a], fields[b], fields[c], min_count) }
-      }
-
       proof member_is_common(
         pair.codes,
         fields[member.field],
@@ -164,16 +158,16 @@ fn pair_passes(
 
   if policy.max_size < 3 { return true }
   for c in 0..fields.size {
-    invariant every done in 0..c {
-      if is_below(fields, done, b) { is_common(fields[a], fields[b], fields[done], min_count) }
-    }
-
     if is_done[c] or not is_below(fields, c, b) { continue }
     triple = Joint.of(pair.codes, fields[c], u32(size), most) else return false
     if not triple.is_common(min_count) { return false }
-    proof single_is_common(triple.codes, min_count)
-    proof pair_is_common(triple.codes, pair.codes, fields[c], min_count)
-    proof triple_is_common(pair.codes, fields[a], fields[b], fields[c], min_count)
+
+    // Records with the same code for the triple agree on the pair and `c`, and so on all three.
+    proof {
+      single_is_common(triple.codes, min_count)
+      pair_is_common(triple.codes, pair.codes, fields[c], min_count)
+      triple_is_common(pair.codes, fields[a], fields[b], fields[c], min_count)
+    }
   }
 
   true
@@ -182,6 +176,5 @@ fn pair_passes(
 fn has_no_rare_answer(field: Column, min_count: Int) -> Bool {
   claim if result { has_no_rare_code(field.codes, min_count) }
 
-  prove every record in 0..field.size() { field.codes.count_of(field.codes.code(record)) > 0 }
   field.counts[1..].all(count => count == 0 or count >= min_count)
 }

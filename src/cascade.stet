@@ -32,8 +32,6 @@ pub fn follow(edit columns: [Column], policy: Policy, max_cost: Int) -> Bool {
     gather_leads(edit tallies, layout, columns, (pair, edit counts) => counts.rare(pair, min_count))
 
   loop {
-    invariant is_blanked_copy(columns, old columns)
-
     leads.push(Leads(rare_answers(columns, min_count), layout.sets, columns))
     cost = leads.sum(part => part.cost)
     if cost == 0 or cost > max_cost { return cost == 0 }

@@ -54,19 +54,9 @@ pub proof fn order_follows_rule(rare: [FieldSet]) {
     order_follows_rule(rest)
     prove every step in 0..order.size {
       unbroken(rare, order[..step + 1]) == unbroken(rest, blank_order(rest)[..step])
-    } by {
-      prove order[..step + 1] == [first] + blank_order(rest)[..step]
-      lose_first(rare, first, blank_order(rest)[..step])
     }
 
-    prove unbroken(rare, order[..0]) == rare by {
-      filter_all(rare, fields => every field in order[..0] { not names(fields, field) })
-    }
-
-    prove every step in 1..order.size { is_leader(unbroken(rare, order[..step]), order[step]) } by {
-      prove unbroken(rare, order[..(step - 1) + 1]) == unbroken(rest, blank_order(rest)[..step - 1])
-      prove order[step] == blank_order(rest)[step - 1]
-    }
+    prove every step in 1..order.size { is_leader(unbroken(rare, order[..step]), order[step]) }
 
     lose_first(rare, first, blank_order(rest))
   }

@@ -83,11 +83,7 @@ pub inline fn Codes.at(self, record: Int) -> Code {
   claim 0 <= record < @size() and result == @code(record)
 
   var code = Code(@planes[0][record])
-  for place in 1..@planes.size {
-    invariant code == low_part(@planes, record, place)
-
-    code = with_byte(code, place, @planes[place][record])
-  }
+  for place in 1..@planes.size { code = with_byte(code, place, @planes[place][record]) }
 
   code
 }
@@ -109,8 +105,6 @@ pub inline fn Codes.load(self, start: Size, edit into: [Code]) {
     invariant every k, code in into { code == low_part(@planes, start + k, place) }
 
     for at, byte in @planes[place][start..][..into.size] {
-      invariant every k, code in into { code == low_part(@planes, start + k, place + Int(k < at)) }
-
       into[at] = with_byte(into[at], place, byte)
     }
   }
@@ -137,11 +131,7 @@ pub inline fn Codes.gather(self, records: [u32], edit into: [Code]) {
     invariant every k, code in into { code == low_part(@planes, records[k], place) }
 
     plane = @planes[place][..]
-    for at, record in records {
-      invariant every k, code in into { code == low_part(@planes, records[k], place + Int(k < at)) }
-
-      into[at] = with_byte(into[at], place, plane[record])
-    }
+    for at, record in records { into[at] = with_byte(into[at], place, plane[record]) }
   }
 }
 
@@ -157,22 +147,7 @@ pub inline fn Codes.store(edit self, start: Size, codes: [Code]) {
       }
   }
 
-  for place in 0..@planes.size {
-    invariant @planes.size == old @planes.size
-    invariant every plane in @planes { plane.size == old @size() }
-    invariant every each in 0..@planes.size {
-      every record in 0..old @size() {
-        @planes[each][record]
-          == if each < place and start <= record < start + codes.size {
-            byte_of_code(codes[record - start], each)
-          } else {
-            (old @planes)[each][record]
-          }
-      }
-    }
-
-    store_bytes(edit @planes[place], start, codes, place)
-  }
+  for place in 0..@planes.size { store_bytes(edit @planes[place], start, codes, place) }
 }
 
 inline fn store_bytes(edit plane: [u8], start: Size, codes: [Code], place: Int) {
@@ -215,7 +190,6 @@ pub simd fn Codes.store_renumbered(edit self, start: Size, source: Codes, new_co
 
   var buffer = [blank; block_size]
   for number in 0..source.size().ceil_div(block_size) {
-    invariant @size() == old @size() and @limit == old @limit
     invariant every record in 0..@size() {
       @code(record)
         == if start <= record < start + min(block_size * number, source.size()) {
@@ -298,11 +272,6 @@ pub fn Codes.counts(self) -> List<u32> {
 
   var counts = List.filled(@limit, u32(0)), buffer = [blank; block_size]
   for number in 0..@size().ceil_div(block_size) {
-    invariant counts.size == @limit
-    invariant every code, count in counts {
-      count == @count_before(min(block_size * number, @size()), code)
-    }
-
     start = block_size * number
     edit block = buffer[..min(block_size, @size() - start)]
     @load(start, edit block)

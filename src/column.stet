@@ -77,7 +77,6 @@ proof fn categories_are_counted(answers: Column, end: Int) {
   next = if end == answers.labels.size { 1 << 32 } else { Int(answers.labels[end]) }
   count_range(range_list(0, answers.size()), record => answers.codes.code(record) == end - 1)
   prove answers.has_category(label) == (answers.counts[end - 1] > 0)
-  prove answers.categories_below(label + 1) == answers.counts[1..end].count(count => count > 0)
   prove every other: Int {
     if label < other and (end == answers.labels.size or other < next) {
       not answers.has_category(other)
@@ -90,7 +89,6 @@ proof fn categories_are_counted(answers: Column, end: Int) {
     }
   } by {
     range_list_join(1, label + 1, bound)
-    count_range(range_list(label + 1, bound), other => answers.has_category(other))
   }
 }
 
@@ -139,15 +137,7 @@ pub fn Column.blank_out(edit self, records: [u32]) {
       == if records.any(lost => lost == record) { blank } else { (old self).shows(record) }
   }
 
-  for done, record in records {
-    invariant @size() == old @size() and @labels == old @labels
-    invariant every other in 0..@size() {
-      @codes.code(other)
-        == if records[..done].any(lost => lost == other) { blank } else { (old @codes).code(other) }
-    }
-
-    @blank_one(record)
-  }
+  for record in records { @blank_one(record) }
 }
 
 inline fn Column.blank_one(edit self, record: Size) {
@@ -179,8 +169,6 @@ pub fn Column.keep_from(edit self, floor: Int) {
 
   var new_codes = List.filled(@counts.size, blank), labels: List<Code> = [blank]
   for code in 1..@counts.size {
-    invariant new_codes.size == @counts.size and 0 < labels.size <= code
-    invariant labels[blank] == blank and are_rising(labels)
     invariant every label in labels { label <= @labels[code - 1] }
     invariant every each, new_code in new_codes {
       new_code < labels.size
@@ -217,17 +205,12 @@ fn merged_counts(
 
   var counts = List.filled(limit, u32(0))
   for done, more in field.counts {
-    invariant counts.size == limit
     invariant every code, count in counts {
       count == moved_count(field.codes, renumbered, field.size(), done, code)
     }
 
     proof moved_counts_grow(field.codes, renumbered, field.size(), done, new_codes[done])
     counts[new_codes[done]] += more
-  }
-
-  prove every code, count in counts { count == renumbered.count_of(code) } by {
-    all_codes_move(field.codes, renumbered, field.size(), code)
   }
 
   counts
@@ -247,8 +230,4 @@ proof fn moved_counts_grow(was: Codes, now: Codes, end: Size, from: Int, to: Int
   }
 
   if end > 0 { moved_counts_grow(was, now, end - 1, from, to) }
-}
-
-proof fn all_codes_move(was: Codes, now: Codes, end: Size, code: Int) {
-  claim moved_count(was, now, end, was.limit, code) == now.count_before(end, code)
 }

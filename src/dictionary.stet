@@ -104,15 +104,9 @@ pub fn Dictionary.encode(edit self, cells: Cells, edit found: [Code], edit scrat
 
   var at = 0
   loop {
-    invariant 0 <= at <= found.size and @extends(old self)
-    invariant every record in 0..at { @gives(found[record], cells.answer(record)) }
-
     spec from = at
     at += find_known(@answers, @slots, packed[at..], edit found[at..])
-    prove every record in from..at { @gives(found[record], cells.answer(record)) } by {
-      prove @answers[found[record]] == packed[record] and packed[record] != not_packed
-      one_text_for_each(packed[record], @texts[found[record]], cells.answer(record))
-    }
+    prove every record in from..at { @gives(found[record], cells.answer(record)) }
 
     if at == found.size { return }
 
@@ -131,9 +125,6 @@ simd fn pack_all(cells: Cells, edit packed: [Packed]) {
   var cell: Size = 0
   for at, edit answer in packed {
     invariant cell == at * stride
-    invariant every record in 0..at {
-      packed[record] == not_packed or packs(packed[record], cells.answer(record))
-    }
 
     (end, start) = (Int(starts[cell + 1]) - separator_size, Int(starts[cell]))
     size = end - start
@@ -155,8 +146,6 @@ simd fn find_known(answers: [Packed], slots: [Code], packed: [Packed], edit foun
 
   mask = slots.size - 1
   for at, answer in packed {
-    invariant are_found(answers, packed, found, at)
-
     var slot = first_slot(answer, mask)
     loop {
       invariant are_found(answers, packed, found, at)
@@ -227,7 +216,6 @@ fn Dictionary.code_of_packed(edit self, packed: Packed, text: ProofOnly<List<u8>
   claim @gives(result, text) and @extends(old self)
 
   prove every code, known in @texts { (@answers[code] == packed) == (known == text) } by {
-    one_text_for_each(packed, known, text)
     one_packing_for_each(text, @answers[code], packed)
   }
 
@@ -235,14 +223,10 @@ fn Dictionary.code_of_packed(edit self, packed: Packed, text: ProofOnly<List<u8>
   if @answers[@slots[slot]] == packed { return @slots[slot] }
 
   code = @code_limit()
-  spec before = @slots
   @answers.push(packed)
   @slots[slot] = code
   @texts = proof_only(@texts + [text])
-  proof longer_list(before, old @answers, packed)
-  proof filling_keeps_table(before, @answers, code, slot)
   if 4 * (@answers.size - @long.size) > @slots.size {
-    prove are_distinct(@answers) by { packed_answers_differ(@answers, @texts) }
     @slots = doubled_table(@answers, @slots.size)
   }
 
@@ -255,13 +239,9 @@ fn doubled_table(answers: [Packed], size: Size) -> List<Code> {
   claim is_table(result, answers, answers.size)
 
   var slots = List.filled(2 * size, blank)
-  proof doubling_keeps_power(size)
   for code in 1..answers.size {
-    invariant is_table(slots, answers, code)
-
     if answers[code] != not_packed {
       slot = probe(answers, slots, answers[code], proof_only(code))
-      proof filling_keeps_table(slots, answers, code, slot)
       slots[slot] = Code(code)
     }
   }
@@ -273,8 +253,6 @@ inline fn pack(bytes: [u8], size: Int) -> Packed {
   proved require 0 <= size <= max_packed and bytes.size == read_size
   claim packs(result, bytes[..size])
 
-  proof loaded_word_has_bytes(bytes, 0)
-  proof loaded_word_has_bytes(bytes, 8)
   masked(bytes.load_le64(0), bytes.load_le64(8), size)
 }
 

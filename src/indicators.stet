@@ -193,15 +193,6 @@ inline fn add_bits(edit counts: [u8; bit_count], word: u64, cap: u8) -> u64 {
 
   bytes = word.le_bytes()
   for bit in 0..bit_count {
-    invariant every each in 0..bit_count {
-      counts[each]
-        == if each < bit {
-          min((old counts)[each] + Int(has_bit(word, each)), cap)
-        } else {
-          (old counts)[each]
-        }
-    }
-
     counts[bit] = min(counts[bit].saturating_add(bit_of(bytes, bit)), cap)
   }
 
@@ -220,6 +211,5 @@ inline fn has_rare(counts: [u8; bit_count], min_count: u8) -> Bool {
   claim result or every count in counts { count == 0 or count >= min_count }
 
   rare = masks.bitmask_x64(bit => (counts[bit] != 0) & (counts[bit] < min_count))
-  prove every bit in 0..bit_count { has_bit(rare, bit) == (0 < counts[bit] < min_count) }
   rare != 0
 }

@@ -57,7 +57,6 @@ pub simd fn Joint.is_common(self, min_count: Int) -> Bool {
     }
   }
 
-  prove every record in 0..@codes.size() { @codes.count_of(@codes.code(record)) > 0 }
   counts[1..].all(count => count == 0 or count >= min_count)
 }
 
@@ -106,7 +105,6 @@ simd fn by_key(first: Codes, second: Codes, key_limit: u32) -> Codes {
   var joint = Codes.all_blank(first.size(), key_limit)
   var firsts = [blank; block_size], seconds = [blank; block_size], keys = [blank; block_size]
   for block in 0..first.size().ceil_div(block_size) {
-    invariant joint.size() == first.size() and joint.limit == key_limit
     invariant every record in 0..min(block_size * block, first.size()) {
       joint.code(record) == key_of(first, second, record)
     }
@@ -116,10 +114,6 @@ simd fn by_key(first: Codes, second: Codes, key_limit: u32) -> Codes {
     first.load(start, edit firsts[..size])
     second.load(start, edit seconds[..size])
     for at in 0..size {
-      invariant every done in 0..at {
-        keys[done] == key_of(first, second, start + done) and keys[done] < key_limit
-      }
-
       keys[at] = small_key(firsts[at], seconds[at], first.limit, second.limit)
     }
 
@@ -135,7 +129,6 @@ inline fn small_key(first: Code, second: Code, _first_limit: u32, second_limit: 
   proved require _first_limit * second_limit <= u32.max_value()
   claim result == pair_key(first, second, second_limit) and result < _first_limit * second_limit
 
-  prove first * second_limit + second_limit <= _first_limit * second_limit
   if min(first, second) == blank { blank } else { first *% second_limit +% second }
 }
 
@@ -152,8 +145,6 @@ simd fn by_number(first: Codes, second: Codes, most: u32) -> (Codes, List<u64>)?
   var slots = List.filled(2 << (Int(most) + block_size).bit_width(), blank)
   var firsts = [blank; block_size], seconds = [blank; block_size], found = [blank; block_size]
   for block in 0..first.size().ceil_div(block_size) {
-    invariant joint.size() == first.size() and joint.limit == most + 1
-    invariant keys.size > 0 and keys[blank] == 0
     invariant every record in 0..min(block_size * block, first.size()) {
       is_number_of(joint.code(record), key_of(first, second, record), keys)
     }
@@ -162,9 +153,7 @@ simd fn by_number(first: Codes, second: Codes, most: u32) -> (Codes, List<u64>)?
     size = min(block_size, first.size() - start)
     first.load(start, edit firsts[..size])
     second.load(start, edit seconds[..size])
-    spec earlier = keys
     for at in 0..size {
-      invariant earlier.is_prefix_of(keys)
       invariant every done in 0..at {
         is_number_of(found[done], key_of(first, second, start + done), keys)
       }

@@ -77,10 +77,6 @@ pub inline fn of_nonzero(bytes: [u8]) -> Marks {
 
   var records = nobody
   for done in 0..bytes.size / 64 {
-    invariant every at in 0..block_size {
-      is_marked(records, at) == (at < 64 * done and bytes[at] != 0)
-    }
-
     word = bytes[64 * done..][..64]
     records[done] = masks.bitmask_x64(k => word[k] != 0)
   }
@@ -180,13 +176,8 @@ pub inline fn next_marked(blocks: [Marks], start: Size, end: Size) -> Size {
 
   var from = start
   while from < end {
-    invariant start <= from and every record in start..from { not includes(blocks, record) }
-
     word = blocks[from / block_size][from / 64 % block_words]
     next = 64 * (from / 64) + first_bit_from(word, from % 64)
-    prove every record in 64 * (from / 64)..64 * (from / 64) + 64 {
-      includes(blocks, record) == has_bit(word, record % 64)
-    }
 
     if next / 64 == from / 64 { return min(next, end) }
     from = next

@@ -54,14 +54,7 @@ proof fn lowest_three(numbers: Numbers, end: Int) {
         + worth(numbers, 3, end, at)
   }
 
-  if end > 3 {
-    lowest_three(numbers, end - 1)
-  } else {
-    prove every at in 0..block_size { worth(numbers, 0, 1, at) == bit(numbers[0], at) }
-    prove every at in 0..block_size {
-      worth(numbers, 0, 2, at) == bit(numbers[0], at) + 2 * bit(numbers[1], at)
-    }
-  }
+  if end > 3 { lowest_three(numbers, end - 1) }
 }
 
 // Marks the records whose number is lower in `a` than in `b`.
@@ -73,10 +66,6 @@ pub inline fn lower_in(a: Numbers, b: Numbers, digits: Int) -> Marks {
 
   var lower = nobody
   for digit in 0..digits {
-    invariant every at in 0..block_size {
-      is_marked(lower, at) == (worth(a, 0, digit, at) < worth(b, 0, digit, at))
-    }
-
     differs = only_one(a[digit], b[digit])
     lower = either(both(differs, b[digit]), without(lower, differs))
   }
@@ -99,7 +88,6 @@ pub inline fn replace_except(edit numbers: Numbers, other: Numbers, kept: Marks,
   claim every digit in digits..max_digits { numbers[digit] == (old numbers)[digit] }
 
   for digit in 0..digits {
-    invariant every later in digit..max_digits { numbers[later] == (old numbers)[later] }
     invariant every at in 0..block_size {
       worth(numbers, 0, digit, at)
         == if is_marked(kept, at) {
@@ -109,9 +97,7 @@ pub inline fn replace_except(edit numbers: Numbers, other: Numbers, kept: Marks,
         }
     }
 
-    spec before = numbers
     numbers[digit] = either(both(numbers[digit], kept), without(other[digit], kept))
-    proof same_digits(before, numbers, 0, digit)
   }
 }
 
@@ -139,8 +125,6 @@ pub inline fn count_marks(rare: [Rare], listed: [u32], digits: Int, edit total: 
     first = add_four(edit ones, edit twos, rare, listed[done..done + 4])
     second = add_four(edit ones, edit twos, rare, listed[done + 4..done + 8])
     eights = add_two(edit fours, first, second)
-    proof counts_add_up(rare, listed, done, done + 4)
-    proof counts_add_up(rare, listed, done + 4, done + 8)
     carry_eights(eights, digits, edit total)
     done += 8
   }
@@ -169,16 +153,6 @@ spec fn low_sum(ones: Marks, twos: Marks, fours: Marks, at: Int) -> Int {
   bit(ones, at) + 2 * bit(twos, at) + 4 * bit(fours, at)
 }
 
-proof fn counts_add_up(rare: [Rare], listed: [u32], middle: Int, end: Int) {
-  require 0 <= middle <= end <= listed.size
-  claim every at: Int {
-    shown_count(rare, listed[..end], at)
-      == shown_count(rare, listed[..middle], at) + shown_count(rare, listed[middle..end], at)
-  }
-
-  claim every at: Int { shown_count(rare, listed[..end], at) <= end }
-}
-
 inline fn carry_eights(eights: Marks, digits: Int, edit total: Numbers) {
   proved require 3 <= digits <= max_digits
   proved require every at in 0..block_size {
@@ -191,7 +165,6 @@ inline fn carry_eights(eights: Marks, digits: Int, edit total: Numbers) {
 
   var carried = eights
   for digit in 3..digits {
-    invariant every later in digit..max_digits { total[later] == (old total)[later] }
     invariant every at in 0..block_size {
       worth(total, 3, digit, at) + (if is_marked(carried, at) { 1 << digit } else { 0 })
         == worth(old total, 3, digit, at) + 8 * bit(eights, at)

@@ -115,7 +115,6 @@ pub proof fn rows_keep_triples_apart(
   require key_table.pack(row_a, a[2], third_limit) == key_table.pack(row_b, b[2], third_limit)
   claim a == b
 
-  prove row_a == row_b and a[2] == b[2]
   prove every x: u32 {
     every y: u32 {
       if rows.slots.leads_to(a[0], a[1], x)
@@ -127,7 +126,6 @@ pub proof fn rows_keep_triples_apart(
     }
   } by {
     if rows.ranks is some(ranks) { ranked_set.ranks_differ(ranks, x, y) }
-    key_table.slots_differ(rows.slots, x, (a[0], a[1]), (b[0], b[1]))
   }
 }
 
@@ -154,13 +152,7 @@ pub simd fn Rows.find(self, sheet: Sheet, pair: PairPlan, start: Size, edit rows
     @slots.find(firsts[..rows.size], seconds[..rows.size], edit rows)
   }
 
-  spec slots = rows
-  prove every at, slot in slots {
-    @slots.leads_to(first.code(start + at), second.code(start + at), slot)
-  }
-
   if @ranks is some(ranks) { ranks.rank_each(edit rows) }
-  prove every at, row in rows { row == @row_in(slots[at]) }
 }
 
 // Returns the pair of codes that has this row.

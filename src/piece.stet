@@ -212,7 +212,6 @@ simd fn encode_plain(
   var fields = List<Coded>()
   for field, position in format.positions {
     invariant fields.size == field and are_explained(fields, dictionaries)
-    invariant all_extend(dictionaries, old dictionaries)
 
     ends_in_crlf = position == format.width - 1 and format.line_ending is :crlf
     cells = dictionary.Cells {

@@ -34,7 +34,6 @@ pub proof fn ranks_differ(set: RankedSet, a: Int, b: Int) {
   (first, second) = (set.words[a / 32].bits, set.words[b / 32].bits)
   counts_rise(first, a % 32, 32)
   counts_rise(second, b % 32, 32)
-  prove a / 32 == b / 32
   if a < b { counts_rise(first, a % 32, b % 32) }
   if b < a { counts_rise(first, b % 32, a % 32) }
 }

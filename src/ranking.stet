@@ -89,13 +89,9 @@ inline fn list_members(rare: [Rare], edit members: [List<u32>]) -> Marks {
   for edit listed in members { listed.clear() }
   for position, found in rare {
     invariant are_listed(rare, position, members) and position <= 1 << 32
-    invariant every at in 0..block_size {
-      is_marked(undecided, at) == (shown_by(rare[..position], at).size > 0)
-    }
 
     undecided = either(undecided, found.records)
     add_member(edit members, found.fields, u32(position))
-    proof one_more_shown(rare, position)
   }
 
   undecided
@@ -131,7 +127,6 @@ inline fn find_contenders(rare: [Rare], members: [List<u32>], edit contenders: [
   claim ends_with_leaders(rare, contenders, contenders.size)
 
   var best: Numbers = [nobody; max_digits], counts = copy best, digits = 3
-  proof numbers.leading_zeros(best, 0, 0, digits)
   for field, listed in members {
     invariant 3 <= digits <= max_digits
       and every digit in digits..max_digits { best[digit] == nobody }
@@ -140,10 +135,6 @@ inline fn find_contenders(rare: [Rare], members: [List<u32>], edit contenders: [
       worth(best, 0, digits, at) <= most_involvement(rare, at)
         and (field <= leader(shown_by(rare, at))
           or worth(best, 0, digits, at) == most_involvement(rare, at))
-    }
-
-    prove every at in 0..block_size {
-      shown_count(rare, listed, at) == involvement(shown_by(rare, at), field)
     }
 
     if listed.is_empty() {
@@ -194,7 +185,6 @@ inline fn pick_leaders(rare: ProofOnly<List<Rare>>, records: Marks, edit chosen:
 
   var undecided = records
   for field in reverse 0..chosen.size {
-    invariant every earlier in 0..field { chosen[earlier] == (old chosen)[earlier] }
     invariant every at in 0..block_size {
       is_marked(undecided, at) == (is_marked(records, at) and leader(shown_by(rare, at)) < field)
     }

@@ -40,8 +40,6 @@ pub fn Original.blanked_in(self, published: Column) -> List<Marks> {
     marks.includes(result, record) == published.has_lost(@field, record)
   }
 
-  proof column.marks_agree(@field)
-  proof column.marks_agree(published)
   List.filled_by(
     @answered.size,
     block => marks.without(@answered[block], published.answered[block]),
@@ -95,7 +93,6 @@ pub fn Report.of(before: [Original], published: [Column]) -> Report {
   prove marks.marked_before(changed, block_size * changed.size)
       == range_list(0, published[0].size())
         .count(record => is_changed(original, published, record)) by {
-    range_list_join(0, published[0].size(), block_size * changed.size)
     count_range(
       range_list(published[0].size(), block_size * changed.size),
       record => marks.includes(changed, record),
@@ -128,11 +125,6 @@ fn measure(original: Original, published: Column) -> Loss {
   proved require published.is_blanked_copy_of(original.field)
   claim result.is_exact(original.field, published)
 
-  proof count_difference(
-    range_list(0, published.size()),
-    record => original.field.shows(record) != blank,
-    record => published.shows(record) != blank,
-  )
   proof count_difference(
     range_list(1, 1 << 32),
     label => original.field.has_category(label),

@@ -31,6 +31,7 @@ fn run_rounds(edit columns: [Column], policy: Policy) {
 
   max_cost = count_cost * columns[0].size() * set_count(columns.size, policy.max_size)
   loop {
+    // Each round only blanks what the last one left.
     invariant is_blanked_copy(columns, old columns)
 
     answers = columns.sum(field => field.answer_count())

@@ -199,11 +199,7 @@ fn read_batch<E>(
       record_count: encoded.fields[0].codes.size(),
     })
 
-    for field, found in take encoded.fields {
-      invariant are_all_explained(fields, dictionaries)
-
-      fields[field].push(found)
-    }
+    for field, found in take encoded.fields { fields[field].push(found) }
   }
 
   Batch { pieces, dictionaries, fields }

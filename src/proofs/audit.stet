@@ -40,44 +40,16 @@ proof fn count_at_most(items: [Int], test: fn(Int) -> Bool, wider: fn(Int) -> Bo
 proof fn single_is_common(a: Codes, min_count: Int) {
   require has_no_rare_code(a, min_count)
   claim is_common(a, a, a, min_count)
-
-  prove every record in 0..a.size() { a.count_of(a.code(record)) <= alike(a, a, a, record) } by {
-    count_at_most(
-      range_list(0, a.size()),
-      other => a.code(other) == a.code(record),
-      other => is_alike(a, a, a, record, other),
-    )
-  }
 }
 
 proof fn pair_is_common(pair: Codes, a: Codes, b: Codes, min_count: Int) {
   require joins(pair, a, b), is_common(pair, pair, pair, min_count)
   claim is_common(a, b, b, min_count)
-
-  prove every record in 0..a.size() {
-    if pair.code(record) != blank { alike(pair, pair, pair, record) <= alike(a, b, b, record) }
-  } by {
-    count_at_most(
-      range_list(0, a.size()),
-      other => is_alike(pair, pair, pair, record, other),
-      other => is_alike(a, b, b, record, other),
-    )
-  }
 }
 
 proof fn triple_is_common(pair: Codes, a: Codes, b: Codes, c: Codes, min_count: Int) {
   require joins(pair, a, b), is_common(pair, c, c, min_count)
   claim is_common(a, b, c, min_count)
-
-  prove every record in 0..a.size() {
-    if pair.code(record) != blank { alike(pair, c, c, record) <= alike(a, b, c, record) }
-  } by {
-    count_at_most(
-      range_list(0, a.size()),
-      other => is_alike(pair, c, c, record, other),
-      other => is_alike(a, b, c, record, other),
-    )
-  }
 }
 
 proof fn member_is_common(pair: Codes, c: Codes, words: [u64], first_bit: Size, min_count: Int) {
@@ -99,11 +71,6 @@ proof fn member_is_common(pair: Codes, c: Codes, words: [u64], first_bit: Size, 
   } by {
     bit = first_bit + c.code(record) - 1
     prove has_bit(words[record], bit)
-    count_at_most(
-      range_list(0, words.size),
-      other => pair.code(other) == pair.code(record) and has_bit(words.get(other) else 0, bit),
-      other => is_alike(pair, c, c, record, other),
-    )
   }
 }
 
@@ -166,7 +133,6 @@ proof fn every_order_is_covered(columns: [Column], fields: [read Codes], policy:
     c = if is_below(fields, z, low) { z } else { low }
     middle = x + y + z - a - c
     b = if middle == a { c } else { middle }
-    prove is_common(fields[a], fields[b], fields[c], policy.min_count)
     order_is_ignored(columns, a, b, c, x, y, z, policy.min_count)
   }
 }
