@@ -61,22 +61,10 @@ pub fn passes(columns: [Column], policy: Policy) -> Bool {
     single_is_common(fields[a], policy.min_count)
   }
 
-  verdicts = parallel.filled_by(fields.size * fields.size, at => {
-    (a, b) = (at / fields.size, at % fields.size)
-    policy.max_size == 1 or not is_below(fields, b, a) or pair_passes(fields, a, b, words, policy)
-  })
-
+  pairs = if policy.max_size > 1 { ranked_pairs(fields) } else { [] }
+  verdicts = parallel.map(pairs, ((a, b)) => pair_passes(fields, a, b, words, policy))
   if verdicts.has(false) { return false }
-  prove every a in 0..fields.size {
-    every b in 0..fields.size {
-      if policy.max_size > 1 and is_below(fields, b, a) { is_pair_safe(fields, a, b, policy) }
-    }
-  } by {
-    at = a * fields.size + b
-    prove at < fields.size * fields.size and at / fields.size == a and at % fields.size == b
-    prove verdicts[at]
-  }
-
+  prove every at, (a, b) in pairs { verdicts[at] and is_pair_safe(fields, a, b, policy) }
   proof every_order_is_covered(columns, fields, policy)
   true
 }
@@ -86,6 +74,23 @@ fn is_below(fields: [read Codes], a: Size, b: Size) -> Bool {
   require a < fields.size, b < fields.size
 
   fields[a].limit < fields[b].limit or (fields[a].limit == fields[b].limit and a < b)
+}
+
+// Lists each pair with its larger field first. The slowest to check come first.
+fn ranked_pairs(fields: [read Codes]) -> List<(Size, Size)> {
+  claim every (a, b) in result { a < fields.size and b < fields.size }
+  claim every a in 0..fields.size {
+    every b in 0..fields.size { result.has((a, b)) or not is_below(fields, b, a) }
+  }
+
+  var pairs = List<(Size, Size)>()
+  for a in 0..fields.size {
+    for b in 0..fields.size {
+      if is_below(fields, b, a) { pairs.push((a, b)) }
+    }
+  }
+
+  pairs.sorted_by(((a, b)) => (-Int(fields[b].limit), -Int(fields[a].limit)))
 }
 
 // Shares out the fields that fit in a word of indicators, starting with the smallest. The two
