@@ -157,7 +157,6 @@ fn pair_passes(
 
   if not is_done[b] {
     if not pair.is_common(min_count) { return false }
-    proof single_is_common(pair.codes, min_count)
     proof pair_is_common(pair.codes, fields[a], fields[b], min_count)
   }
 

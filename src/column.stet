@@ -169,7 +169,6 @@ pub fn Column.keep_from(edit self, floor: Int) {
 
   var new_codes = List.filled(@counts.size, blank), labels: List<Code> = [blank]
   for code in 1..@counts.size {
-    invariant every label in labels { label <= @labels[code - 1] }
     invariant every each, new_code in new_codes {
       new_code < labels.size
         and labels[new_code]

@@ -189,10 +189,6 @@ inline fn pick_leaders(rare: ProofOnly<List<Rare>>, records: Marks, edit chosen:
       is_marked(undecided, at) == (is_marked(records, at) and leader(shown_by(rare, at)) < field)
     }
 
-    invariant every later in field..chosen.size {
-      every at in 0..block_size { is_marked(chosen[later], at) == is_lost(rare, later, at) }
-    }
-
     chosen[field] = both(chosen[field], undecided)
     undecided = without(undecided, chosen[field])
   }
