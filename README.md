@@ -45,7 +45,9 @@ group those first.
 | Count every combination | plan, pair_table, cube, key_table, counters |
 | Run a round that judges every record | rarity |
 | Run the later rounds, by subtracting each blank and looking up what has become rare | cascade, tally, search |
-| Choose what a record loses | ranking, which is tested against choice |
+| Choose what a record loses | ranking and numbers, by the rule in choice |
+| Audit the result, without the rounds' tables | audit, joint, indicators |
+| Work out the copy's blanks and the report | release, cell_mask, report |
 
 It uses all cores. It keeps only the chosen fields' codes in memory, unless the survey is a pipe or
 has line breaks inside its cells. These times are for skewed synthetic answers, with `--min-count 5`
@@ -58,25 +60,51 @@ on four cores:
 | 10,000,000 | 8 | 92 | 1.1 s | 350 MB |
 | 100,000 | 50 | 20,875 | 1.2 s | 85 MB |
 
+They were measured before the audit replaced the last recount. That added about 3% to the load below,
+and up to 35% where the rounds have little to do or `--min-count` is over 255.
+
 The first two rows are for this census-like survey of 90 MB:
 
     python3 slow/census.py 1000000 tmp/census.csv
     time PROGRAM=tmp/rarecheck sh slow/load.sh tmp/census.csv tmp/public.csv
 
 ## What's proved, checked and tested
-**Proved:**
-- Given a record's rare combinations, the plain way of choosing fields to blank breaks every one of
-  them, and no field is in more of them than the first that's chosen. The command runs a faster way,
-  and that the two agree is only tested.
-- Two different pairs of codes that are within their field's range never pack into the same key. The
-  vector code that computes those keys, and the keys of more than two codes, are only tested.
+The proofs are about calls that return, so none says that a run won't crash. They start from the
+cells that the CSV reader finds, and end at the cells that the CSV writer is told to leave empty.
+src/release.stet has the main claims.
 
-**Checked on every run:** before it writes the copy, it counts all the records afresh, and goes on
-only if no combination is rare. That uses the same counting code as the rounds. Each piece of the
-survey is copied only if its checksum is the same as when its answers were read.
+**Checked on every run**
+- **Nothing rare is left.** An audit counts every combination again before the copy is written. It's
+  proved that if the audit passes, any one, two or three answers that a record still shows (up to
+  `--max-size`) are shown by enough records, and that no copy is written otherwise. The run would
+  stop with exit code 101. That the rounds always satisfy the audit is only tested.
+- Each piece of the survey is copied only if its checksum is the same as when its answers were read.
 
-**Only tested:** that the rounds leave each answer unchanged or blank, the counting, that nothing
-more is blanked than the rule calls for, reading and writing CSV, and the report. They're compared
-with slow, plain versions on generated surveys. A script compares the copy of 40,000 records with
-one that separate code makes, and audits the copy of 200,000. Simulated crashes and disk failures
-test that the copy is never left half-written.
+**Proved**
+- **Answers are only blanked.** The rounds leave every record in its place, with each answer
+  unchanged or blank. The marks that the copy is made from are exactly the answers that were lost,
+  and a piece's mask has exactly the cells of those marks.
+- **The order of blanks.** Given the rare combinations that were found for a record, the command
+  blanks the field that's in the most of them, or the later field in a tie. It goes on in the same
+  way with those that are still unbroken, until none is. Finding those combinations, and passing the
+  choice on to the columns, are only tested.
+- **Codes.** Two cells of a field get the same code just when they have the same bytes, whichever
+  pieces and dictionaries they went through. Just the empty cells are blank.
+- **The report's numbers** are exact: each field's answers, blanks, categories and lost categories,
+  and the records that lost an answer. Laying them out as text, with the share, is only tested.
+- **Keys.** Different pairs of codes that are within their fields' ranges have different keys, and
+  the vector code finds a pair's slot and row by that key. A triple's key packs that row with the
+  third code, and differs from any other triple's if the pair was counted and not skipped. Filling
+  the tables, the lanes of small fields and the slots of a cube are only tested.
+- **Files.** One function changes files, and it's called only with the audited marks, after a test
+  of whether two paths are the same file has said no. That those paths are the survey and `--out` is
+  only tested, and the limits in package.stet let the program edit only `--out`.
+
+**Only tested:** the rounds' counting, and so that nothing more is blanked than the rule calls for;
+finding the cells in CSV, and putting the pieces in order; writing the copy's bytes, including the
+fields that weren't chosen; and that main passes the right options and columns from step to step.
+They're compared with slow, plain versions on generated surveys. A script compares the copy of
+40,000 records with one that separate code makes, and audits the copy of 200,000. Simulated crashes
+and disk failures test that the copy is never left half-written. A survey of several pieces is
+changed before each file operation in turn, to test that a change between its readings exits with 1
+and leaves an earlier copy as it was.
