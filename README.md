@@ -60,8 +60,8 @@ on four cores:
 | 10,000,000 | 8 | 92 | 1.1 s | 350 MB |
 | 100,000 | 50 | 20,875 | 1.2 s | 85 MB |
 
-They were measured before the audit replaced the last recount. That added about 3% to the load below,
-and up to 35% where the rounds have little to do or `--min-count` is over 255.
+They were measured before the audit replaced the last recount. That left the load below within a
+few percent, but adds up to a third where the rounds have little to do or `--min-count` is over 255.
 
 The first two rows are for this census-like survey of 90 MB:
 

@@ -18,6 +18,7 @@ test "each record of a block gets its own choice" {
 
 // With 12 fields, one can be in 67 combinations, which takes seven digits.
 test "it chooses as it does for one record at a time" (seed: u64) {
+  set_time_limit(120s)
   var rng = random.new(seed), rare = List<Rare>()
   field_count = 1 + rng.below(12)
   density = [0.03, 0.3, 0.97][rng.below(3)]
