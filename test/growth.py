@@ -1,0 +1,46 @@
+#!/usr/bin/env python3
+# Tests that the time that the built program, $PROGRAM, takes grows in step with the survey.
+import os
+import resource
+import subprocess
+
+# A survey that's this many times as long would take 256 times as long in quadratic time. The slack
+# is for tables that no longer fit in the cache, and for a busy machine.
+GROWTH = 16
+SLACK = 4
+
+
+# Each link shares a triple with the one before it, and another with the one after. So a round
+# blanks only the two links at the ends. The other records keep all the pairs common.
+def chain_of_triples(size):
+    for link in range(size):
+        for ending in ("y,z", "y,", "y,", ",z", ",z"):
+            yield f"{link // 2},{(link + 1) // 2},{ending}"
+
+
+def processor_time():
+    usage = resource.getrusage(resource.RUSAGE_CHILDREN)
+    return usage.ru_utime + usage.ru_stime
+
+
+# In each shape of survey, `size` records lose an answer.
+def time_for(shape, size):
+    with open("survey.csv", "w") as file:
+        file.write("a,b,c,d\n")
+        file.writelines(f"{row}\n" for row in shape(size))
+
+    # Idle cores spin, so their time would be counted too.
+    command = [os.environ["PROGRAM"], "survey.csv", "-f", "a,b,c,d", "-k", "2", "-o", "/dev/null"]
+    times = []
+    for _ in range(3):
+        start = processor_time()
+        report = subprocess.check_output(command, text=True, env={**os.environ, "STET_CORES": "1"})
+        times.append(processor_time() - start)
+        assert f"\n{size} of " in report, report
+
+    return min(times)
+
+
+for shape in (chain_of_triples,):
+    short, long = time_for(shape, 10_000), time_for(shape, GROWTH * 10_000)
+    assert long < SLACK * GROWTH * short, f"{shape.__name__} went from {short:.3f} to {long:.3f} s"
