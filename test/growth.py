@@ -18,21 +18,44 @@ def chain_of_triples(size):
             yield f"{link // 2},{(link + 1) // 2},{ending}"
 
 
+def chain_of_pairs(size):
+    for link in range(size):
+        for ending in ("y,", ","):
+            yield f"{link // 2},{(link + 1) // 2},{ending}"
+
+
+# The first record of each four loses its b, which leaves the second alone with that answer.
+def short_chains(size):
+    for chain in range(size // 2):
+        yield from (f"{chain},{chain},y,z", f",{chain},y,z", f"{chain},x,y,z", f"{chain},x,y,z")
+
+
+def unique_answers(size):
+    for record in range(size):
+        yield from (f"{record},{record:015},{record:020},z", "w,x,y,z")
+
+
+def unique_pairs(size):
+    for record in range(size):
+        yield from (f"{record // 2},{(record + 1) % size // 2},y,z", "w,x,y,z")
+
+
 def processor_time():
     usage = resource.getrusage(resource.RUSAGE_CHILDREN)
     return usage.ru_utime + usage.ru_stime
 
 
 # In each shape of survey, `size` records lose an answer.
-def time_for(shape, size):
+def time_for(shape, max_size, size):
     with open("survey.csv", "w") as file:
         file.write("a,b,c,d\n")
         file.writelines(f"{row}\n" for row in shape(size))
 
-    # Idle cores spin, so their time would be counted too.
-    command = [os.environ["PROGRAM"], "survey.csv", "-f", "a,b,c,d", "-k", "2", "-o", "/dev/null"]
+    options = ["-f", "a,b,c,d", "-k", "2", "--max-size", str(max_size), "-o", "/dev/null"]
+    command = [os.environ["PROGRAM"], "survey.csv", *options]
     times = []
     for _ in range(3):
+        # Idle cores spin, so their time would be counted too.
         start = processor_time()
         report = subprocess.check_output(command, text=True, env={**os.environ, "STET_CORES": "1"})
         times.append(processor_time() - start)
@@ -41,6 +64,12 @@ def time_for(shape, size):
     return min(times)
 
 
-for shape in (chain_of_triples,):
-    short, long = time_for(shape, 10_000), time_for(shape, GROWTH * 10_000)
+for shape, max_size in (
+    (chain_of_triples, 3),
+    (chain_of_pairs, 2),
+    (short_chains, 3),
+    (unique_answers, 3),
+    (unique_pairs, 3),
+):
+    short, long = (time_for(shape, max_size, size) for size in (20_000, GROWTH * 20_000))
     assert long < SLACK * GROWTH * short, f"{shape.__name__} went from {short:.3f} to {long:.3f} s"
