@@ -2,10 +2,13 @@
 //
 // The counts are kept from round to round, and each blank is subtracted from them. A combination
 // whose count falls below the minimum is then looked up, to find the records that still show it.
+//
+// A chain of blanks can take a round for each record. So apart from its searches, a round mustn't
+// go through all the records, or all of a field's answers.
 import parallel
 import ./buckets { Buckets }
 import ./choice { FieldSet }
-import ./codes { Codes }
+import ./codes { Code, Codes }
 import ./column { Column, is_blanked_copy }
 import ./losers { Losers, range_blocks, range_size }
 import ./marks { block_size }
@@ -31,8 +34,10 @@ pub fn follow(edit columns: [Column], policy: Policy, max_cost: Int) -> Bool {
   var leads =
     gather_leads(edit tallies, layout, columns, (pair, edit counts) => counts.rare(pair, min_count))
 
+  // The answers that may be rare. After a round, those are just the ones that lost a record.
+  var suspects = columns.map(answers => List.filled_by(answers.counts.size - 1, at => Code(at + 1)))
   loop {
-    leads.push(Leads(rare_answers(columns, min_count), layout.sets, columns))
+    leads.push(Leads(rare_answers(columns, suspects, min_count), layout.sets, columns))
     cost = leads.sum(part => part.cost)
     if cost == 0 or cost > max_cost { return cost == 0 }
 
@@ -40,6 +45,10 @@ pub fn follow(edit columns: [Column], policy: Policy, max_cost: Int) -> Bool {
     leads.clear()
     chosen = choose_losers(sightings, layout.sets, columns)
     index.forget(chosen)
+    suspects = parallel.filled_by(columns.size, field => {
+      chosen.by_field[field].map(record => columns[field].codes.at(record))
+    })
+
     before = blank_in_turn(edit columns, chosen)
     leads = subtract(edit tallies, before, layout, columns, min_count)
   }
@@ -66,14 +75,12 @@ fn count_all(columns: [Column], layout: Plan) -> List<Tally> {
   )
 }
 
-fn rare_answers(columns: [Column], min_count: Int) -> List<Lead> {
+// Each field's suspects may repeat a code, which still makes only one lead.
+fn rare_answers(columns: [Column], suspects: [List<Code>], min_count: Int) -> List<Lead> {
   var leads = List<Lead>()
   for field, answers in columns {
-    for code in 1..answers.counts.size {
-      if 0 < answers.counts[code] < min_count {
-        leads.push(Lead { set: u32(field), codes: [u32(code); 3] })
-      }
-    }
+    rare = Set.of(suspects[field].filter(code => 0 < answers.counts[code] < min_count))
+    for code in rare { leads.push(Lead { set: u32(field), codes: [code; 3] }) }
   }
 
   leads
@@ -84,7 +91,12 @@ fn choose_losers(
   sets: [FieldSet],
   columns: [Column],
 ) -> Losers {
-  ranges = parallel.filled_by(columns[0].size().ceil_div(range_size), range => {
+  var sighted = List<Size>()
+  for range in 0..columns[0].size().ceil_div(range_size) {
+    if sightings.any(batch => not batch.get(range).is_empty()) { sighted.push(range) }
+  }
+
+  ranges = parallel.map(sighted, range => {
     by_block = Buckets.of(sightings.map(batch => batch.get(range)), range_blocks, found => {
       found.record / block_size % range_blocks
     })

@@ -108,11 +108,12 @@ fn Listing.follow(
   if @starts.is_empty() { self = Listing.new(columns[field], columns.size) }
 
   // Leads with the same anchor read the same memory, so they're followed together.
-  by_anchor =
-    Buckets.of(parts, columns[field].counts.size, lead => { anchor_code(lead, field, sets) })
+  var by_anchor = List<Lead>()
+  for part in parts { by_anchor.extend(part) }
+  by_anchor.sort_by_int(lead => anchor_code(lead, field, sets))
 
   var is_needed = List.filled(columns.size, false)
-  for lead in by_anchor.items {
+  for lead in by_anchor {
     for other in sets[lead.set] { is_needed[other] = true }
   }
 
@@ -124,7 +125,7 @@ fn Listing.follow(
   })
 
   range_count = columns[field].size().ceil_div(range_size)
-  parallel.map(by_anchor.items.chunks(batch_size).list(), batch => {
+  parallel.map(by_anchor.chunks(batch_size).list(), batch => {
     Buckets.of(
       [@sightings(field, batch, sets, columns)[..]],
       range_count,
