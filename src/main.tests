@@ -1,7 +1,7 @@
 // These tests run the real main on a simulated machine.
 import server/scenarios {
-  CommandResult, check_all_or_nothing, check_concurrent, read_file, run_command, start_command,
-  write_file,
+  CommandResult, check_all_or_nothing, check_concurrent, main_host, read_file, run_command,
+  start_command, write_file,
 }
 import sim
 import ./model { Sample }
@@ -178,6 +178,30 @@ test "a survey that changes between its readings fails, and leaves an earlier co
         expect outcome == CommandResult { exit_code: 1, stderr: message }
         expect read_file("out") == "an earlier copy"
       }
+    }
+
+    panic("the command has more file operations than were tried")
+  })
+}
+
+// This includes hidden files.
+fn file_names() -> List<Text> { main_host().edit_disk(disk => disk.files.keys().sorted()) }
+
+test "Ctrl-C leaves no part of the copy behind" with scenarios {
+  with_tool(() => {
+    write_file("out", "an earlier copy")
+    names = file_names()
+    for operation in 1..100 {
+      process = start_command("in -f age -k 2 -o out")
+      (_, sent) = sim.pause_at_file_operation(
+        operation,
+        1m,
+        () => process.wait_for_exit(1m),
+        _ => process.signal(:int),
+      )
+
+      expect file_names() == names
+      if sent is none { return }
     }
 
     panic("the command has more file operations than were tried")
