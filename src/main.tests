@@ -4,6 +4,7 @@ import server/scenarios {
   start_command, write_file,
 }
 import sim
+import unix
 import ./model { Sample }
 
 const people = """
@@ -176,7 +177,7 @@ test "a survey that changes between its readings fails, and leaves an earlier co
       } else {
         refusals += 1
         expect outcome == CommandResult { exit_code: 1, stderr: message }
-        expect read_file("out") == "an earlier copy"
+        expect file_names() == ["in", "long", "out"] and read_file("out") == "an earlier copy"
       }
     }
 
@@ -187,23 +188,47 @@ test "a survey that changes between its readings fails, and leaves an earlier co
 // This includes hidden files.
 fn file_names() -> List<Text> { main_host().edit_disk(disk => disk.files.keys().sorted()) }
 
-test "Ctrl-C leaves no part of the copy behind" with scenarios {
+// The signal comes before each of the command's file operations in turn.
+test "a run that's told to stop leaves the earlier copy or the whole new one" with scenarios {
+  set_time_limit(120s)
+  longest = 2 * write_batch_size + 1
+  (signal, piece_count, step): (unix.SignalKind, Size, Size) =
+    each((:int, 2, 1), (:term, 1, 1), (:hup, 1, 1), (:quit, 1, 1), (:int, longest, longest))
+  original = long_survey(piece_count, 0)
+  whole_copy = original.replace("90,", ",")
   with_tool(() => {
-    write_file("out", "an earlier copy")
-    names = file_names()
-    for operation in 1..100 {
-      process = start_command("in -f age -k 2 -o out")
-      (_, sent) = sim.pause_at_file_operation(
+    write_file("long", original)
+    for operation in step..100 * step by step {
+      write_file("out", "an earlier copy")
+      process = start_command("long -f age -k 2 -o out")
+      (exit_code, sent) = sim.pause_at_file_operation(
         operation,
         1m,
         () => process.wait_for_exit(1m),
-        _ => process.signal(:int),
+        _ => process.signal(signal),
       )
 
-      expect file_names() == names
-      if sent is none { return }
+      expect file_names() == ["in", "long", "out"]
+      if sent is none {
+        expect operation > step and exit_code == 0 and read_file("out") == whole_copy
+        return
+      }
+
+      expect exit_code == Int(signal.exit_code())
+      expect read_file("out") == "an earlier copy" or read_file("out") == whole_copy
     }
 
     panic("the command has more file operations than were tried")
+  })
+}
+
+test "a full disk leaves the earlier copy, and no part of the new one" with scenarios {
+  free_bytes = each(0, 1000, 2 * survey.default_piece_size)
+  with_tool(() => {
+    write_file("long", long_survey(3, 0))
+    write_file("out", "an earlier copy")
+    main_host().edit_disk(disk => { disk.free_bytes = free_bytes })
+    expect run_command("long -f age -k 2 -o out").exit_code == 3
+    expect file_names() == ["in", "long", "out"] and read_file("out") == "an earlier copy"
   })
 }
