@@ -8,6 +8,7 @@ import csv
 import file_changes
 import io
 import parallel
+import sockets
 import system
 import ./column { Column }
 import ./marks { Marks }
@@ -27,6 +28,9 @@ claim before write_copy(_, _, _, _) { io.is_same_file returned false }
 
 // The copy is made this many pieces at a time.
 const write_batch_size = 32
+
+// After a signal, this is how long a run has to remove its unfinished copy.
+const stop_grace = 5s
 
 // Copies a survey's CSV file, and blanks answers until no combination of them is rare.
 data Options {
@@ -159,9 +163,15 @@ fn run(options: Options) {
     max_size: options.max_size,
   })
 
-  write_copy(options.out.path(), source, original, blanked) catch io.Error(e) {
+  // The copy is a hidden file until it's whole. A signal cancels the write, which removes that.
+  out = options.out.path()
+  (_, received) = sockets.until_signal([:int, :term, :hup, :quit], stop_grace, () => {
+    write_copy(out, source, original, blanked)
+  }) catch io.Error(e) {
     fail Failure.write_failed("the copy wasn't written: {e}")
   }
+
+  if received is some(signal) { Signals.exit_with_signal(signal) }
 
   io.write_stdout(report.describe(names)) catch e {
     fail Failure.write_failed("the copy was written, but its report wasn't: {e}")
