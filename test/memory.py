@@ -24,4 +24,8 @@ def check(header, fields, exit_code, message):
     assert used < MEGABYTES / 2, f"it took {used} MB to say {message!r}"
 
 
+check("age,note", "age", 0, "0 of 200000 records")
+check('age,"a\nnote"', "age", 0, "0 of 200000 records")
 check("age,note", "agee", 1, 'no field "agee"')
+check("age,age", "age", 1, "the same name, on line 1")
+check('age,a "note"', "age", 1, "contains a quote, on line 1")
