@@ -12,6 +12,7 @@ import sockets
 import system
 import ./column { Column }
 import ./marks { Marks }
+import ./piece { Malformed }
 import ./rarity { CombinationSize, MinCount, Policy }
 import ./release { Release }
 import ./survey { Survey }
@@ -78,27 +79,19 @@ fn Source.read_at(self, at: Int, edit buffer: [u8]) -> Int {
 
 data Input { source: Source, original: Survey, columns: List<Column> }
 
-fn read_survey(options: Options, names: [Text]) -> Input {
-  if (read_in_pieces(options.survey.path(), names) catch _ { none }) is some(input) {
-    refuse_overwriting(options)
-    return input
-  }
-
-  // This way also reads pipes and cells with line breaks, and it says what's wrong with a survey.
-  text = io.read_text(options.survey.path()) catch e { fail Failure.bad_survey("{e}") }
-  refuse_overwriting(options)
-  (original, columns) = survey.read_text(text, names, survey.default_piece_size) catch e {
+fn read_survey(path: Path, names: [Text]) -> Input {
+  (read_in_pieces(path, names) else read_whole(path, names)) catch e {
     fail Failure.bad_survey(match e {
+      io.Error(reason) => "{reason}"
       csv.ParseError(reason) => "the survey isn't valid CSV: {reason}"
       survey.Problem(:no_header) => "the survey has no header row"
       survey.Problem(:unknown_field(name)) => "the survey has no field \"{name}\""
       survey.Problem(:too_many_records) => "the survey has more than 500 million records"
     })
   }
-
-  Input { source: :text(text), original, columns }
 }
 
+// Returns none if the survey has to be read whole instead.
 fn read_in_pieces(path: Path, names: [Text]) -> Input? {
   if (try io.stat(path)).kind is not :file { return none }
   file = io.open(path)
@@ -106,9 +99,23 @@ fn read_in_pieces(path: Path, names: [Text]) -> Input? {
     survey.read_by_lines(file.size(), names, survey.default_piece_size, (at, edit buffer) => {
       file.read_at(at, edit buffer)
     })
-  })
+  }) catch e {
+    match e {
+      Malformed(_) | survey.Changed(_) | io.Error { reason: :changed, .. } => return none
+      io.Error(reason) => fail reason
+      csv.ParseError(reason) => fail reason
+      survey.Problem(problem) => fail problem
+    }
+  }
 
   Input { source: :file(file), original, columns }
+}
+
+// This way also reads pipes and cells with line breaks, and it says what's wrong with a record.
+fn read_whole(path: Path, names: [Text]) -> Input {
+  text = io.read_text(path)
+  (original, columns) = survey.read_text(text, names, survey.default_piece_size)
+  Input { source: :text(text), original, columns }
 }
 
 fn refuse_overwriting(options: Options) {
@@ -156,7 +163,9 @@ fn write_copy(path: Path, source: Source, original: Survey, blanked: [List<Marks
 
 fn run(options: Options) {
   names = parse_field_names(options.fields)
-  Input { source, original, columns } = take read_survey(options, names)
+  Input { source, original, columns } = take read_survey(options.survey.path(), names)
+  refuse_overwriting(options)
+
   var published = columns
   Release { blanked, report } = Release.prepare(edit published, Policy {
     min_count: options.min_count,

@@ -62,8 +62,8 @@ pub fn read_text(text: Str, chosen: [Text], piece_size: Size) -> (Survey, List<C
 }
 
 // Reads a survey of this size a piece at a time, guessing that the pieces can be cut at any line.
-// A wrong guess leaves a quote open. So if this fails, only `read_text` can say that the survey is
-// bad.
+// A wrong guess leaves a quote open. So if this fails with Malformed, only `read_text` can say
+// whether the survey is bad.
 pub fn read_by_lines<E: Copy>(
   size: Size,
   chosen: [Text],
