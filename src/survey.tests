@@ -40,6 +40,7 @@ test copied {
   "\u{feff}âge,b\n1,Québec\n", "âge", [0]         => "\u{feff}âge,b\n,Québec\n"
   "a,b\n\"x,\"\"y\"\"\nz\",\"=007\"\n\n", "a", [] => "a,b\n\"x,\"\"y\"\"\nz\",=007\n"
   "a\n1\n2\n", "a", [0]                           => "a\n\"\"\n2\n"
+  "a,\"b\nc\"\r\n1,2\r\n", "a", [0]               => "a,\"b\nc\"\r\n,2\r\n"
   "a,b\n", "a", []                                => "a,b\n"
 }
 
