@@ -50,6 +50,17 @@ test "any answers read back unchanged" (answers: List<(Text, Text)>) {
   expect csv.rows(copied(quoted.join("\n"), "b", []), ',') == rows
 }
 
+test "with no blanks, the copy of tidy CSV has the same bytes" (name: Text, answers: List<Text>) {
+  line_ending: csv.LineEnding = each(:lf, :crlf)
+  var text: Text = each("", byte_order_mark)
+  line_break = each("", "\n", "\r\n", "\r")
+  for cell in [name] + answers {
+    csv.add_exact_row(edit text, ["a", "b{line_break}{cell}"], ',', line_ending)
+  }
+
+  expect copied(text, "a", []) == text
+}
+
 test "a copy of several pieces is whole" {
   text = "a\n" + "{"x".repeat(999)}\n".repeat(200)
   expect copied(text, "a", []) == text
