@@ -26,7 +26,7 @@
   answers. Quoting doesn't matter.
 - All the records in a round are judged by the same counts, so their order doesn't affect the result.
   A blank is never taken back.
-- The copy keeps the survey's byte-order mark, and ends every row as the survey's first line ends. It
+- The copy keeps the survey's byte-order mark, and ends every row as the survey's header row ends. It
   quotes a cell only where CSV needs that. An empty line isn't a record, and is left out.
 - A survey is refused if its header repeats a name, or a row has the wrong number of cells.
 - The survey is read twice. If the bytes that were checked have changed by the second time, the run

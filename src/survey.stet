@@ -106,7 +106,7 @@ fn Survey.new(header: Str, chosen: [Text]) -> Survey {
   if names.is_empty() { fail Problem.no_header }
   positions: List<Size> = chosen.map(name => names.find(name) else fail Problem.unknown_field(name))
 
-  line_ending: csv.LineEnding = if header.cut('\n').0.ends_with("\r") { :crlf } else { :lf }
+  line_ending: csv.LineEnding = if header.ends_with("\r\n") { :crlf } else { :lf }
   var copied: Text = if header.starts_with(byte_order_mark) { byte_order_mark } else { "" }
   csv.add_exact_row(edit copied, names, ',', line_ending)
   Survey {

@@ -87,7 +87,10 @@ fn plain_copy(text: Str) -> (Text, List<u32>) {
   var reader = csv.named_reader(text, ','), whole = "", found = List<u32>()
   if reader.names.is_empty() { fail Problem.no_header }
   position = reader.names.find("a") else fail Problem.unknown_field("a")
-  line_ending: csv.LineEnding = if text.cut('\n').0.ends_with("\r") { :crlf } else { :lf }
+  from_header = text.trim_prefix(byte_order_mark)
+  lines = from_header[from_header.skip(0, line_endings)..].split('\n').list()
+  last_of_header = lines[reader.names.sum(name => name.count("\n"))]
+  line_ending: csv.LineEnding = if last_of_header.ends_with("\r") { :crlf } else { :lf }
   if text.starts_with(byte_order_mark) { whole.add(byte_order_mark) }
   csv.add_exact_row(edit whole, reader.names, ',', line_ending)
 
