@@ -9,6 +9,9 @@ import subprocess
 GROWTH = 16
 SLACK = 4
 
+SHORT = 20_000
+TRIES = 3
+
 
 # Each link shares a triple with the one before it, and another with the one after. So a round
 # blanks only the two links at the ends. The other records keep all the pairs common.
@@ -53,15 +56,12 @@ def time_for(shape, max_size, size):
 
     options = ["-f", "a,b,c,d", "-k", "2", "--max-size", str(max_size), "-o", "/dev/null"]
     command = [os.environ["PROGRAM"], "survey.csv", *options]
-    times = []
-    for _ in range(3):
-        # Idle cores spin, so their time would be counted too.
-        start = processor_time()
-        report = subprocess.check_output(command, text=True, env={**os.environ, "STET_CORES": "1"})
-        times.append(processor_time() - start)
-        assert f"\n{size} of " in report, report
+    start = processor_time()
 
-    return min(times)
+    # Idle cores spin, so their time would be counted too.
+    report = subprocess.check_output(command, text=True, env={**os.environ, "STET_CORES": "1"})
+    assert f"\n{size} of " in report, report
+    return processor_time() - start
 
 
 for shape, max_size in (
@@ -71,5 +71,6 @@ for shape, max_size in (
     (unique_answers, 3),
     (unique_pairs, 3),
 ):
-    short, long = (time_for(shape, max_size, size) for size in (20_000, GROWTH * 20_000))
-    assert long < SLACK * GROWTH * short, f"{shape.__name__} went from {short:.3f} to {long:.3f} s"
+    limit = SLACK * GROWTH * min(time_for(shape, max_size, SHORT) for _ in range(TRIES))
+    times = (time_for(shape, max_size, GROWTH * SHORT) for _ in range(TRIES))
+    assert any(time < limit for time in times), f"{shape.__name__} took over {limit:.2f} s"
