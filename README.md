@@ -96,13 +96,17 @@ src/release.stet has the main claims.
   the vector code finds a pair's slot and row by that key. A triple's key packs that row with the
   third code, and differs from any other triple's if the pair was counted and not skipped. Filling
   the tables, the lanes of small fields and the slots of a cube are only tested.
+- **Options.** The audit gets `--min-count` and `--max-size` as they were parsed, and all the columns
+  that the reader returned for the names in `--fields`. Parsing the options, and finding those names
+  in the header, are only tested.
 - **Files.** One function changes files, and it's called only with the audited marks, after a test
-  of whether two paths are the same file has said no. That those paths are the survey and `--out` is
-  only tested, and the limits in package.stet let the program edit only `--out`.
+  has said that its path isn't the file that the survey was read from. The limits in package.stet
+  let the program edit only `--out`.
 
 **Only tested:** the rounds' counting, and so that nothing more is blanked than the rule calls for;
-finding the cells in CSV, and putting the pieces in order; writing the copy's bytes, including the
-fields that weren't chosen; and that main passes the right options and columns from step to step.
+finding the cells in CSV, and putting the pieces in order; and writing the copy's bytes, including
+the fields that weren't chosen. The claims alone would allow a copy with every answer blanked.
+
 They're compared with slow, plain versions on generated surveys. A script compares the copy of
 40,000 records with one that separate code makes, and audits the copy of 200,000. Simulated crashes
 and disk failures test that the copy is never left half-written. A survey of several pieces is

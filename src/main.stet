@@ -162,6 +162,24 @@ fn write_copy(path: Path, source: Source, original: Survey, blanked: [List<Marks
 }
 
 fn run(options: Options) {
+  // The audit is of the fields that were asked for, at the minimum and size that were asked for.
+  claim before parse_field_names(list) { list == options.fields }
+  claim before read_survey(_, chosen) {
+    any parse_field_names returned listed { listed == chosen }
+  }
+
+  claim before Release.prepare(audited, policy) {
+    policy == Policy { min_count: options.min_count, max_size: options.max_size }
+      and any read_survey returned input { input.columns == audited }
+  }
+
+  // The copy is of that same survey, and doesn't replace it.
+  claim before write_copy(copy_path, _, copied, _) {
+    any read_survey(survey_path, _) returned input {
+      input.original == copied and io.is_same_file(survey_path, copy_path) returned false
+    }
+  }
+
   names = parse_field_names(options.fields)
   Input { source, original, columns } = take read_survey(options.survey.path(), names)
   refuse_overwriting(options)
