@@ -10,6 +10,11 @@
   anything, which blanks less.
 - **Is a pattern of blanks a combination?** No, as a blank isn't a visible value. So a record may be
   the only one that lacks certain fields, and a reader can guess that its answers were unusual.
+- **May a blank be possible to work out?** It may. If a yes-or-no field has one yes, the copy shows
+  only noes and one blank, and the report says that the field lost one answer and one category.
+  Hiding that would take blanks in common answers too, which the spec doesn't ask for.
+- **Is an empty line a record in a survey of one field?** No, it's left out, as in any survey. Some
+  programs write a lone blank answer that way, and the copy of such a file has fewer rows.
 
 ## Rules that must always hold
 1. In the copy, any one, two or three answers that a record shows in the chosen fields are shown by
@@ -18,8 +23,9 @@
    fields that weren't chosen stay as they were.
 3. An answer is blanked only when it's part of a rare combination, and within a record the field
    that's in the most rare combinations goes first.
-4. The report says exactly how many answers each field lost, and never reveals one of them.
-5. My survey file is never changed, and a run that fails leaves no half-written copy.
+4. The report says exactly how many answers each field lost, and never quotes one of them.
+5. My survey file is never changed, and a run that fails or is told to stop leaves no half-written
+   copy.
 
 ## Other rules
 - Answers are compared exactly. Case and spaces matter, and codes such as NA or 99 are ordinary
@@ -29,8 +35,11 @@
 - The copy keeps the survey's byte-order mark, and ends every row as the survey's header row ends. It
   quotes a cell only where CSV needs that. An empty line isn't a record, and is left out.
 - A survey is refused if its header repeats a name, or a row has the wrong number of cells.
-- The survey is read twice. If the bytes that were checked have changed by the second time, the run
-  fails and writes no copy. Rows that were appended meanwhile are left out.
+- The survey is read twice. If a record that was checked has changed by the second time, the run
+  fails and writes no copy. Rows that were appended meanwhile are left out, and the header is copied
+  as it was first read. A change during the first reading starts that again.
+- Until it's whole, the copy is a hidden file beside `--out`. A crash, `kill -9` or a power cut can
+  leave that file, and the next run with the same `--out` removes it.
 - A survey may have up to 500 million records, which keeps the tables' slots within 32 bits.
 - A repeated option, a field that's chosen twice, or an `--out` that is the survey is refused.
   `--out` can't be a pipe, but it can be /dev/null, to get just the report.

@@ -49,21 +49,21 @@ group those first.
 | Audit the result, without the rounds' tables | audit, joint, indicators |
 | Work out the copy's blanks and the report | release, cell_mask, report |
 
-It uses all cores. It keeps only the chosen fields' codes in memory, unless the survey is a pipe or
-has line breaks inside its cells. These times are for skewed synthetic answers, with `--min-count 5`
-on four cores:
+It uses all cores. It keeps only the chosen fields' codes in memory, unless the survey is a pipe,
+has line breaks inside its cells or has a bad record. These times are for skewed synthetic answers,
+with `--min-count 5` on four cores:
 
 | Records | Chosen fields | Combinations of fields | Time | Memory |
 |-:|-:|-:|-:|-:|
-| 1,000,000 | 8 | 92 | 0.1 to 0.4 s | 50 to 100 MB |
-| 1,000,000 | 18 | 987 | 1.1 s | 170 MB |
-| 10,000,000 | 8 | 92 | 1.1 s | 350 MB |
-| 100,000 | 50 | 20,875 | 1.2 s | 85 MB |
+| 1,000,000 | 8 | 92 | 0.1 to 0.2 s | 50 to 100 MB |
+| 1,000,000 | 18 | 987 | 0.7 s | 175 MB |
+| 10,000,000 | 8 | 92 | 0.7 to 2.3 s | 230 to 830 MB |
+| 100,000 | 50 | 20,875 | 1.5 to 2.8 s | 85 to 400 MB |
 
-They were measured before the audit replaced the last recount. That left the load below within a
-few percent, but adds up to a third where the rounds have little to do or `--min-count` is over 255.
+The last row is for 20 to 100 answers in each field. Twice the fields have eight times the triples,
+so 400 fields take half a minute and 1.4 GB even for ten records.
 
-The first two rows are for this census-like survey of 90 MB:
+The first three rows are for this census-like survey, which has 90 MB for each million records:
 
     python3 slow/census.py 1000000 tmp/census.csv
     time PROGRAM=tmp/rarecheck sh slow/load.sh tmp/census.csv tmp/public.csv
@@ -109,6 +109,8 @@ the fields that weren't chosen. The claims alone would allow a copy with every a
 
 They're compared with slow, plain versions on generated surveys. A script compares the copy of
 40,000 records with one that separate code makes, and audits the copy of 200,000. Simulated crashes
-and disk failures test that the copy is never left half-written. A survey of several pieces is
+and disk failures test that `--out` is never left half-written. A survey of several pieces is
 changed before each file operation in turn, to test that a change between its readings exits with 1
-and leaves an earlier copy as it was.
+and leaves an earlier copy as it was. Ctrl-C and the other signals to stop are tried in the same way,
+and leave no stray file. Two more scripts test that time grows in step with the number of records,
+and that the survey's text isn't held in memory.
