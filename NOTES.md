@@ -1,39 +1,39 @@
 # Notes
 
 ## Open questions about the spec
-- **Which rare combinations decide what's blanked first?** All of them. If a record's age is rare,
-  so is its age with its region, and that counts as one more for both fields, although the tables
-  skip it. The other reading is to rank by the smallest rare combinations only. It would be as safe,
-  and would sometimes blank a different field.
-- **Can a blank stand for any answer?** No. A record counts toward a combination only if it shows
-  all of its values, since the spec speaks of visible values. Some agencies let a blank match
-  anything, which blanks less.
-- **Is a pattern of blanks a combination?** No, as a blank isn't a visible value. So a record may be
-  the only one that lacks certain fields, and a reader can guess that its answers were unusual.
-- **May a blank be possible to work out?** It may. If a yes-or-no field has one yes, the copy shows
-  only noes and one blank, and the report says that the field lost one answer and one category.
-  Hiding that would take blanks in common answers too, which the spec doesn't ask for.
-- **Is an empty line a record in a survey of one field?** No, it's left out, as in any survey. Some
-  programs write a lone blank answer that way, and the copy of such a file has fewer rows.
+None.
 
 ## Rules that must always hold
 1. In the copy, any one, two or three answers that a record shows in the chosen fields are shown by
-   at least the required number of records.
+   at least the required number of records, whatever the priorities.
 2. An answer is either as it was given or blank. No record is added, dropped or moved, and the
    fields that weren't chosen stay as they were.
-3. An answer is blanked only when it's part of a rare combination, and within a record the field
-   that's in the most rare combinations goes first.
+3. An answer is blanked only when it's part of a rare combination with fields of its own level or
+   earlier ones. Within a record and a level, the field that's in the most rare combinations goes
+   first. Without `--keep` or `--priority`, all the fields are one level.
 4. The report says exactly how many answers each field lost, and never quotes one of them.
 5. My survey file is never changed, and a run that fails or is told to stop leaves no half-written
    copy.
+6. A kept field never loses an answer. If the kept fields alone show a rare combination, there's no
+   copy and no report, and the message never quotes an answer.
+7. A field comes out exactly as it would if all later levels' fields were left out of the options.
 
 ## Other rules
+- All of a record's rare combinations decide what's blanked first, and not just the smallest. If its
+  age is rare, so is its age with its region, and that counts as one more for both fields. One that
+  includes an earlier level's field counts too.
+- A blank doesn't stand for any answer. A record counts toward a combination only if it shows all of
+  its values.
+- A pattern of blanks isn't a combination, so a record may be the only one that lacks certain fields.
+- A blank may be possible to work out. If a yes-or-no field has one yes, the copy shows only noes and
+  one blank, and the report says that the field lost one answer and one category.
 - Answers are compared exactly. Case and spaces matter, and codes such as NA or 99 are ordinary
   answers. Quoting doesn't matter.
 - All the records in a round are judged by the same counts, so their order doesn't affect the result.
   A blank is never taken back.
 - The copy keeps the survey's byte-order mark, and ends every row as the survey's header row ends. It
-  quotes a cell only where CSV needs that. An empty line isn't a record, and is left out.
+  quotes a cell only where CSV needs that. An empty line isn't a record, and is left out, even in a
+  survey of one field.
 - A survey is refused if its header repeats a name, or a row has the wrong number of cells.
 - The survey is read twice. If a record that was checked has changed by the second time, the run
   fails and writes no copy. Rows that were appended meanwhile are left out, and the header is copied
@@ -43,5 +43,12 @@
 - A survey may have up to 500 million records, which keeps the tables' slots within 32 bits.
 - A repeated option, a field that's chosen twice, or an `--out` that is the survey is refused.
   `--out` can't be a pipe, but it can be /dev/null, to get just the report.
-- A name that has a comma is quoted in `--fields` as it is in CSV.
+- A name that has a comma is quoted in `--fields` and `--keep` as it is in CSV. In `--priority` the
+  quotes go around its number too, and the number is what follows the last `=`.
+- A priority may have leading zeros, so 07 is 7, but no sign or spaces.
+- `--keep` and `--priority` are refused if a name isn't in `--fields` or is given twice, in one of
+  them or across both, if a number is missing or bad, or if a list or a name is empty.
+- Kept fields that are too rare are reported only if the survey and the options are good. The message
+  names the smallest set of them that has a rare combination, up to `--max-size`. In a tie, it's the
+  set whose first field is earliest in `--fields`, then its second, and then its third.
 - The report's share is rounded to the nearest tenth of a percent, but a loss never shows as 0.0%.
