@@ -23,8 +23,9 @@ import ./tally { Tally }
 const max_parts = 256
 
 // Runs rounds until nothing is rare, and returns true. It stops and returns false before a round
-// whose searches would cost more than `max_cost`, as `search.cost` measures it.
-pub fn follow(edit columns: [Column], policy: Policy, max_cost: Int) -> Bool {
+// whose searches would cost more than `max_cost`, as `search.cost` measures it. The first `settled`
+// fields have nothing rare among themselves, and lose nothing.
+pub fn follow(edit columns: [Column], settled: Size, policy: Policy, max_cost: Int) -> Bool {
   claim is_blanked_copy(columns, old columns)
 
   columns.parallel_each((_, edit answers) => answers.keep_from(1))
@@ -43,7 +44,7 @@ pub fn follow(edit columns: [Column], policy: Policy, max_cost: Int) -> Bool {
 
     sightings = index.follow(leads.map(part => part.by_anchor), layout.sets, columns)
     leads.clear()
-    chosen = choose_losers(sightings, layout.sets, columns)
+    chosen = choose_losers(sightings, layout.sets, columns, settled)
     index.forget(chosen)
     suspects = parallel.filled_by(columns.size, field => {
       chosen.by_field[field].map(record => columns[field].codes.at(record))
@@ -90,6 +91,7 @@ fn choose_losers(
   take sightings: List<Buckets<Sighting>>,
   sets: [FieldSet],
   columns: [Column],
+  settled: Size,
 ) -> Losers {
   var sighted = List<Size>()
   for range in 0..columns[0].size().ceil_div(range_size) {
@@ -104,7 +106,7 @@ fn choose_losers(
     var chosen = Losers(columns.size), places = List.filled(sets.size, u32(0))
     for k in 0..range_blocks {
       block = range * range_blocks + k
-      chosen.judge(block, rare_in(by_block.get(k), sets, edit places))
+      chosen.judge(block, rare_in(by_block.get(k), sets, edit places), settled)
     }
 
     chosen

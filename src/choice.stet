@@ -1,7 +1,8 @@
 // Chooses which of one record's answers to blank, given the rare combinations that it shows. This
 // has the rule, and a plain version of it. The command runs the faster one in `ranking`.
+import arrays
 
-// The fields of a combination. A smaller one repeats its last field, as in [4, 2, 2] or [4, 4, 4].
+// The fields of a combination. A smaller one repeats a field, as in [4, 2, 2] or [4, 4, 4].
 pub type FieldSet = [u32; 3]
 
 pub inline fn has_field(fields: FieldSet, field: Int) -> Bool {
@@ -10,6 +11,19 @@ pub inline fn has_field(fields: FieldSet, field: Int) -> Bool {
 
 pub spec fn names(fields: FieldSet, field: Int) -> Bool {
   fields[0] == field or fields[1] == field or fields[2] == field
+}
+
+// Leaves out the fields below `settled`, which belong to earlier levels and can't be blanked. Those
+// have nothing rare among themselves, so a rare combination always has another field.
+pub inline fn within_level(fields: FieldSet, settled: Size) -> FieldSet {
+  claim if any field in fields { field >= settled } {
+    every field: Int {
+      names(result, field) == (names(fields, field) and field >= settled)
+    }
+  }
+
+  last = max(fields[0], max(fields[1], fields[2]))
+  arrays.map(fields, field => if field < settled { last } else { field })
 }
 
 // How many of the combinations have the field.

@@ -15,3 +15,10 @@ test "in a tie, the later field goes" { expect choose([[0, 2, 3]]) == [3] }
 test "the fields are ranked again after each blank" {
   expect choose([[0, 1], [0, 1, 2], [0, 1, 4], [0, 2], [0, 4], [1, 3], [2, 3]]) == [0, 3]
 }
+
+// Field 0 is in the most. Of the others, field 1 leads only by what it shares with field 0.
+test "a settled field isn't blanked, but its combinations count for the others" {
+  rare: List<List<Size>> = [[0, 1], [0, 1, 2], [0, 3]]
+  expect choose(rare) == [0]
+  expect fields_to_blank(rare.map(set => within_level(model.field_set(set), 1)), 4) == [1, 3]
+}

@@ -1,5 +1,6 @@
 // Collects the records that a round blanks in each field.
 import parallel
+import ./choice
 import ./marks { block_size }
 import ./ranking { Rare }
 
@@ -13,9 +14,13 @@ pub data Losers { by_field: List<List<u32>> }
 pub fn Losers.new(field_count: Size) -> Losers { Losers { by_field: List.filled(field_count, []) } }
 pub fn Losers.count(self) -> Int { @by_field.sum(records => records.size) }
 
-// Adds the blanks that break a block's rare combinations.
-pub fn Losers.judge(edit self, block: Size, take rare: List<Rare>) {
+// Adds the blanks that break a block's rare combinations, sparing the first `settled` fields.
+pub fn Losers.judge(edit self, block: Size, take rare: List<Rare>, settled: Size) {
   if rare.is_empty() { return }
+  if settled > 0 {
+    for edit found in rare { found.fields = choice.within_level(found.fields, settled) }
+  }
+
   for field, chosen in ranking.choose_losers(rare, @by_field.size) {
     edit records = @by_field[field]
     marks.each(chosen, offset => records.push(u32(block * block_size + offset)))

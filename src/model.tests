@@ -36,21 +36,45 @@ pub fn rare_sets(rows: Rows, min_count: Int, max_size: Int) -> List<List<List<Si
   rare
 }
 
-// Blanks every row by the same counts, and counts again until nothing is rare.
-pub fn suppressed(take rows: Rows, min_count: Int, max_size: Int) -> Rows {
+pub fn suppressed(rows: Rows, min_count: Int, max_size: Int) -> Rows {
+  suppressed_by_level(rows, List.filled(rows.first()?.size else 0, 1), min_count, max_size)
+}
+
+// Takes a level for each field, and settles the lowest first.
+pub fn suppressed_by_level(take rows: Rows, levels: [Int], min_count: Int, max_size: Int) -> Rows {
+  for level in Set.of(levels).keys().sorted() {
+    rows = settled(rows, levels, level, min_count, max_size)
+  }
+
+  rows
+}
+
+// Blanks the level's fields in every row by the same counts, and counts again until nothing is rare
+// in this level and the earlier ones.
+pub fn settled(take rows: Rows, levels: [Int], level: Int, min_count: Int, max_size: Int) -> Rows {
+  own = List.filled_by(levels.size, field => Size(field)).filter(field => levels[field] == level)
   loop {
-    rare = rare_sets(rows, min_count, max_size)
+    rare = rare_sets(up_to_level(rows, levels, level), min_count, max_size)
     if rare.all(sets => sets.is_empty()) { return rows }
     for at, sets in rare {
       edit row = rows[at]
       loop {
         left = sets.filter(fields => fields.all(field => row[field] != ""))
         if left.is_empty() { break }
-        ranks = List.filled_by(row.size, field => (left.count(fields => fields.has(field)), field))
-        row[ranks.sorted()[row.size - 1].1] = ""
+        ranks = own.map(field => (left.count(fields => fields.has(field)), field))
+        (count, loser) = ranks.sorted()[own.size - 1]
+        if count == 0 { panic("an earlier level has a rare combination") }
+        row[loser] = ""
       }
     }
   }
+}
+
+// Hides the answers of later levels.
+pub fn up_to_level(rows: Rows, levels: [Int], level: Int) -> Rows {
+  rows.map(row => {
+    List.filled_by(row.size, field => if levels[field] <= level { row[field] } else { "" })
+  })
 }
 
 // Reads rows such as "ax b. ay", which have a letter for each answer and a period for a blank.

@@ -25,12 +25,13 @@ pub data Policy { min_count: MinCount, max_size: CombinationSize }
 // once as can't have more than this many Rare sets between them.
 const max_rare = 8192
 
-// Runs one round of blanking, and returns the number of answers that it blanked.
-pub fn blank_rare(edit columns: [Column], policy: Policy) -> Int {
+// Runs one round of blanking, and returns the number of answers that it blanked. The first
+// `settled` fields have nothing rare among themselves, and lose nothing.
+pub fn blank_rare(edit columns: [Column], settled: Size, policy: Policy) -> Int {
   claim is_blanked_copy(columns, old columns)
 
   shown = drop_rare_answers(edit columns, policy)
-  chosen = choose_losers(Findings(columns, shown, policy))
+  chosen = choose_losers(Findings(columns, shown, policy), settled)
   columns.parallel_each((field, edit answers) => {
     // A rare answer is always chosen, and has been dropped already.
     answers.blank_out(chosen.by_field[field].filter(record => answers.is_answered(record)))
@@ -48,7 +49,7 @@ fn drop_rare_answers(edit columns: [Column], policy: Policy) -> List<List<Marks>
   shown
 }
 
-fn choose_losers(findings: Findings) -> Losers {
+fn choose_losers(findings: Findings, settled: Size) -> Losers {
   (field_count, block_count) = (findings.columns.size, findings.shown[0].size)
   at_once = (max_rare / findings.layout.sets.size).clamp(1, range_blocks)
   ranges = parallel.filled_by(block_count.ceil_div(range_blocks), range => {
@@ -56,7 +57,7 @@ fn choose_losers(findings: Findings) -> Losers {
     end = min((range + 1) * range_blocks, block_count)
     for first in range * range_blocks..end by at_once {
       for k, rare in take findings.rare_in(first, min(at_once, end - first)) {
-        chosen.judge(first + k, rare)
+        chosen.judge(first + k, rare, settled)
       }
     }
 

@@ -20,13 +20,14 @@ pub fn suppress(edit columns: [Column], policy: Policy) {
   claim has_nothing_rare(columns, policy)
   claim is_blanked_copy(columns, old columns)
 
-  run_rounds(edit columns, policy)
+  run_rounds(edit columns, 0, policy)
 
   // Nothing is proved of the rounds' counts, and a slip in those would publish someone's answers.
   if not audit.passes(columns, policy) { panic("a rare combination was left after the last round") }
 }
 
-fn run_rounds(edit columns: [Column], policy: Policy) {
+// The first `settled` fields have nothing rare among themselves, and lose nothing.
+fn run_rounds(edit columns: [Column], settled: Size, policy: Policy) {
   claim is_blanked_copy(columns, old columns)
 
   max_cost = count_cost * columns[0].size() * set_count(columns.size, policy.max_size)
@@ -35,9 +36,10 @@ fn run_rounds(edit columns: [Column], policy: Policy) {
     invariant is_blanked_copy(columns, old columns)
 
     answers = columns.sum(field => field.answer_count())
-    blanked = rarity.blank_rare(edit columns, policy)
+    blanked = rarity.blank_rare(edit columns, settled, policy)
     if blanked == 0 { return }
-    if blanked <= answers / recount_ratio and cascade.follow(edit columns, policy, max_cost) {
+    if blanked <= answers / recount_ratio
+        and cascade.follow(edit columns, settled, policy, max_cost) {
       return
     }
   }
