@@ -13,6 +13,7 @@ import system
 import ./column { Column }
 import ./marks { Marks }
 import ./piece { Malformed }
+import ./priority { Priority }
 import ./rarity { CombinationSize, MinCount, Policy }
 import ./release { Release }
 import ./survey { Survey }
@@ -168,7 +169,7 @@ fn run(options: Options) {
     any parse_field_names returned listed { listed == chosen }
   }
 
-  claim before Release.prepare(audited, policy) {
+  claim before Release.prepare(audited, _, policy) {
     policy == Policy { min_count: options.min_count, max_size: options.max_size }
       and any read_survey returned input { input.columns == audited }
   }
@@ -184,8 +185,9 @@ fn run(options: Options) {
   Input { source, original, columns } = take read_survey(options.survey.path(), names)
   refuse_overwriting(options)
 
+  priorities = names.map(_ => Priority.unranked)
   var published = columns
-  Release { blanked, report } = Release.prepare(edit published, Policy {
+  Release { blanked, report } = Release.prepare(edit published, priorities, Policy {
     min_count: options.min_count,
     max_size: options.max_size,
   })

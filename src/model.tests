@@ -4,6 +4,7 @@ import random
 import ./choice { FieldSet }
 import ./codes { Codes }
 import ./column { Column }
+import ./priority { Priority }
 
 pub type Rows = List<List<Text>>
 
@@ -117,6 +118,25 @@ pub fn Sample.rows(self) -> Rows {
   List.filled_by(row_count, _ => spreads.map(spread => {
     if rng.chance(0.1) { "" } else { "{Char(u8('a' + rng.below(rng.below(spread) + 1)))}" }
   }))
+}
+
+// Gives the fields a few different priorities, so that levels are often shared.
+pub fn Sample.priorities(self) -> List<Priority> {
+  var rng = random.new(~@seed)
+  choices: List<Priority> = [:keep, :ranked(1), :ranked(2), :ranked(10), :ranked(99), :unranked]
+  usual = choices[rng.below(choices.size)]
+  List.filled_by(@field_count, _ => {
+    if rng.chance(0.4) { usual } else { choices[rng.below(choices.size)] }
+  })
+}
+
+// The kept fields are at level 0.
+pub fn levels_of(priorities: [Priority]) -> List<Int> {
+  priorities.map(given => match given {
+    :keep => 0
+    :ranked(rank) => rank
+    :unranked => Int.max_value()
+  })
 }
 
 // Makes a larger survey. Early answers are likelier, and some follow from the field before, so that

@@ -2,6 +2,7 @@
 import ./audit
 import ./column { Column, is_blanked_copy }
 import ./marks { Marks }
+import ./priority { Priority }
 import ./rarity { Policy }
 import ./report { Original, Report }
 import ./suppression
@@ -10,7 +11,9 @@ import ./suppression
 pub data Release { blanked: List<List<Marks>>, report: Report }
 
 // Takes the survey's chosen fields, and leaves them as they'll be in the copy.
-pub fn Release.prepare(edit columns: [Column], policy: Policy) -> Release {
+pub fn Release.prepare(edit columns: [Column], priorities: [Priority], policy: Policy) -> Release {
+  require priorities.size == columns.size
+
   // Rule 1.
   claim audit.has_nothing_rare(columns, policy)
 
@@ -25,8 +28,15 @@ pub fn Release.prepare(edit columns: [Column], policy: Policy) -> Release {
   // Rule 4.
   claim result.report.is_exact(old columns, columns)
 
+  // Rule 6: the copy leaves out nothing of a kept field.
+  claim every field, given in priorities {
+    every record: Int {
+      given is not :keep or not marks.includes(result.blanked[field], record)
+    }
+  }
+
   before = columns.map(Original.of)
-  suppression.suppress(edit columns, policy)
+  suppression.suppress(edit columns, priorities, policy)
   Release {
     blanked: List.filled_by(before.size, field => before[field].blanked_in(columns[field])),
     report: Report.of(before, columns),

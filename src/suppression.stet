@@ -1,11 +1,15 @@
 // Blanks answers until no combination is rare.
 //
+// The fields are settled a level at a time, starting with those that matter most.
+//
 // A blank lowers the counts of the record's other combinations, which can make them rare in other
 // records. So the work goes in rounds. Every record in a round is judged by the same counts, so the
 // result doesn't depend on the order of the records, or on the number of cores.
 import ./audit { has_nothing_rare }
 import ./cascade
+import ./codes { Codes }
 import ./column { Column, is_blanked_copy }
+import ./priority { Priority, kept_level, last_level, level_of }
 import ./rarity { Policy }
 
 // Counting and judging one record in one set of fields takes as long as searching this many.
@@ -15,16 +19,42 @@ const count_cost = 300
 // next.
 const recount_ratio = 12
 
-// The columns are the chosen fields of the same records.
-pub fn suppress(edit columns: [Column], policy: Policy) {
+// The columns are the chosen fields of the same records. The kept ones must have nothing rare among
+// themselves, or the audit fails.
+pub fn suppress(edit columns: [Column], priorities: [Priority], policy: Policy) {
+  require priorities.size == columns.size
   claim has_nothing_rare(columns, policy)
   claim is_blanked_copy(columns, old columns)
+  claim every field, given in priorities {
+    if given is :keep { identical(columns[field], (old columns)[field]) }
+  }
 
-  run_rounds(edit columns, 0, policy)
+  for level in kept_level + 1..last_level + 1 { settle(edit columns, priorities, level, policy) }
 
   // Nothing is proved of the rounds' counts, and a slip in those would publish someone's answers.
   if not audit.passes(columns, policy) { panic("a rare combination was left after the last round") }
 }
+
+// The rounds get no later level's fields, and only copies of the earlier levels'.
+fn settle(edit columns: [Column], priorities: [Priority], level: Int, policy: Policy) {
+  require priorities.size == columns.size
+  claim is_blanked_copy(columns, old columns)
+  claim every field, given in priorities {
+    if level_of(given) != level { identical(columns[field], (old columns)[field]) }
+  }
+
+  own = priority.fields_in(priorities, level, level + 1)
+  if own.is_empty() { return }
+
+  var checked = priority.fields_in(priorities, kept_level, level).map(field => copy columns[field])
+  settled = checked.size
+  for field in own { checked.push(take_out(edit columns[field])) }
+  run_rounds(edit checked, settled, policy)
+  for at, field in own { columns[field] = take_out(edit checked[settled + at]) }
+}
+
+// Moves a column without copying it, and leaves an empty one in its place.
+fn take_out(edit answers: Column) -> Column { replace(edit answers, Column(Codes.all_blank(0, 1))) }
 
 // The first `settled` fields have nothing rare among themselves, and lose nothing.
 fn run_rounds(edit columns: [Column], settled: Size, policy: Policy) {

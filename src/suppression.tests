@@ -2,8 +2,12 @@ import ./marks { block_size }
 import ./model { Rows, Sample }
 
 fn suppressed(rows: Rows, field_count: Size, policy: Policy) -> Rows {
-  var columns = model.columns_of(rows, field_count)
-  suppress(edit columns, policy)
+  by_level(rows, List.filled(field_count, Priority.unranked), policy)
+}
+
+fn by_level(rows: Rows, priorities: [Priority], policy: Policy) -> Rows {
+  var columns = model.columns_of(rows, priorities.size)
+  suppress(edit columns, priorities, policy)
   model.published(rows, columns)
 }
 
@@ -72,4 +76,43 @@ test "a rare record is found at either edge of a block" {
 test "a blank can make another record's triple rare" {
   others = ".aab .aab .aba .aba .baa .baa zaa. zaa."
   expect published("zaaa .aaa {others}", 2) == "zaa. .aa. {others}"
+}
+
+// The sample's rows, without what would make its kept fields too rare.
+fn keepable_rows(sample: Sample) -> Rows {
+  levels = model.levels_of(sample.priorities())
+  model.settled(sample.rows(), levels, 0, sample.min_count, sample.max_size)
+}
+
+test "with priorities, it blanks the same answers as the model" (sample: Sample) {
+  Sample { min_count, max_size, .. } = sample
+  (rows, priorities) = (keepable_rows(sample), sample.priorities())
+  expect by_level(rows, priorities, Policy { min_count, max_size })
+    == model.suppressed_by_level(rows, model.levels_of(priorities), min_count, max_size)
+}
+
+test "with priorities, it blanks the same answers as the model in larger surveys" {
+  set_time_limit(120s)
+  (spreads, priorities): (List<Int>, List<Priority>) = each(
+    ([3, 40, 2, 12, 5], [:unranked, :ranked(1), :keep, :ranked(7), :ranked(7)]),
+    ([600, 2, 600], [:unranked, :unranked, :ranked(99)]),
+  )
+  rows = model.skewed_rows(1, 1500, spreads)
+  expect by_level(rows, priorities, Policy { min_count: 3, max_size: 3 })
+    == model.suppressed_by_level(rows, model.levels_of(priorities), 3, 3)
+}
+
+fn only_fields<T: Copy>(row: [T], fields: [Size]) -> List<T> { fields.map(field => row[field]) }
+
+test "leaving out the later levels changes nothing in the earlier ones" (sample: Sample) {
+  policy = Policy { min_count: sample.min_count, max_size: sample.max_size }
+  (rows, priorities) = (keepable_rows(sample), sample.priorities())
+  levels = model.levels_of(priorities)
+  whole = by_level(rows, priorities, policy)
+  for last in levels {
+    fields = List.filled_by(levels.size, at => Size(at)).filter(field => levels[field] <= last)
+    fewer = rows.map(row => only_fields(row, fields))
+    expect by_level(fewer, only_fields(priorities, fields), policy)
+      == whole.map(row => only_fields(row, fields))
+  }
 }
