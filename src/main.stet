@@ -13,7 +13,7 @@ import system
 import ./column { Column }
 import ./marks { Marks }
 import ./piece { Malformed }
-import ./priority { Priority }
+import ./priority { Priority, Rank }
 import ./rarity { CombinationSize, MinCount, Policy }
 import ./release { Release }
 import ./survey { Survey }
@@ -35,11 +35,15 @@ const write_batch_size = 32
 const stop_grace = 5s
 
 // Copies a survey's CSV file, and blanks answers until no combination of them is rare.
+//
+// Fields that matter more are settled first, and never lose an answer for a later field's sake:
+//   rarecheck in.csv -f birthplace,age,job -k 5 --priority birthplace=1,age=2 -o out.csv
 data Options {
   survey: cli.File,
   fields: Text,  // the fields to check, with commas between. Ties blank the later one
   min_count: MinCount,  // how many records have to show each combination
   max_size: CombinationSize = 3,  // the most fields in a combination
+  priority: Text?,  // ranks fields from 1 to 99. The smallest matters most, and the unranked least
   out: cli.File,  // where to write the copy
 }
 
@@ -47,6 +51,7 @@ Options is cli.Cli {
   survey as "SURVEY",
   fields as "-f --fields NAMES",
   min_count as "-k --min-count N",
+  priority as "--priority NAME=N,...",
   out as "-o --out COPY"
 }
 
@@ -54,15 +59,55 @@ Options is cli.Cli {
 type Failure = bad_survey(Text) | bad_options(Text) | write_failed(Text)
 
 // The list is a row of CSV, so a name that has a comma can be quoted as it is in the header.
-fn parse_field_names(list: Str) -> List<Text> {
-  malformed = Failure.bad_options("--fields needs names with commas between them")
+fn parse_list(option: Str, list: Str) -> List<Text> {
+  malformed = Failure.bad_options("{option} needs names with commas between them")
   [names] = (csv.rows(list, ',') catch _ { fail malformed }) else fail malformed
   if names.has("") { fail malformed }
+  names
+}
+
+fn parse_field_names(list: Str) -> List<Text> {
+  names = parse_list("--fields", list)
   for at, name in names {
     if names[..at].has(name) { fail Failure.bad_options("--fields has \"{name}\" twice") }
   }
 
   names
+}
+
+// Returns a priority for each of the chosen fields.
+fn parse_priorities(names: [Text], ranked: Text?) -> List<Priority> {
+  var priorities = names.map(_ => Priority.unranked)
+  if ranked is some(list) {
+    for entry in parse_list("--priority", list) {
+      (name, rank) = parse_ranking(entry)
+      priorities[unassigned_field("--priority", name, names, priorities)] = :ranked(rank)
+    }
+  }
+
+  priorities
+}
+
+// Splits an entry such as age=2. The name may have an = of its own.
+fn parse_ranking(entry: Str) -> (Str, Rank) {
+  bad_number = Failure.bad_options(
+    "--priority has \"{entry}\", which doesn't end with = and a whole number from 1 to 99"
+  )
+  (name, some(digits)) = entry.cut_last('=') else fail bad_number
+  if name.is_empty() {
+    fail Failure.bad_options("--priority has \"{entry}\", which has no name")
+  }
+
+  number = digits.parse_digits(10) else fail bad_number
+  (name, Rank.of(number) else fail bad_number)
+}
+
+// Finds a name among the chosen fields, and refuses one that already has a priority.
+fn unassigned_field(option: Str, name: Str, names: [Text], priorities: [Priority]) -> Size {
+  field = names.find(name)
+    else fail Failure.bad_options("{option} has \"{name}\", which isn't in --fields")
+  if priorities[field] is :unranked { return field }
+  fail Failure.bad_options("{option} has \"{name}\" twice")
 }
 
 // Where the survey's text is. It's held in memory only if it can't be read a piece at a time.
@@ -182,10 +227,10 @@ fn run(options: Options) {
   }
 
   names = parse_field_names(options.fields)
+  priorities = parse_priorities(names, options.priority)
   Input { source, original, columns } = take read_survey(options.survey.path(), names)
   refuse_overwriting(options)
 
-  priorities = names.map(_ => Priority.unranked)
   var published = columns
   Release { blanked, report } = Release.prepare(edit published, priorities, Policy {
     min_count: options.min_count,
@@ -202,7 +247,7 @@ fn run(options: Options) {
 
   if received is some(signal) { Signals.exit_with_signal(signal) }
 
-  io.write_stdout(report.describe(names)) catch e {
+  io.write_stdout(report.describe(names, priorities)) catch e {
     fail Failure.write_failed("the copy was written, but its report wasn't: {e}")
   }
 }

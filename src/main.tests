@@ -232,3 +232,138 @@ test "a full disk leaves the earlier copy, and no part of the new one" with scen
     expect file_names() == ["in", "long", "out"] and read_file("out") == "an earlier copy"
   })
 }
+
+fn expect_copy(original: Str, options: Str, published: Str, report: Str) {
+  with_tool(() => {
+    write_file("survey", original)
+    expect run_command("survey {options} -o out") == CommandResult { stdout: report }
+    expect read_file("out") == published
+  })
+}
+
+const workers = """
+  id,age,province,job,income
+  1,30-39,QC,nurse,71000
+  2,30-39,QC,nurse,68000
+  3,30-39,QC,teacher,64000
+  4,30-39,QC,teacher,66000
+  5,30-39,NU,nurse,98000
+  6,60-69,ON,teacher,88000
+  7,60-69,ON,teacher,91000
+  8,60-69,ON,nurse,79000
+  9,60-69,ON,astronaut,150000
+
+  """
+
+test "a ranked field loses nothing for the sake of the others" with scenarios {
+  published = """
+    id,age,province,job,income
+    1,30-39,QC,nurse,71000
+    2,30-39,QC,nurse,68000
+    3,30-39,QC,teacher,64000
+    4,30-39,QC,teacher,66000
+    5,30-39,,nurse,98000
+    6,60-69,ON,teacher,88000
+    7,60-69,ON,teacher,91000
+    8,,,nurse,79000
+    9,60-69,ON,,150000
+
+    """
+  report = """
+    field     priority  answers  blanked  share  categories  lost
+    age              -        9        1  11.1%           2     0
+    province         -        9        2  22.2%           3     1
+    job              1        9        1  11.1%           3     1
+
+    3 of 9 records lost an answer.
+
+    """
+  options = "-f age,province,job -k 2 --priority job=1"
+  expect_copy(workers, options, published, report)
+}
+
+test "in a shared level, the order of --fields breaks ties" with scenarios {
+  original = """
+    age,province,job
+    30s,ON,cook
+    30s,ON,cook
+    30s,ON,cook
+    30s,QC,nurse
+    60s,QC,cook
+
+    """
+  published = """
+    age,province,job
+    30s,ON,cook
+    30s,ON,cook
+    30s,ON,cook
+    30s,,
+    ,,cook
+
+    """
+  report = """
+    field     priority  answers  blanked  share  categories  lost
+    age              1        5        1  20.0%           2     1
+    province         1        5        2  40.0%           2     1
+    job              -        5        1  20.0%           2     1
+
+    2 of 5 records lost an answer.
+
+    """
+  options = "-f age,province,job -k 2 --priority province=1,age=1"
+  expect_copy(original, options, published, report)
+}
+
+test "a priority can be quoted, and is split at its last =" with scenarios {
+  original = """
+    "income, k=1000",area
+    40,north
+    40,north
+    40,south
+    90,south
+    90,
+
+    """
+  published = """
+    "income, k=1000",area
+    40,north
+    40,north
+    40,
+    90,
+    90,
+
+    """
+  report = """
+    field           priority  answers  blanked  share  categories  lost
+    area                   -        4        2  50.0%           2     1
+    income, k=1000         7        5        0   0.0%           2     0
+
+    2 of 5 records lost an answer.
+
+    """
+  options = `-f 'area,"income, k=1000"' -k 2 --priority '"income, k=1000=7"'`
+  expect_copy(original, options, published, report)
+}
+
+test "a bad --priority is refused" with scenarios {
+  with_tool(() => {
+    start = "in -f age,city -k 2 -o out --priority"
+    expect_refusal("{start} id=1", 2, `--priority has "id", which isn't in --fields`)
+    expect_refusal("{start} age=1,city=2,age=1", 2, `--priority has "age" twice`)
+    expect_refusal("{start} =1", 2, `--priority has "=1", which has no name`)
+    for list in ["''", "age=1,", `'"age=1'`, "'age=1\ncity=2'"] {
+      expect_refusal("{start} {list}", 2, "--priority needs names with commas between them")
+    }
+
+    for ending in ["", "=", "=0", "=100", "=-1", "=+1", "= 1", "=1.0", "=1_0", "=x", "=١", "=1="] {
+      problem = "which doesn't end with = and a whole number from 1 to 99"
+      expect_refusal("{start} 'age{ending}'", 2, "--priority has \"age{ending}\", {problem}")
+    }
+
+    expect run_command("{start} age={"9".repeat(30)}").exit_code == 2
+    expect run_command("{start} age=1 --priority city=2").exit_code == 2
+    expect read_file("out") is none
+  })
+}
+
+expect parse_ranking("age=07") == ("age", 7) and parse_ranking("a=1=99") == ("a=1", 99)

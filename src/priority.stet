@@ -13,6 +13,13 @@ pub table level_of(priority: Priority) -> Int {
   :unranked     => last_level
 }
 
+// How the report shows it.
+pub table label_of(priority: Priority) -> Text {
+  :keep         => "keep"
+  :ranked(rank) => "{rank}"
+  :unranked     => "-"
+}
+
 // Lists the fields of the levels from `first` up to `end`, in the order of --fields.
 pub fn fields_in(priorities: [Priority], first: Int, end: Int) -> List<Size> {
   var fields = List<Size>()

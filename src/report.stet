@@ -3,6 +3,7 @@ import unicode
 import ./codes { blank }
 import ./column { Column, is_blanked_copy }
 import ./marks { Marks, block_size }
+import ./priority { Priority }
 
 // `answers` counts the cells that weren't blank in the survey, and `categories` the different ones.
 // A category is lost if the copy doesn't show it at all.
@@ -144,8 +145,9 @@ proof fn count_difference(items: [Int], was: fn(Int) -> Bool, still_is: fn(Int) 
     == items.count(item => was(item) and not still_is(item))
 }
 
-pub fn Report.describe(self, names: [Text]) -> Text {
-  require names.size == @losses.size
+// There's a column of priorities only if some field was given one.
+pub fn Report.describe(self, names: [Text], priorities: [Priority]) -> Text {
+  require names.size == @losses.size, priorities.size == @losses.size
 
   var rows: List<List<Text>> = [["field", "answers", "blanked", "share", "categories", "lost"]]
   for field, loss in @losses {
@@ -159,7 +161,12 @@ pub fn Report.describe(self, names: [Text]) -> Text {
     ])
   }
 
-  grid = unicode.format_table(rows, [:left, :right, :right, :right, :right, :right])
+  if priorities.any(given => given is not :unranked) {
+    rows[0].insert(1, "priority")
+    for field, given in priorities { rows[field + 1].insert(1, priority.label_of(given)) }
+  }
+
+  grid = unicode.format_table(rows, [:left, :right, :right, :right, :right, :right, :right])
   "{grid}\n{@changed} of {@records} records lost an answer.\n"
 }
 

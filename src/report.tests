@@ -14,7 +14,7 @@ test "an answer that was already blank isn't a loss, and a record is counted onc
   original = model.columns_of(model.rows_of("aa. aa. ab. zy. .b."), 3)
   published = model.columns_of(model.rows_of("aa. aa. .b. ... .b."), 3)
   report = Report.of(original.map(Original.of), published)
-  expect report.describe(["âge", "city", "unasked"]) == """
+  expect report.describe(["âge", "city", "unasked"], [:unranked, :unranked, :unranked]) == """
     field    answers  blanked  share  categories  lost
     âge            4        2  50.0%           2     1
     city           5        1  20.0%           3     1
