@@ -37,6 +37,19 @@ pub fn rare_sets(rows: Rows, min_count: Int, max_size: Int) -> List<List<List<Si
   rare
 }
 
+// Returns the first of the smallest sets with a rare combination, and how many rows show one in it.
+pub fn smallest_rare_set(rows: Rows, min_count: Int, max_size: Int) -> (List<Size>, Int)? {
+  rare = rare_sets(rows, min_count, max_size)
+  for size in 1..=max_size {
+    for fields in field_sets(rows.first()?.size else 0, size).sorted() {
+      records = rare.count(sets => sets.has(fields))
+      if records > 0 { return (fields, records) }
+    }
+  }
+
+  none
+}
+
 pub fn suppressed(rows: Rows, min_count: Int, max_size: Int) -> Rows {
   suppressed_by_level(rows, List.filled(rows.first()?.size else 0, 1), min_count, max_size)
 }

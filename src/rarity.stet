@@ -50,21 +50,52 @@ fn drop_rare_answers(edit columns: [Column], policy: Policy) -> List<List<Marks>
 }
 
 fn choose_losers(findings: Findings, settled: Size) -> Losers {
-  (field_count, block_count) = (findings.columns.size, findings.shown[0].size)
-  at_once = (max_rare / findings.layout.sets.size).clamp(1, range_blocks)
-  ranges = parallel.filled_by(block_count.ceil_div(range_blocks), range => {
+  field_count = findings.columns.size
+  ranges = parallel.filled_by(findings.range_count(), range => {
     var chosen = Losers(field_count)
-    end = min((range + 1) * range_blocks, block_count)
-    for first in range * range_blocks..end by at_once {
-      for k, rare in take findings.rare_in(first, min(at_once, end - first)) {
-        chosen.judge(first + k, rare, settled)
-      }
-    }
-
+    findings.each_block_in(range, (block, take rare) => chosen.judge(block, rare, settled))
     chosen
   })
 
   Losers.join(ranges, field_count)
+}
+
+// Some fields in rising order, and how many records show a rare combination of exactly those.
+pub data RareSet { fields: List<Size>, records: Int }
+
+// Returns the smallest set of fields that has a rare combination, or the earliest in a tie.
+pub fn smallest_rare_set(take columns: List<Column>, policy: Policy) -> RareSet? {
+  shown = drop_rare_answers(edit columns, policy)
+  findings = Findings(columns, shown, policy)
+  ranges = parallel.filled_by(findings.range_count(), range => {
+    var smallest: RareSet? = none
+    findings.each_block_in(range, (_, take rare) => {
+      for found in rare {
+        var fields = found.fields[..].map(field => Size(field)).sorted()
+        fields.dedup()
+        keep_smallest(edit smallest, RareSet { fields, records: marks.count([found.records]) })
+      }
+    })
+
+    smallest
+  })
+
+  var smallest: RareSet? = none
+  for of_range in take ranges {
+    if of_range is some(found) { keep_smallest(edit smallest, found) }
+  }
+
+  smallest
+}
+
+// `found` counts other records than `smallest` does, so the same set's counts add up.
+fn keep_smallest(edit smallest: RareSet?, take found: RareSet) {
+  if edit smallest is some(known) {
+    if known.fields == found.fields { known.records += found.records }
+    if (known.fields.size, known.fields[..]) <= (found.fields.size, found.fields[..]) { return }
+  }
+
+  smallest = found
 }
 
 // What the tables say, in a form that's far smaller than they were. The records in `shown` that
@@ -158,6 +189,17 @@ inline fn mark_rare(
 
   for record in rare[..count] {
     marks.add(edit found[record / block_size], record % block_size)
+  }
+}
+
+fn Findings.range_count(self) -> Size { @shown[0].size.ceil_div(range_blocks) }
+
+// Visits a range's blocks in order, each with its number and its rare combinations.
+inline fn Findings.each_block_in(self, range: Size, visit: fn(Size, take List<Rare>)) {
+  at_once = (max_rare / @layout.sets.size).clamp(1, range_blocks)
+  end = min((range + 1) * range_blocks, @shown[0].size)
+  for first in range * range_blocks..end by at_once {
+    for k, rare in take @rare_in(first, min(at_once, end - first)) { visit(first + k, rare) }
   }
 }
 

@@ -39,3 +39,23 @@ test "the largest survey's slots and keys fit their types" {
   expect slot_limit <= u32.max_value()
   expect (column.max_records + 1).checked_mul(column.max_records + 1) is not none
 }
+
+// Cleaning the smaller combinations first makes rare pairs and triples the smallest.
+test "it names the same smallest rare set as the model" (sample: Sample) {
+  Sample { field_count, min_count, max_size, .. } = sample
+  for cleaned in 0..=max_size {
+    rows = model.suppressed(sample.rows(), min_count, cleaned)
+    found = smallest_rare_set(model.columns_of(rows, field_count), Policy { min_count, max_size })
+    expect found.map(set => (set.fields, set.records))
+      == model.smallest_rare_set(rows, min_count, max_size)
+  }
+}
+
+// The first range has only a later field's rare answer, and the last has one of those too.
+test "the smallest set's records are counted across blocks and ranges" {
+  var rows = model.rows_of("aa ".repeat(3 * range_size + 1))
+  for at in [0, 3 * range_size] { rows[at][1] = "{at}" }
+  for at in [range_size, range_size + block_size, 3 * range_size - 1] { rows[at][0] = "{at}" }
+  expect smallest_rare_set(model.columns_of(rows, 2), Policy { min_count: 2, max_size: 3 })
+    == RareSet { fields: [0], records: 3 }
+}
