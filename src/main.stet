@@ -13,7 +13,7 @@ import system
 import ./column { Column }
 import ./marks { Marks }
 import ./piece { Malformed }
-import ./priority { Priority, Rank }
+import ./priority { Priority, Rank, kept_level }
 import ./rarity { CombinationSize, MinCount, Policy }
 import ./release { Release }
 import ./survey { Survey }
@@ -36,13 +36,15 @@ const stop_grace = 5s
 
 // Copies a survey's CSV file, and blanks answers until no combination of them is rare.
 //
-// Fields that matter more are settled first, and never lose an answer for a later field's sake:
-//   rarecheck in.csv -f birthplace,age,job -k 5 --priority birthplace=1,age=2 -o out.csv
+// Kept fields come first, then ranked ones, and then the rest. No field loses an answer for the
+// sake of a later one. For example, this keeps every province, and favors birthplace, then age:
+// -f province,birthplace,age,job --keep province --priority birthplace=1,age=2
 data Options {
   survey: cli.File,
   fields: Text,  // the fields to check, with commas between. Ties blank the later one
   min_count: MinCount,  // how many records have to show each combination
   max_size: CombinationSize = 3,  // the most fields in a combination
+  keep: Text?,  // the fields that may lose nothing. If they alone are too rare, it exits with 4
   priority: Text?,  // ranks fields from 1 to 99. The smallest matters most, and the unranked least
   out: cli.File,  // where to write the copy
 }
@@ -51,12 +53,13 @@ Options is cli.Cli {
   survey as "SURVEY",
   fields as "-f --fields NAMES",
   min_count as "-k --min-count N",
+  keep as "--keep NAMES",
   priority as "--priority NAME=N,...",
   out as "-o --out COPY"
 }
 
 // Each way that a run can fail holds the message for the user.
-type Failure = bad_survey(Text) | bad_options(Text) | write_failed(Text)
+type Failure = bad_survey(Text) | bad_options(Text) | write_failed(Text) | too_rare(Text)
 
 // The list is a row of CSV, so a name that has a comma can be quoted as it is in the header.
 fn parse_list(option: Str, list: Str) -> List<Text> {
@@ -76,8 +79,14 @@ fn parse_field_names(list: Str) -> List<Text> {
 }
 
 // Returns a priority for each of the chosen fields.
-fn parse_priorities(names: [Text], ranked: Text?) -> List<Priority> {
+fn parse_priorities(names: [Text], kept: Text?, ranked: Text?) -> List<Priority> {
   var priorities = names.map(_ => Priority.unranked)
+  if kept is some(list) {
+    for name in parse_list("--keep", list) {
+      priorities[unassigned_field("--keep", name, names, priorities)] = :keep
+    }
+  }
+
   if ranked is some(list) {
     for entry in parse_list("--priority", list) {
       (name, rank) = parse_ranking(entry)
@@ -107,6 +116,10 @@ fn unassigned_field(option: Str, name: Str, names: [Text], priorities: [Priority
   field = names.find(name)
     else fail Failure.bad_options("{option} has \"{name}\", which isn't in --fields")
   if priorities[field] is :unranked { return field }
+  if priorities[field] is :keep and option != "--keep" {
+    fail Failure.bad_options("--keep and {option} both have \"{name}\"")
+  }
+
   fail Failure.bad_options("{option} has \"{name}\" twice")
 }
 
@@ -172,6 +185,19 @@ fn refuse_overwriting(options: Options) {
   if overwrites_survey { fail Failure.bad_options("--out is the survey itself") }
 }
 
+fn refuse_rare_kept_fields(
+  columns: [Column],
+  names: [Text],
+  priorities: [Priority],
+  policy: Policy,
+) {
+  kept = priority.fields_in(priorities, kept_level, kept_level + 1)
+  if kept.is_empty() { return }
+  rare = rarity.smallest_rare_set(kept.map(field => copy columns[field]), policy) else return
+  listed = rare.fields.map(at => names[kept[at]]).join("+")
+  fail Failure.too_rare("kept fields are too rare: {listed} (records: {rare.records})")
+}
+
 fn Source.reread(self, part: survey.Piece) -> survey.Reread {
   part.reread((at, edit buffer) => @read_at(at, edit buffer)) catch e {
     fail Failure.bad_survey(match e {
@@ -214,8 +240,8 @@ fn run(options: Options) {
     any parse_field_names returned listed { listed == chosen }
   }
 
-  claim before Release.prepare(audited, _, policy) {
-    policy == Policy { min_count: options.min_count, max_size: options.max_size }
+  claim before Release.prepare(audited, _, applied) {
+    applied == Policy { min_count: options.min_count, max_size: options.max_size }
       and any read_survey returned input { input.columns == audited }
   }
 
@@ -227,15 +253,15 @@ fn run(options: Options) {
   }
 
   names = parse_field_names(options.fields)
-  priorities = parse_priorities(names, options.priority)
+  priorities = parse_priorities(names, options.keep, options.priority)
   Input { source, original, columns } = take read_survey(options.survey.path(), names)
   refuse_overwriting(options)
 
+  policy = Policy { min_count: options.min_count, max_size: options.max_size }
+  refuse_rare_kept_fields(columns, names, priorities, policy)
+
   var published = columns
-  Release { blanked, report } = Release.prepare(edit published, priorities, Policy {
-    min_count: options.min_count,
-    max_size: options.max_size,
-  })
+  Release { blanked, report } = Release.prepare(edit published, priorities, policy)
 
   // The copy is a hidden file until it's whole. A signal cancels the write, which removes that.
   out = options.out.path()
@@ -267,6 +293,7 @@ fn main() -> u8 {
       :bad_survey(message) => report_error(1, message)
       :bad_options(message) => report_error(2, message)
       :write_failed(message) => report_error(3, message)
+      :too_rare(message) => report_error(4, message)
     }
   }
 

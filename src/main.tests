@@ -367,3 +367,167 @@ test "a bad --priority is refused" with scenarios {
 }
 
 expect parse_ranking("age=07") == ("age", 7) and parse_ranking("a=1=99") == ("a=1", 99)
+
+test "the kept fields come first, and then the numbers by their value" with scenarios {
+  original = """
+    province,age,job
+    ON,30s,cook
+    ON,60s,cook
+    ON,30s,nurse
+    ON,30s,nurse
+    ON,60s,teacher
+    ON,60s,teacher
+    YT,30s,cook
+    YT,60s,nurse
+
+    """
+  published = """
+    province,age,job
+    ON,30s,
+    ON,60s,
+    ON,30s,nurse
+    ON,30s,nurse
+    ON,60s,teacher
+    ON,60s,teacher
+    YT,,
+    YT,,
+
+    """
+  report = """
+    field     priority  answers  blanked  share  categories  lost
+    job             10        8        4  50.0%           3     1
+    age              2        8        2  25.0%           2     0
+    province      keep        8        0   0.0%           2     0
+
+    4 of 8 records lost an answer.
+
+    """
+  options = "-f job,age,province -k 2 --keep province --priority job=10,age=2"
+  expect_copy(original, options, published, report)
+}
+
+const residents = """
+  province,sex,age,job
+  ON,F,30s,nurse
+  ON,F,30s,nurse
+  ON,M,30s,nurse
+  ON,M,60s,cook
+  YT,F,60s,cook
+  YT,M,60s,cook
+  YT,,60s,pilot
+
+  """
+
+test "--max-size applies to the kept fields too" with scenarios {
+  published = """
+    province,sex,age,job
+    ON,F,30s,nurse
+    ON,F,30s,nurse
+    ON,M,30s,nurse
+    ON,M,60s,cook
+    YT,F,60s,cook
+    YT,M,60s,cook
+    YT,,60s,
+
+    """
+  report = """
+    field     priority  answers  blanked  share  categories  lost
+    province      keep        7        0   0.0%           2     0
+    sex           keep        6        0   0.0%           2     0
+    age           keep        7        0   0.0%           2     0
+    job              -        7        1  14.3%           3     1
+
+    1 of 7 records lost an answer.
+
+    """
+  options = "-f province,sex,age,job -k 2 --keep age,sex,province --max-size 1"
+  expect_copy(residents, options, published, report)
+}
+
+test "kept fields that are too rare are named, and an earlier copy is left alone" with scenarios {
+  (original, options, named): (Str, Str, Str) = each(
+    (workers, "-f age,province,job --keep age,province", "province (records: 1)"),
+    (residents, "-f province,sex,age,job --keep age,sex,province", "province+sex (records: 2)"),
+    (residents, "-f job,age,sex,province --keep province,sex,age", "age+sex (records: 2)"),
+  )
+  with_tool(() => {
+    write_file("survey", original)
+    expect_refusal("survey {options} -k 2 -o out", 4, "kept fields are too rare: {named}")
+    write_file("out", "an earlier copy")
+    expect run_command("survey {options} -k 2 -o out").exit_code == 4
+    expect file_names() == ["in", "out", "survey"] and read_file("out") == "an earlier copy"
+  })
+}
+
+test "a bad --keep is refused" with scenarios {
+  with_tool(() => {
+    write_file("workers", workers)
+    unchosen = `--keep has "province", which isn't in --fields`
+    expect_refusal("workers -f age,job -k 2 --keep province -o out", 2, unchosen)
+
+    start = "in -f age,city -k 1 -o out --keep"
+    expect_refusal("{start} age,city,age", 2, `--keep has "age" twice`)
+    expect_refusal("{start} age --priority age=1", 2, `--keep and --priority both have "age"`)
+    for list in ["''", "age,", `'"age'`, "'age\ncity'"] {
+      expect_refusal("{start} {list}", 2, "--keep needs names with commas between them")
+    }
+
+    expect run_command("{start} age --keep city").exit_code == 2 and read_file("out") is none
+  })
+}
+
+test "a bad survey or bad options are refused before kept fields that are too rare" with scenarios {
+  with_tool(() => {
+    start = "in -k 2 --keep age"
+    expect_refusal("{start} -f age -o out", 4, "kept fields are too rare: age (records: 1)")
+    expect_refusal("{start} -f age,City -o out", 1, `the survey has no field "City"`)
+    expect_refusal("{start} -f age -o ./in", 2, "--out is the survey itself")
+    expect run_command("{start} -f age,city --priority city=0 -o out").exit_code == 2
+  })
+}
+
+test "a survey with no records can have priorities" with scenarios {
+  report = """
+    field  priority  answers  blanked  share  categories  lost
+    a          keep        0        0      -           0     0
+    b             1        0        0      -           0     0
+    c             -        0        0      -           0     0
+
+    0 of 0 records lost an answer.
+
+    """
+  expect_copy("a,b,c\n", "-f a,b,c -k 2 --keep a --priority b=1", "a,b,c\n", report)
+}
+
+// Lists the names in the opposite order to --fields.
+fn priority_options(names: [Text], priorities: [Priority]) -> Text {
+  var kept = List<Text>(), ranked = List<Text>(), options = ""
+  for field, given in reverse priorities {
+    if given is :keep { kept.push(names[field]) }
+    if given is :ranked(rank) { ranked.push("{names[field]}={rank}") }
+  }
+
+  if not kept.is_empty() { options.add(" --keep {kept.join(",")}") }
+  if not ranked.is_empty() { options.add(" --priority {ranked.join(",")}") }
+  options
+}
+
+test "with priorities, the copy or the refusal matches the model's" (sample: Sample)
+    with scenarios {
+  Sample { field_count, min_count, max_size, .. } = sample
+  (rows, priorities) = (sample.rows(), sample.priorities())
+  (names, levels) = (List.filled_by(field_count, field => "q{field}"), model.levels_of(priorities))
+  options = "-f {names.join(",")} -k {min_count} --max-size {max_size}"
+  arguments = "sample {options}{priority_options(names, priorities)} -o out"
+  too_rare = model.smallest_rare_set(model.up_to_level(rows, levels, 0), min_count, max_size)
+  with_tool(() => {
+    write_file("sample", as_csv(rows, names))
+    if too_rare is some((fields, records)) {
+      listed = fields.map(field => names[field]).join("+")
+      expect_refusal(arguments, 4, "kept fields are too rare: {listed} (records: {records})")
+    } else {
+      expected = model.suppressed_by_level(rows, levels, min_count, max_size)
+      expect run_command(arguments).exit_code == 0 and read_file("out") == as_csv(expected, names)
+    }
+  })
+}
