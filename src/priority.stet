@@ -22,10 +22,21 @@ pub table label_of(priority: Priority) -> Text {
 
 // Lists the fields of the levels from `first` up to `end`, in the order of --fields.
 pub fn fields_in(priorities: [Priority], first: Int, end: Int) -> List<Size> {
+  claim are_rising(result) and every field in result { field < priorities.size }
+  claim every field, priority in priorities {
+    result.has(field) == (first <= level_of(priority) < end)
+  }
+
   var fields = List<Size>()
   for field, priority in priorities {
     if first <= level_of(priority) < end { fields.push(field) }
   }
 
   fields
+}
+
+pub spec fn are_rising(fields: [Size]) -> Bool {
+  every later in 0..fields.size {
+    every earlier in 0..later { fields[earlier] < fields[later] }
+  }
 }

@@ -2,7 +2,7 @@
 import ./audit
 import ./column { Column, is_blanked_copy }
 import ./marks { Marks }
-import ./priority { Priority }
+import ./priority { Priority, kept_level, last_level }
 import ./rarity { Policy }
 import ./report { Original, Report }
 import ./suppression
@@ -33,6 +33,11 @@ pub fn Release.prepare(edit columns: [Column], priorities: [Priority], policy: P
     every record: Int {
       given is not :keep or not marks.includes(result.blanked[field], record)
     }
+  }
+
+  // Rule 7.
+  claim every level in kept_level + 1..last_level + 1 {
+    suppression.is_settled(columns, old columns, priorities, level, policy)
   }
 
   before = columns.map(Original.of)
