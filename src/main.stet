@@ -80,6 +80,13 @@ fn parse_field_names(list: Str) -> List<Text> {
 
 // Returns a priority for each of the chosen fields.
 fn parse_priorities(names: [Text], kept: Text?, ranked: Text?) -> List<Priority> {
+  // Every name in --keep is kept, whatever --priority says.
+  claim if succeeds and kept is some(list) {
+    parse_list("--keep", list) returns listed and every name in listed {
+      names.find(name) is some(field) and field < result.size and result[field] is :keep
+    }
+  }
+
   var priorities = names.map(_ => Priority.unranked)
   if kept is some(list) {
     for name in parse_list("--keep", list) {
@@ -243,6 +250,17 @@ fn run(options: Options) {
   claim before Release.prepare(audited, _, applied) {
     applied == Policy { min_count: options.min_count, max_size: options.max_size }
       and any read_survey returned input { input.columns == audited }
+  }
+
+  // The levels are the ones that were asked for.
+  claim before parse_priorities(chosen, kept, ranked) {
+    kept == options.keep
+      and ranked == options.priority
+      and any parse_field_names returned listed { listed == chosen }
+  }
+
+  claim before Release.prepare(_, given, _) {
+    any parse_priorities returned parsed { parsed == given }
   }
 
   // The copy is of that same survey, and doesn't replace it.
