@@ -49,13 +49,13 @@ def processor_time():
 
 
 # In each shape of survey, `size` records lose an answer.
-def time_for(shape, max_size, size):
+def time_for(shape, max_size, levels, size):
     with open("survey.csv", "w") as file:
         file.write("a,b,c,d\n")
         file.writelines(f"{row}\n" for row in shape(size))
 
     options = ["-f", "a,b,c,d", "-k", "2", "--max-size", str(max_size), "-o", "/dev/null"]
-    command = [os.environ["PROGRAM"], "survey.csv", *options]
+    command = [os.environ["PROGRAM"], "survey.csv", *options, *levels]
     start = processor_time()
 
     # Idle cores spin, so their time would be counted too.
@@ -64,13 +64,15 @@ def time_for(shape, max_size, size):
     return processor_time() - start
 
 
-for shape, max_size in (
+for shape, max_size, *levels in (
     (chain_of_triples, 3),
+    (chain_of_triples, 3, "--keep", "a,b", "--priority", "c=1"),
     (chain_of_pairs, 2),
     (short_chains, 3),
     (unique_answers, 3),
     (unique_pairs, 3),
+    (unique_pairs, 3, "--keep", "b"),
 ):
-    limit = SLACK * GROWTH * min(time_for(shape, max_size, SHORT) for _ in range(TRIES))
-    times = (time_for(shape, max_size, GROWTH * SHORT) for _ in range(TRIES))
-    assert any(time < limit for time in times), f"{shape.__name__} took over {limit:.2f} s"
+    limit = SLACK * GROWTH * min(time_for(shape, max_size, levels, SHORT) for _ in range(TRIES))
+    times = (time_for(shape, max_size, levels, GROWTH * SHORT) for _ in range(TRIES))
+    assert any(time < limit for time in times), f"{shape.__name__} {levels} took over {limit:.2f} s"

@@ -11,9 +11,9 @@ import subprocess
 MIN_COUNT = 5
 
 
-def run(survey, fields, min_count, out, **variables):
+def run(survey, fields, min_count, out, *more_options, **variables):
     options = ["--fields", ",".join(fields), "--min-count", str(min_count), "--out", out]
-    command = [os.environ["PROGRAM"], survey, *options]
+    command = [os.environ["PROGRAM"], survey, *options, *more_options]
     return subprocess.check_output(command, text=True, env={**os.environ, **variables})
 
 
@@ -55,9 +55,17 @@ def check_skewed_survey(record_count, category_counts):
 
 
 # The plain version of the rounds. It takes and returns a list of answers for each field.
-def suppressed(columns):
+def suppressed(columns, levels):
     columns = [list(column) for column in columns]
-    fields = range(len(columns))
+    for level in sorted(set(levels)):
+        own = [field for field, given in enumerate(levels) if given == level]
+        settle(columns, [field for field, given in enumerate(levels) if given <= level], own)
+
+    return columns
+
+
+# Checks `fields`, and blanks only the level's `own`.
+def settle(columns, fields, own):
     sets = [chosen for size in (1, 2, 3) for chosen in itertools.combinations(fields, size)]
     while True:
         rare = collections.defaultdict(list)
@@ -69,13 +77,19 @@ def suppressed(columns):
                     rare[record].append(chosen)
 
         if not rare:
-            return columns
+            return
 
         for record, left in rare.items():
             while left:
-                loser = max(fields, key=lambda field: (sum(field in each for each in left), field))
+                loser = max(own, key=lambda field: (sum(field in each for each in left), field))
                 columns[loser][record] = ""
                 left = [each for each in left if loser not in each]
+
+
+def write_survey(name, fields, columns, form="{}", ending="\n"):
+    rows = ([answer and form.format(answer) for answer in row] for row in zip(*columns))
+    with open(name, "w", newline="", encoding="utf-8") as file:
+        csv.writer(file, lineterminator=ending).writerows([fields, *rows])
 
 
 # The survey is large enough for several pieces, ranges of records and listed answers. Its forms are
@@ -88,16 +102,22 @@ def check_exact_copies(record_count=40_000, category_counts=(3, 400, 6, 70, 25))
         return "" if rng.random() < 0.1 else str(int(count * rng.random() ** 4))
 
     original = [[draw(count) for _ in range(record_count)] for count in category_counts]
-    expected = suppressed(original)
+    expected = suppressed(original, [1] * len(fields))
     forms = {"{}": "\n", "réponse numéro {}": "\r\n", "a,{}": "\n", "a\n{}": "\n"}
     for form, ending in forms.items():
-        for name, columns in (("survey.csv", original), ("expected.csv", expected)):
-            rows = ([answer and form.format(answer) for answer in row] for row in zip(*columns))
-            with open(name, "w", newline="", encoding="utf-8") as file:
-                csv.writer(file, lineterminator=ending).writerows([fields, *rows])
-
+        write_survey("survey.csv", fields, original, form, ending)
+        write_survey("expected.csv", fields, expected, form, ending)
         run("survey.csv", fields, MIN_COUNT, "copy.csv")
         assert filecmp.cmp("copy.csv", "expected.csv", shallow=False), f"{form!r} differs"
+
+    write_survey("survey.csv", fields, original)
+    for options, levels in (
+        (["--keep", "q2,q0", "--priority", "q3=1"], [0, 100, 0, 1, 100]),
+        (["--priority", "q4=30,q1=4,q3=30"], [100, 4, 100, 30, 30]),
+    ):
+        write_survey("expected.csv", fields, suppressed(original, levels))
+        run("survey.csv", fields, MIN_COUNT, "copy.csv", *options)
+        assert filecmp.cmp("copy.csv", "expected.csv", shallow=False), f"{options} differs"
 
 
 # Three fields with this many answers each have more than 2^64 possible triples.
