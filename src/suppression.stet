@@ -34,7 +34,6 @@ pub fn suppress(edit columns: [Column], priorities: [Priority], policy: Policy) 
   }
 
   for level in kept_level + 1..last_level + 1 {
-    invariant is_blanked_copy(columns, old columns)
     invariant every field, given in priorities {
       kept_level < level_of(given) < level or identical(columns[field], (old columns)[field])
     }
@@ -136,14 +135,7 @@ fn put_fields(edit columns: [Column], fields: [Size], take taken: List<Column>) 
     fields.has(field) or identical(columns[field], (old columns)[field])
   }
 
-  for at, answers in take taken {
-    invariant every done in 0..at { identical(columns[fields[done]], (old taken)[done]) }
-    invariant every other in 0..columns.size {
-      fields[..at].has(other) or identical(columns[other], (old columns)[other])
-    }
-
-    columns[fields[at]] = answers
-  }
+  for at, answers in take taken { columns[fields[at]] = answers }
 }
 
 // Moves a column without copying it, and leaves an empty one in its place.
