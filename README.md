@@ -22,14 +22,53 @@ different answers, and `lost` counts the categories that no longer appear at all
 
 | Option | Meaning |
 |-|-|
-| `-f`, `--fields` | The fields to check, named as in the header. List the most valuable first, since a tie blanks the later one. **Other fields are copied unchecked.** |
+| `-f`, `--fields` | The fields to check, named as in the header. List the most valuable first, since a tie within a level blanks the later one. **Other fields are copied unchecked.** |
 | `-k`, `--min-count` | How many records have to show each combination |
 | `--max-size` | The most fields in a combination: 1, 2 or the default of 3 |
+| `--keep` | The fields that may lose nothing, as in `province,sex` |
+| `--priority` | Ranks fields from 1 to 99, as in `birthplace=1,age=2,education=2`. The smallest matters most |
 | `-o`, `--out` | Where to write the copy, which is replaced whole or not at all |
 
 The survey is UTF-8 CSV with a header row, and an empty cell is a blank. The exit code is 1 for a
-survey that can't be read, changes during the run or lacks a chosen field, 2 for bad options, and 3
-if the copy or the report can't be written.
+survey that can't be read, changes during the run or lacks a chosen field, 2 for bad options, 3 if
+the copy or the report can't be written, and 4 if the kept fields are too rare.
+
+## Saying which fields matter most
+Use `--keep` and `--priority`, alone or together, to choose which answers to give up first. Here
+every age is published, and no job is blanked for the sake of a province:
+
+    tmp/rarecheck sample.csv --fields age,province,job --min-count 2 --out tmp/public.csv \
+      --keep age --priority job=1
+
+```text
+field     priority  answers  blanked  share  categories  lost
+age           keep        9        0   0.0%           2     0
+province         -        9        1  11.1%           3     1
+job              1        9        2  22.2%           3     1
+
+3 of 9 records lost an answer.
+```
+
+The fields are settled in levels: the kept fields, then each number from the smallest, and then the
+remaining chosen fields. Numbers may be shared or skipped. A level is checked together with the
+earlier ones as they now stand, and only its own fields are blanked. So a field comes out exactly as
+it would if all later levels' fields were left out of the options. A ranked field can still lose
+answers that are rare within its own level or beside an earlier one, as the jobs do here. With
+`--priority job=1` alone, only the astronaut's job is blanked.
+
+Each list is a row of CSV, like `--fields`, in any order. Its names have to be in `--fields`, and no
+name may be given twice. A priority is split at its last `=`, so `--priority '"income, k=1000=7"'`
+ranks the field `income, k=1000`.
+
+If the kept fields alone show a rare combination, there's no copy and no report, and an earlier copy
+is left alone. The message names the smallest set of them that has one, and says how many records
+show one. For `--keep province` above, it's:
+
+```text
+rarecheck: kept fields are too rare: province (records: 1)
+```
+
+Then group that field's small categories, or give it a priority instead.
 
 ## How it works
 Each answer gets a small code, and a combination's codes are packed into one integer key. Flat
@@ -37,11 +76,12 @@ tables count the keys, in about a byte each. They skip the extensions of a rare 
 pair in fields with many answers. In each record, the field that's in the most rare combinations is
 blanked, and then the next, until none is left. That can make other records' combinations rare, so
 it goes on, round after round. A field with many small categories can lose most of them this way, so
-group those first.
+group those first, or give it a priority. Each level has rounds of its own.
 
 | Job | Modules in src/ |
 |-|-|
 | Read the CSV in pieces, and again for the copy | survey, piece, dictionary, column, codes |
+| Settle the levels in order | priority, suppression |
 | Count every combination | plan, pair_table, cube, key_table, counters |
 | Run a round that judges every record | rarity |
 | Run the later rounds, by subtracting each blank and looking up what has become rare | cascade, tally, search |
@@ -61,7 +101,8 @@ with `--min-count 5` on four cores:
 | 100,000 | 50 | 20,875 | 1.5 to 2.8 s | 85 to 400 MB |
 
 The last row is for 20 to 100 answers in each field. Twice the fields have eight times the triples,
-so 400 fields take half a minute and 1.4 GB even for ten records.
+so 400 fields take half a minute and 1.4 GB even for ten records. A million records and 18 fields
+take under a second in three levels, and about 2 s if each field has a level of its own.
 
 The first three rows are for this census-like survey, which has 90 MB for each million records:
 
@@ -84,10 +125,17 @@ src/release.stet has the main claims.
 - **Answers are only blanked.** The rounds leave every record in its place, with each answer
   unchanged or blank. The marks that the copy is made from are exactly the answers that were lost,
   and a piece's mask has exactly the cells of those marks.
+- **A kept field never loses an answer.** Each name in the `--keep` list is marked as kept, and the
+  copy's marks have no record in a kept field.
+- **Later levels cost nothing.** Settling a level changes no other level's fields. What it publishes
+  is a function of just its own answers, the earlier levels as they're published, `--min-count` and
+  `--max-size`. Reading the numbers in `--priority` is only tested, as is comparing a run with one
+  that leaves the later levels out.
 - **The order of blanks.** Given the rare combinations that were found for a record, the command
   blanks the field that's in the most of them, or the later field in a tie. It goes on in the same
-  way with those that are still unbroken, until none is. Finding those combinations, and passing the
-  choice on to the columns, are only tested.
+  way with those that are still unbroken, until none is. The step that takes earlier levels' fields
+  out of a combination leaves exactly the level's own, if it has any. Finding those combinations,
+  putting each through that step, and passing the choice on to the columns, are only tested.
 - **Codes.** Two cells of a field get the same code just when they have the same bytes, whichever
   pieces and dictionaries they went through. Just the empty cells are blank.
 - **The report's numbers** are exact: each field's answers, blanks, categories and lost categories,
@@ -104,13 +152,14 @@ src/release.stet has the main claims.
   let the program edit only `--out`.
 
 **Only tested:** the rounds' counting, and so that nothing more is blanked than the rule calls for;
-finding the cells in CSV, and putting the pieces in order; and writing the copy's bytes, including
-the fields that weren't chosen. The claims alone would allow a copy with every answer blanked.
+when kept fields are refused as too rare, and which are named; finding the cells in CSV, and putting
+the pieces in order; and writing the copy's bytes, including the fields that weren't chosen. The
+claims alone would allow a copy with every answer blanked, outside the kept fields.
 
 They're compared with slow, plain versions on generated surveys. A script compares the copy of
-40,000 records with one that separate code makes, and audits the copy of 200,000. Simulated crashes
-and disk failures test that `--out` is never left half-written. A survey of several pieces is
-changed before each file operation in turn, to test that a change between its readings exits with 1
-and leaves an earlier copy as it was. Ctrl-C and the other signals to stop are tried in the same way,
-and leave no stray file. Two more scripts test that time grows in step with the number of records,
-and that the survey's text isn't held in memory.
+40,000 records with one that separate code makes, with and without levels, and audits the copy of
+200,000. Simulated crashes and disk failures test that `--out` is never left half-written. A survey
+of several pieces is changed before each file operation in turn, to test that a change between its
+readings exits with 1 and leaves an earlier copy as it was. Ctrl-C and the other signals to stop are
+tried in the same way, and leave no stray file. Two more scripts test that time grows in step with
+the number of records, and that the survey's text isn't held in memory.
