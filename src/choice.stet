@@ -1,6 +1,5 @@
 // Chooses which of one record's answers to blank, given the rare combinations that it shows. This
 // has the rule, and a plain version of it. The command runs the faster one in `ranking`.
-import arrays
 
 // The fields of a combination. A smaller one repeats a field, as in [4, 2, 2] or [4, 4, 4].
 pub type FieldSet = [u32; 3]
@@ -23,7 +22,12 @@ pub inline fn within_level(fields: FieldSet, settled: Size) -> FieldSet {
   }
 
   last = max(fields[0], max(fields[1], fields[2]))
-  arrays.map(fields, field => if field < settled { last } else { field })
+  var own = fields
+  for edit field in own {
+    if field < settled { field = last }
+  }
+
+  own
 }
 
 // How many of the combinations have the field.
