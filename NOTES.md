@@ -1,7 +1,11 @@
 # Notes
 
 ## Open questions about the spec
-None.
+- What if the `--blank-as` code is also an answer, such as an age of 99? The ticket doesn't say. A
+  blanked 71 would then read as 99, and a rare 99 would stay in the copy though the report calls it
+  lost, against rules 1, 2 and 4. So the run is refused, as under "Other rules". That also refuses
+  `--blank-as NA` where a field already uses NA for a missing value, since NA is an ordinary answer.
+  Should such cells count as blanks instead? That would change the report.
 
 ## Rules that must always hold
 1. In the copy, any one, two or three answers that a record shows in the chosen fields are shown by
@@ -17,6 +21,8 @@ None.
 6. A kept field never loses an answer. If the kept fields alone show a rare combination, there's no
    copy and no report, and the message never quotes an answer.
 7. A field comes out exactly as it would if all later levels' fields were left out of the options.
+8. With a `--blank-as` code, the copy has no empty cell in a chosen field. The code is just a way of
+   writing a blank, so the report is the same as without it.
 
 ## Other rules
 - All of a record's rare combinations decide what's blanked first, and not just the smallest. If its
@@ -51,4 +57,12 @@ None.
 - Kept fields that are too rare are reported only if the survey and the options are good. The message
   names the smallest set of them that has a rare combination, up to `--max-size`. In a tie, it's the
   set whose first field is earliest in `--fields`, then its second, and then its third.
+- The `--blank-as` code is written for the answers that the run blanks, and for the chosen fields'
+  cells that were already empty, in kept fields too. It's one piece of text, written as it's given.
+  An empty code is the same as none.
+- `--blank-as` takes the next argument as its code, even one that looks like an option. A code that
+  isn't UTF-8 is refused, since the copy is UTF-8.
+- A code is refused, with exit code 2 and no copy or report, if a chosen field has it as an answer in
+  the survey and also has a blank in the copy. The message names the first such field in `--fields`.
+  Kept fields that are too rare are reported before this.
 - The report's share is rounded to the nearest tenth of a percent, but a loss never shows as 0.0%.
