@@ -1,8 +1,8 @@
-// Works out which of a piece's cells the copy leaves empty.
+// Works out which of a piece's cells the copy writes as blanks.
 import ./marks { Marks }
 import ./piece { Format }
 
-// Returns a bit for each of a piece's cells, row by row, that's set if the copy leaves it empty.
+// Returns a bit for each of a piece's cells, row by row, that's set if its record is marked.
 pub fn of_piece(
   blanked: [List<Marks>],
   first_record: Size,

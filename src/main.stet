@@ -162,7 +162,7 @@ fn read_in_pieces(path: Path, names: [Text]) -> Input? {
   if (try io.stat(path)).kind is not :file { return none }
   file = io.open(path)
   (original, columns) = file.fail_if_changed(() => {
-    survey.read_by_lines(file.size(), names, survey.default_piece_size, (at, edit buffer) => {
+    survey.read_by_lines(file.size(), names, "", survey.default_piece_size, (at, edit buffer) => {
       file.read_at(at, edit buffer)
     })
   }) catch e {
@@ -180,7 +180,7 @@ fn read_in_pieces(path: Path, names: [Text]) -> Input? {
 // This way also reads pipes and cells with line breaks, and it says what's wrong with a record.
 fn read_whole(path: Path, names: [Text]) -> Input {
   text = io.read_text(path)
-  (original, columns) = survey.read_text(text, names, survey.default_piece_size)
+  (original, columns) = survey.read_text(text, names, "", survey.default_piece_size)
   Input { source: :text(text), original, columns }
 }
 

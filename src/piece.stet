@@ -14,8 +14,14 @@ pub const byte_order_mark = "\u{feff}"
 // A piece is followed by this many zeros, so that whole vectors can be read up to its end.
 pub const padding = 64
 
-// Every row has `width` cells, and `positions` says where each chosen field is.
-pub data Format { width: Size, positions: List<Size>, line_ending: csv.LineEnding }
+// Every row has `width` cells, and `positions` says where each chosen field is. The copy writes a
+// blank as `blank_as`.
+pub data Format {
+  width: Size,
+  positions: List<Size>,
+  line_ending: csv.LineEnding,
+  blank_as: Text = "",
+}
 
 // The piece isn't UTF-8, or isn't whole rows of CSV with the right number of cells.
 pub data Malformed {}
@@ -85,7 +91,7 @@ pub spec fn all_extend(dictionaries: [Dictionary], earlier: [Dictionary]) -> Boo
 }
 
 // Returns the copy of a piece that has been encoded. Its cells are numbered from 0, row by row, and
-// `blanked` has a bit for each that's to be left empty.
+// `blanked` has a bit for each that's to be written as a blank.
 pub fn with_blanks(
   padded: [u8],
   format: Format,
@@ -104,7 +110,8 @@ pub fn with_blanks(
   each_row(padded, format, row => {
     for position, answer in row {
       cells[position].clear()
-      if (blanked[cell / 64] >> (cell % 64)) & 1 == 0 { cells[position].add(answer) }
+      is_blanked = (blanked[cell / 64] >> (cell % 64)) & 1 == 1
+      cells[position].add(if is_blanked { format.blank_as } else { answer })
       cell += 1
     }
 
@@ -230,11 +237,17 @@ simd fn encode_plain(
 }
 
 simd fn copy_plain(padded: [u8], starts: [u32], format: Format, blanked: [u64]) -> List<u8> {
-  var copied = List.filled(padded.size, u8(0)), from = 0, to = 0
+  filler = as_cell(format.blank_as)
+  padded_filler = concat([filler, [u8(0); padding]])
+  room = padded.size + filler.size * blanked.sum(word => word.count_ones())
+  var copied = List.filled(room, u8(0)), from = 0, to = 0
   for at, word in blanked {
     marks.each_bit(word, bit => {
       cell = starts[64 * at + bit..][..2]
       to += copy_run(padded, from, cell[0], edit copied, to)
+      if not filler.is_empty() {
+        to += copy_run(padded_filler, 0, filler.size, edit copied, to)
+      }
 
       // In a plain piece, a CR can only be the start of a line ending.
       from = Int(cell[1]) - 1
@@ -245,6 +258,13 @@ simd fn copy_plain(padded: [u8], starts: [u32], format: Format, blanked: [u64]) 
   to += copy_run(padded, from, padded.size - padding, edit copied, to)
   copied.truncate(to)
   copied
+}
+
+// Quotes the text if it needs that in a row of several cells, which a plain piece's rows all are.
+fn as_cell(text: Text) -> Text {
+  var row = ""
+  csv.add_exact_row(edit row, [text, ""], ',', :lf)
+  row.trim_suffix(",\n")
 }
 
 // Returns the run's size. It copies whole vectors, so it overwrites some of what follows.

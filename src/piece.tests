@@ -41,9 +41,18 @@ test "a byte-order mark at the start of a piece is part of its first cell" {
     == "\"\u{feff}a\",\n".bytes
 }
 
+test as_cell {
+  ""                    => ""
+  " n/A "               => " n/A "
+  "-9"                  => "-9"
+  `none, or "withheld"` => `"none, or ""withheld"""`
+  "a,\n"                => "\"a,\n\""
+}
+
 // Empty cells put up to 64 separators in a word, and long ones make runs of several vectors.
 test "a plain piece is read and copied as the csv library would" (seed: u64, is_crlf: Bool) {
   var rng = random.new(seed)
+  blank_as: Text = each("", "NA", "\"a\",\r\n", "\u{feff}", `\.`, "x".repeat(64), "é".repeat(75))
   (width, record_count) = (2 + rng.below(9), 1 + rng.below(40))
   answers = ["", "a", "é", "seventeen letters", "x".repeat(150)][..1 + rng.below(5)].list()
   rows =
@@ -54,6 +63,7 @@ test "a plain piece is read and copied as the csv library would" (seed: u64, is_
     width,
     positions: [width - 1, 0],
     line_ending: if is_crlf { :crlf } else { :lf },
+    blank_as,
   }
 
   var dictionaries = List.filled(2, Dictionary.new())

@@ -43,9 +43,14 @@ pub type Piece {
 }
 
 // Reads a survey that's all in memory, and says what's wrong with a bad one.
-pub fn read_text(text: Str, chosen: [Text], piece_size: Size) -> (Survey, List<Column>) {
+pub fn read_text(
+  text: Str,
+  chosen: [Text],
+  blank_as: Str,
+  piece_size: Size,
+) -> (Survey, List<Column>) {
   header_size = header_size(text) else text.size
-  survey = Survey.new(text[..header_size], chosen)
+  survey = Survey.new(text[..header_size], chosen, blank_as)
   ends = split.split_offsets(text.bytes[header_size..], piece_size).map(end => header_size + end)
   read_pieces(survey, spans(header_size, ends, text.size), (at, edit buffer) => {
     buffer.copy_from(text.bytes[at..][..buffer.size])
@@ -67,13 +72,14 @@ pub fn read_text(text: Str, chosen: [Text], piece_size: Size) -> (Survey, List<C
 pub fn read_by_lines<E: Copy>(
   size: Size,
   chosen: [Text],
+  blank_as: Str,
   piece_size: Size,
   read: concurrent fn(Int, edit [u8]) -> Int fails E,
 ) -> (Survey, List<Column>) {
   var buffer = List.filled(min(size, piece_size), u8(0))
   buffer.truncate(read(0, edit buffer))
   header_size = header_size(buffer) else fail Malformed {}
-  survey = Survey.new(buffer[..header_size].utf8() else fail Malformed {}, chosen)
+  survey = Survey.new(buffer[..header_size].utf8() else fail Malformed {}, chosen, blank_as)
 
   var ends = List<Int>(), at = header_size + piece_size, nearby = [u8(0); 1024]
   while at < size {
@@ -101,7 +107,7 @@ fn header_size(text: [u8]) -> Int? {
   }
 }
 
-fn Survey.new(header: Str, chosen: [Text]) -> Survey {
+fn Survey.new(header: Str, chosen: [Text], blank_as: Str) -> Survey {
   names = csv.named_reader(header, ',').names
   if names.is_empty() { fail Problem.no_header }
   positions: List<Size> = chosen.map(name => names.find(name) else fail Problem.unknown_field(name))
@@ -111,7 +117,7 @@ fn Survey.new(header: Str, chosen: [Text]) -> Survey {
   csv.add_exact_row(edit copied, names, ',', line_ending)
   Survey {
     header: copied,
-    format: Format { width: names.size, positions, line_ending },
+    format: Format { width: names.size, positions, line_ending, blank_as },
     pieces: [],
   }
 }
@@ -273,7 +279,7 @@ pub fn Piece.reread<E>(self, read: fn(Int, edit [u8]) -> Int fails E) -> Reread 
   Reread { original: self, padded }
 }
 
-// Returns a piece's copy. `blanked` has the records that lost each chosen field, by block.
+// Returns a piece's copy. `blanked` has the records to write as blanks in each chosen field.
 pub fn Survey.copy_of(self, text: Reread, blanked: [List<Marks>]) -> List<u8> {
   Piece { first_record, record_count, is_plain, .. } = text.original
   cells = cell_mask.of_piece(blanked, first_record, record_count, @format)

@@ -6,7 +6,9 @@ fn fill_from(text: [u8], at: Int, edit buffer: [u8]) -> Int {
   bytes.size
 }
 
-fn read_survey(text: Str, chosen: [Text]) -> (Survey, List<Column>) { read_text(text, chosen, 4) }
+fn read_survey(text: Str, chosen: [Text]) -> (Survey, List<Column>) {
+  read_text(text, chosen, "", 4)
+}
 
 fn Survey.whole_copy(self, text: Str, records: [Size]) -> Text {
   var blanked = List.filled(text.size / marks.block_size + 1, marks.nobody)
@@ -83,7 +85,7 @@ test "a piece that has changed since it was checked isn't copied" {
 
 // The plain version: it reads every row with the csv library, and blanks the first field of every
 // third record. It also returns that field's codes.
-fn plain_copy(text: Str) -> (Text, List<u32>) {
+fn plain_copy(text: Str, blank_as: Str) -> (Text, List<u32>) {
   var reader = csv.named_reader(text, ','), whole = "", found = List<u32>()
   if reader.names.is_empty() { fail Problem.no_header }
   position = reader.names.find("a") else fail Problem.unknown_field("a")
@@ -98,7 +100,7 @@ fn plain_copy(text: Str) -> (Text, List<u32>) {
   while reader.next() {
     var row = copy reader.row
     found.push(code_of.get_or_insert(row[position], u32(code_of.size)))
-    if found.size % 3 == 1 { row[position] = "" }
+    if found.size % 3 == 1 { row[position] = blank_as }
     csv.add_exact_row(edit whole, row, ',', line_ending)
   }
 
@@ -138,9 +140,10 @@ fn awkward_survey(seed: u64) -> Text {
 
 test "pieces are read, copied and refused as the whole text would be" (seed: u64, size: u8) {
   (text, piece_size) = (awkward_survey(seed), 1 + Size(size) % 40)
-  expected = ("{plain_copy(text)}") catch e { "{e}" }
+  blank_as = each("", "NA", "\"a\",\n")
+  expected = ("{plain_copy(text, blank_as)}") catch e { "{e}" }
   in_memory = {
-    (survey, columns) = read_text(text, ["a"], piece_size)
+    (survey, columns) = read_text(text, ["a"], blank_as, piece_size)
     "{copy_in_pieces(text, survey, columns[0])}"
   } catch e {
     "{e}"
@@ -152,6 +155,7 @@ test "pieces are read, copied and refused as the whole text would be" (seed: u64
   (survey, columns) = read_by_lines(
     text.size,
     ["a"],
+    blank_as,
     piece_size,
     (at, edit buffer) => fill_from(text, at, edit buffer),
   ) catch _ {
@@ -164,7 +168,7 @@ test "pieces are read, copied and refused as the whole text would be" (seed: u64
 test "a survey with no line breaks in its cells can be cut at any line" {
   text = "a,b\n" + "\"x,y\",{"z".repeat(3000)}\n1,2\n".repeat(3)
   (survey, _) =
-    read_by_lines(text.size, ["a"], 8, (at, edit buffer) => fill_from(text, at, edit buffer))
+    read_by_lines(text.size, ["a"], "", 8, (at, edit buffer) => fill_from(text, at, edit buffer))
   expect survey.pieces.size == 4 and survey.whole_copy(text, []) == text
 }
 
