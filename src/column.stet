@@ -96,6 +96,18 @@ pub inline fn Column.is_answered(self, record: Size) -> Bool {
   marks.has(@answered[record / block_size], record % block_size)
 }
 
+// Returns the records that show no answer, by block.
+pub fn Column.blanks(self) -> List<Marks> {
+  claim every record: Int { marks.includes(result, record) == @is_blank(record) }
+
+  var blocks = @answered.map(records => marks.all_but(records))
+  for spare in @size()..block_size * blocks.size {
+    marks.remove(edit blocks[spare / block_size], spare % block_size)
+  }
+
+  blocks
+}
+
 // The code that the record's answer had when the column was made, or else blank.
 pub spec fn Column.shows(self, record: Int) -> Int { @labels.get(@codes.code(record)) else blank }
 
@@ -110,6 +122,11 @@ pub spec fn Column.is_blanked_copy_of(self, original: Column) -> Bool {
   @size() == original.size() and every record in 0..@size() {
     @shows(record) == original.shows(record) or @shows(record) == blank
   }
+}
+
+// There's such a record, and it shows no answer.
+pub spec fn Column.is_blank(self, record: Int) -> Bool {
+  0 <= record < @size() and @shows(record) == blank
 }
 
 // The record gave an answer, and no longer shows it.

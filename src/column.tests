@@ -18,3 +18,9 @@ test "answers keep their labels when rare ones are dropped and the rest are renu
   column.blank_out([0, 3, 3])
   expect column == before
 }
+
+test "the blanks don't run past the last record" {
+  size: Size = each(0, 1, block_size - 1, block_size, block_size + 1)
+  column = Column(Codes.of(List.filled_by(size, record => Code(record % 2)), 2))
+  expect marks.count(column.blanks()) == size.ceil_div(2)
+}

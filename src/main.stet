@@ -39,6 +39,9 @@ const stop_grace = 5s
 // Kept fields come first, then ranked ones, and then the rest. No field loses an answer for the
 // sake of a later one. For example, this keeps every province, and favors birthplace, then age:
 // -f province,birthplace,age,job --keep province --priority birthplace=1,age=2
+//
+// A blank is an empty cell, unless it's given a code. For example, this writes -9 for each age or
+// job that's blanked or was already empty: -f age,job --blank-as -9
 data Options {
   survey: cli.File,
   fields: Text,  // the fields to check, with commas between. Ties blank the later one
@@ -46,6 +49,7 @@ data Options {
   max_size: CombinationSize = 3,  // the most fields in a combination
   keep: Text?,  // the fields that may lose nothing. If they alone are too rare, it exits with 4
   priority: Text?,  // ranks fields from 1 to 99. The smallest matters most, and the unranked least
+  blank_as: cli.AnyText?,  // what to write for every blank in the chosen fields
   out: cli.File,  // where to write the copy
 }
 
@@ -55,6 +59,7 @@ Options is cli.Cli {
   min_count as "-k --min-count N",
   keep as "--keep NAMES",
   priority as "--priority NAME=N,...",
+  blank_as as "--blank-as CODE",
   out as "-o --out COPY"
 }
 
@@ -130,6 +135,13 @@ fn unassigned_field(option: Str, name: Str, names: [Text], priorities: [Priority
   fail Failure.bad_options("{option} has \"{name}\" twice")
 }
 
+// Returns the code exactly as it was typed, or else an empty one.
+fn parse_blank_code(given: cli.AnyText?) -> Text {
+  code = given else return ""
+  system.raw_name_bytes(code.text()).into_text()
+    else fail Failure.bad_options("--blank-as isn't UTF-8 text")
+}
+
 // Where the survey's text is. It's held in memory only if it can't be read a piece at a time.
 type Source = file(io.File) | text(Text)
 
@@ -145,8 +157,8 @@ fn Source.read_at(self, at: Int, edit buffer: [u8]) -> Int {
 
 data Input { source: Source, original: Survey, columns: List<Column> }
 
-fn read_survey(path: Path, names: [Text]) -> Input {
-  (read_in_pieces(path, names) else read_whole(path, names)) catch e {
+fn read_survey(path: Path, names: [Text], blank_as: Str) -> Input {
+  (read_in_pieces(path, names, blank_as) else read_whole(path, names, blank_as)) catch e {
     fail Failure.bad_survey(match e {
       io.Error(reason) => "{reason}"
       csv.ParseError(reason) => "the survey isn't valid CSV: {reason}"
@@ -158,13 +170,17 @@ fn read_survey(path: Path, names: [Text]) -> Input {
 }
 
 // Returns none if the survey has to be read whole instead.
-fn read_in_pieces(path: Path, names: [Text]) -> Input? {
+fn read_in_pieces(path: Path, names: [Text], blank_as: Str) -> Input? {
   if (try io.stat(path)).kind is not :file { return none }
   file = io.open(path)
   (original, columns) = file.fail_if_changed(() => {
-    survey.read_by_lines(file.size(), names, "", survey.default_piece_size, (at, edit buffer) => {
-      file.read_at(at, edit buffer)
-    })
+    survey.read_by_lines(
+      file.size(),
+      names,
+      blank_as,
+      survey.default_piece_size,
+      (at, edit buffer) => { file.read_at(at, edit buffer) },
+    )
   }) catch e {
     match e {
       Malformed(_) | survey.Changed(_) | io.Error { reason: :changed, .. } => return none
@@ -178,9 +194,9 @@ fn read_in_pieces(path: Path, names: [Text]) -> Input? {
 }
 
 // This way also reads pipes and cells with line breaks, and it says what's wrong with a record.
-fn read_whole(path: Path, names: [Text]) -> Input {
+fn read_whole(path: Path, names: [Text], blank_as: Str) -> Input {
   text = io.read_text(path)
-  (original, columns) = survey.read_text(text, names, "", survey.default_piece_size)
+  (original, columns) = survey.read_text(text, names, blank_as, survey.default_piece_size)
   Input { source: :text(text), original, columns }
 }
 
@@ -243,11 +259,11 @@ fn write_copy(path: Path, source: Source, original: Survey, blanked: [List<Marks
 fn run(options: Options) {
   // The audit is of the fields that were asked for, at the minimum and size that were asked for.
   claim before parse_field_names(list) { list == options.fields }
-  claim before read_survey(_, chosen) {
+  claim before read_survey(_, chosen, _) {
     any parse_field_names returned listed { listed == chosen }
   }
 
-  claim before Release.prepare(audited, _, applied) {
+  claim before Release.prepare(audited, _, applied, _) {
     applied == Policy { min_count: options.min_count, max_size: options.max_size }
       and any read_survey returned input { input.columns == audited }
   }
@@ -259,27 +275,33 @@ fn run(options: Options) {
       and any parse_field_names returned listed { listed == chosen }
   }
 
-  claim before Release.prepare(_, given, _) {
+  claim before Release.prepare(_, given, _, _) {
     any parse_priorities returned parsed { parsed == given }
+  }
+
+  // The empty cells are marked just when there's a code to write in them.
+  claim before Release.prepare(_, _, _, has_blank_code) {
+    any read_survey(_, _, code) returned _ { has_blank_code == (code != "") }
   }
 
   // The copy is of that same survey, and doesn't replace it.
   claim before write_copy(copy_path, _, copied, _) {
-    any read_survey(survey_path, _) returned input {
+    any read_survey(survey_path, _, _) returned input {
       input.original == copied and io.is_same_file(survey_path, copy_path) returned false
     }
   }
 
   names = parse_field_names(options.fields)
   priorities = parse_priorities(names, options.keep, options.priority)
-  Input { source, original, columns } = take read_survey(options.survey.path(), names)
+  blank_as = parse_blank_code(options.blank_as)
+  Input { source, original, columns } = take read_survey(options.survey.path(), names, blank_as)
   refuse_overwriting(options)
 
   policy = Policy { min_count: options.min_count, max_size: options.max_size }
   refuse_rare_kept_fields(columns, names, priorities, policy)
 
   var published = columns
-  Release { blanked, report } = Release.prepare(edit published, priorities, policy)
+  Release { blanked, report } = Release.prepare(edit published, priorities, policy, blank_as != "")
 
   // The copy is a hidden file until it's whole. A signal cancels the write, which removes that.
   out = options.out.path()

@@ -531,3 +531,169 @@ test "with priorities, the copy or the refusal matches the model's" (sample: Sam
     }
   })
 }
+
+test "blanks can be written as a code, which a later run reads as an answer" with scenarios {
+  original = """
+    id,age,province,job
+    1,30s,QC,nurse
+    2,30s,QC,nurse
+    3,30s,NU,nurse
+    4,60s,ON,cook
+    5,60s,ON,cook
+    6,60s,ON,pilot
+
+    """
+  published = """
+    id,age,province,job
+    1,30s,QC,nurse
+    2,30s,QC,nurse
+    3,30s,NA,nurse
+    4,60s,ON,cook
+    5,60s,ON,cook
+    6,60s,ON,NA
+
+    """
+  report = """
+    field     answers  blanked  share  categories  lost
+    age             6        0   0.0%           2     0
+    province        6        1  16.7%           3     1
+    job             6        1  16.7%           3     1
+
+    2 of 6 records lost an answer.
+
+    """
+  expect_copy(original, "-f age,province,job -k 2 --blank-as NA", published, report)
+
+  reread = """
+    field     answers  blanked  share  categories  lost
+    age             6        0   0.0%           2     0
+    province        6        0   0.0%           3     0
+    job             6        0   0.0%           3     0
+
+    0 of 6 records lost an answer.
+
+    """
+  expect_copy(published, "-f age,province,job -k 1", published, reread)
+}
+
+test "the code fills the chosen fields' empty cells, kept or not, and no others" with scenarios {
+  original = """
+    province,note,age
+    ON,,34
+    ON,late,34
+    ON,,71
+    ON,,
+    ,moved,34
+
+    """
+  published = """
+    province,note,age
+    ON,,34
+    ON,late,34
+    ON,,-9
+    ON,,-9
+    -9,moved,34
+
+    """
+  report = """
+    field     priority  answers  blanked  share  categories  lost
+    age              -        4        1  25.0%           2     1
+    province      keep        4        0   0.0%           1     0
+
+    1 of 5 records lost an answer.
+
+    """
+  expect_copy(original, "-f age,province -k 2 --keep province --blank-as -9", published, report)
+
+  reread = """
+    field     answers  blanked  share  categories  lost
+    province        5        0   0.0%           2     0
+    note            2        0   0.0%           2     0
+    age             5        0   0.0%           2     0
+
+    0 of 5 records lost an answer.
+
+    """
+  expect_copy(published, "-f province,note,age -k 1", published, reread)
+}
+
+test "a code is one piece of text, and is quoted if CSV needs that" with scenarios {
+  original = "job\ncook\npilot\ncook\n\"\"\n"
+  published = "job\ncook\n\"none, or \"\"withheld\"\"\"\ncook\n\"none, or \"\"withheld\"\"\"\n"
+  report = """
+    field  answers  blanked  share  categories  lost
+    job          3        1  33.3%           2     1
+
+    1 of 4 records lost an answer.
+
+    """
+  expect_copy(original, `-f job -k 2 --blank-as 'none, or "withheld"'`, published, report)
+
+  reread = """
+    field  answers  blanked  share  categories  lost
+    job          4        0   0.0%           2     0
+
+    0 of 4 records lost an answer.
+
+    """
+  expect_copy(published, "-f job -k 1", published, reread)
+}
+
+test "an empty code is the same as none" with scenarios {
+  original = "age,job\n30s,cook\n30s,cook\n30s,pilot\n"
+  published = "age,job\n30s,cook\n30s,cook\n30s,\n"
+  report = """
+    field  answers  blanked  share  categories  lost
+    age          3        0   0.0%           1     0
+    job          3        1  33.3%           2     1
+
+    1 of 3 records lost an answer.
+
+    """
+  expect_copy(original, "-f age,job -k 2 --blank-as ''", published, report)
+}
+
+test "a code is written as it's given, even if it looks like an option" with scenarios {
+  code = each(".", " n/A ", "-", "--", "-NA", "-k", "--help", "=1", "néant", "\u{10fe80}")
+  with_tool(() => {
+    write_file("survey", "a,b\r\n1,\r\n,2\r\n")
+    expect run_command(
+      "survey -f a,b -k 1 --blank-as '{system.decode_file_name(code)}' -o out"
+    ).exit_code == 0
+    expect read_file("out") == "a,b\r\n1,{code}\r\n{code},2\r\n"
+  })
+}
+
+test "a bad --blank-as is refused" with scenarios {
+  with_tool(() => {
+    start = "in -f age,city -k 2 -o out --blank-as"
+    expect_refusal("{start} {system.decode_file_name([0xe9])}", 2, "--blank-as isn't UTF-8 text")
+    for codes in ["NA --blank-as .", "NA --blank-as NA", "'' --blank-as NA"] {
+      outcome = run_command("{start} {codes}")
+      expect outcome.exit_code == 2 and outcome.stdout == "" and outcome.stderr.contains("twice")
+    }
+
+    expect run_command(start).exit_code == 2 and read_file("out") is none
+  })
+}
+
+// The model's answers are lowercase letters, so none of them is the code.
+test "with a code, the copy is the model's, and the report is unchanged" (sample: Sample)
+    with scenarios {
+  Sample { field_count, min_count, max_size, .. } = sample
+  (rows, priorities) = (sample.rows(), sample.priorities())
+  (names, levels) = (List.filled_by(field_count, field => "q{field}"), model.levels_of(priorities))
+  options = "-f {names.join(",")} -k {min_count} --max-size {max_size}"
+  arguments = "sample {options}{priority_options(names, priorities)}"
+  with_tool(() => {
+    write_file("sample", as_csv(rows, names))
+    outcome = run_command("{arguments} --blank-as NA -o out")
+    expect outcome == run_command("{arguments} -o uncoded")
+    if outcome.exit_code == 4 {
+      expect read_file("out") is none
+    } else {
+      expected = model.suppressed_by_level(rows, levels, min_count, max_size)
+      expect read_file("out") == as_csv(model.with_blanks_as(expected, "NA"), names)
+    }
+  })
+}

@@ -91,6 +91,10 @@ pub fn up_to_level(rows: Rows, levels: [Int], level: Int) -> Rows {
   })
 }
 
+pub fn with_blanks_as(rows: Rows, code: Text) -> Rows {
+  rows.map(row => row.map(answer => if answer == "" { code } else { answer }))
+}
+
 // Reads rows such as "ax b. ay", which have a letter for each answer and a period for a blank.
 pub fn rows_of(drawing: Str) -> Rows {
   drawing.words().map(word => word.char_list().map(c => if c == '.' { "" } else { "{c}" }))

@@ -7,11 +7,18 @@ import ./rarity { Policy }
 import ./report { Original, Report }
 import ./suppression
 
-// The copy is the survey without the cells in `blanked`, which marks records for each chosen field.
+// The copy is the survey with a blank written in each cell of `blanked`, which marks records for
+// each chosen field.
 pub data Release { blanked: List<List<Marks>>, report: Report }
 
-// Takes the survey's chosen fields, and leaves them as they'll be in the copy.
-pub fn Release.prepare(edit columns: [Column], priorities: [Priority], policy: Policy) -> Release {
+// Takes the survey's chosen fields, and leaves them as they'll be in the copy. If blanks are
+// written as a code, the cells that were already empty have to be written again too.
+pub fn Release.prepare(
+  edit columns: [Column],
+  priorities: [Priority],
+  policy: Policy,
+  has_blank_code: Bool,
+) -> Release {
   require priorities.size == columns.size
 
   // Rule 1.
@@ -19,9 +26,11 @@ pub fn Release.prepare(edit columns: [Column], priorities: [Priority], policy: P
 
   // Rule 2: answers are only blanked, and the copy leaves out exactly those.
   claim is_blanked_copy(columns, old columns) and result.blanked.size == columns.size
-  claim every field, lost in result.blanked {
+  claim every field, marked in result.blanked {
     every record: Int {
-      marks.includes(lost, record) == columns[field].has_lost((old columns)[field], record)
+      marks.includes(marked, record)
+        == (columns[field].has_lost((old columns)[field], record)
+          or (has_blank_code and (old columns)[field].is_blank(record)))
     }
   }
 
@@ -31,7 +40,9 @@ pub fn Release.prepare(edit columns: [Column], priorities: [Priority], policy: P
   // Rule 6: the copy leaves out nothing of a kept field.
   claim every field, given in priorities {
     every record: Int {
-      given is not :keep or not marks.includes(result.blanked[field], record)
+      given is not :keep
+        or not marks.includes(result.blanked[field], record)
+        or (has_blank_code and (old columns)[field].is_blank(record))
     }
   }
 
@@ -40,10 +51,25 @@ pub fn Release.prepare(edit columns: [Column], priorities: [Priority], policy: P
     suppression.is_settled(columns, old columns, priorities, level, policy)
   }
 
+  // Rule 8: the code goes wherever a chosen field shows no answer.
+  claim if has_blank_code {
+    every field, marked in result.blanked {
+      every record: Int {
+        marks.includes(marked, record) == columns[field].is_blank(record)
+      }
+    }
+  }
+
   before = columns.map(Original.of)
   suppression.suppress(edit columns, priorities, policy)
   Release {
-    blanked: List.filled_by(before.size, field => before[field].blanked_in(columns[field])),
+    blanked: List.filled_by(before.size, field => {
+      if has_blank_code {
+        columns[field].blanks()
+      } else {
+        before[field].blanked_in(columns[field])
+      }
+    }),
     report: Report.of(before, columns),
   }
 }

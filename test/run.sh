@@ -33,6 +33,12 @@ expect_exit 0 "$PROGRAM" in --fields age,city --min-count 2 --out /dev/null
 expect_text out '1 of 3 records'
 expect_exit 3 "$PROGRAM" in --fields age,city --min-count 2 --out pipe
 
+# A code is written for a piped survey too, and it has to be UTF-8.
+cat in > pipe &
+expect_exit 0 "$PROGRAM" pipe --fields age,city --min-count 2 --blank-as -é --out coded
+sed 's/^,/-é,/' expected | diff - coded
+expect_exit 2 "$PROGRAM" in --fields age --min-count 2 --blank-as "$(printf '\351')" --out coded
+
 cp in original
 ln -s in link
 expect_exit 2 "$PROGRAM" in --fields age,city --min-count 2 --out link
@@ -45,3 +51,4 @@ expect_text err 'no such file or folder'
 expect_exit 0 "$PROGRAM" --help
 expect_text out usage
 expect_text out '--keep province --priority birthplace=1,age=2'
+expect_text out '--blank-as -9'
