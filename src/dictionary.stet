@@ -73,10 +73,15 @@ pub fn Dictionary.code_of(edit self, answer: [u8]) -> Code {
   claim @gives(result, answer) and @extends(old self)
 
   if answer.size > max_packed { return @code_of_long(answer) }
+  @code_of_packed(pack_alone(answer), proof_only(answer))
+}
 
-  var padded = [u8(0); read_size]
-  padded[..answer.size].copy_from(answer)
-  @code_of_packed(pack(padded, answer.size), proof_only(answer))
+// Goes through all the short answers, so it isn't for use on each cell.
+pub fn Dictionary.has(self, answer: [u8]) -> Bool {
+  claim result == any code in 0..@texts.size { @gives(code, answer) }
+
+  if answer.size > max_packed { return @long.has(answer) }
+  @answers.has(pack_alone(answer))
 }
 
 // Where one field's answers are in a text. `starts` says where each cell starts, and the field has
@@ -247,6 +252,16 @@ fn doubled_table(answers: [Packed], size: Size) -> List<Code> {
   }
 
   slots
+}
+
+// Packs an answer that has no bytes after it to read.
+inline fn pack_alone(answer: [u8]) -> Packed {
+  proved require answer.size <= max_packed
+  claim packs(result, answer)
+
+  var padded = [u8(0); read_size]
+  padded[..answer.size].copy_from(answer)
+  pack(padded, answer.size)
 }
 
 inline fn pack(bytes: [u8], size: Int) -> Packed {

@@ -28,6 +28,17 @@ test "answers are numbered as a Map numbers them" (others: List<List<u8>>) {
   expect found == expected and together.code_limit() == plain.size
 }
 
+test "a dictionary has just the answers that it was given" {
+  answers = lookalikes().filter(answer => not answer.is_empty())
+  var known = Dictionary.new()
+  for answer in answers {
+    expect not known.has(answer)
+    _ = known.code_of(answer)
+  }
+
+  expect answers.all(answer => known.has(answer))
+}
+
 test "merged dictionaries agree on their answers" {
   long = "an answer that can't be packed"
   var first = Dictionary.new(), second = Dictionary.new()

@@ -221,6 +221,22 @@ fn refuse_rare_kept_fields(
   fail Failure.too_rare("kept fields are too rare: {listed} (records: {rare.records})")
 }
 
+// If a field has both blanks and an answer that's written as they are, the copy would seem to alter
+// answers, and could still show a rare one.
+fn refuse_ambiguous_code(original: Survey, published: [Column], names: [Text]) {
+  claim succeeds == every field, has_code in original.has_code_as_answer {
+    not has_code or every record: Int { not published[field].is_blank(record) }
+  }
+
+  for field, has_code in original.has_code_as_answer {
+    if has_code and published[field].answer_count() < published[field].size() {
+      fail Failure.bad_options(
+        "--blank-as is also an answer in \"{names[field]}\", so its blanks need another code"
+      )
+    }
+  }
+}
+
 fn Source.reread(self, part: survey.Piece) -> survey.Reread {
   part.reread((at, edit buffer) => @read_at(at, edit buffer)) catch e {
     fail Failure.bad_survey(match e {
@@ -302,6 +318,7 @@ fn run(options: Options) {
 
   var published = columns
   Release { blanked, report } = Release.prepare(edit published, priorities, policy, blank_as != "")
+  refuse_ambiguous_code(original, published, names)
 
   // The copy is a hidden file until it's whole. A signal cancels the write, which removes that.
   out = options.out.path()

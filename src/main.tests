@@ -677,7 +677,7 @@ test "a bad --blank-as is refused" with scenarios {
   })
 }
 
-// The model's answers are lowercase letters, so none of them is the code.
+// The model's answers are single letters, so "b" is often one of them, and "NA" never is.
 test "with a code, the copy is the model's, and the report is unchanged" (sample: Sample)
     with scenarios {
   Sample { field_count, min_count, max_size, .. } = sample
@@ -685,15 +685,56 @@ test "with a code, the copy is the model's, and the report is unchanged" (sample
   (names, levels) = (List.filled_by(field_count, field => "q{field}"), model.levels_of(priorities))
   options = "-f {names.join(",")} -k {min_count} --max-size {max_size}"
   arguments = "sample {options}{priority_options(names, priorities)}"
+  code: Text = each("NA", "b")
+  coded = "{arguments} --blank-as {code} -o out"
   with_tool(() => {
     write_file("sample", as_csv(rows, names))
-    outcome = run_command("{arguments} --blank-as NA -o out")
-    expect outcome == run_command("{arguments} -o uncoded")
-    if outcome.exit_code == 4 {
-      expect read_file("out") is none
-    } else {
-      expected = model.suppressed_by_level(rows, levels, min_count, max_size)
-      expect read_file("out") == as_csv(model.with_blanks_as(expected, "NA"), names)
+    uncoded = run_command("{arguments} -o uncoded")
+    if uncoded.exit_code == 4 {
+      expect run_command(coded) == uncoded and read_file("out") is none
+      return
     }
+
+    expected = model.suppressed_by_level(rows, levels, min_count, max_size)
+    if model.ambiguous_field(rows, expected, code) is some(field) {
+      problem = "--blank-as is also an answer in \"{names[field]}\""
+      expect_refusal(coded, 2, "{problem}, so its blanks need another code")
+    } else {
+      expect run_command(coded) == uncoded
+      expect read_file("out") == as_csv(model.with_blanks_as(expected, code), names)
+    }
+  })
+}
+
+test "a code is refused if a field has it as an answer, and has a blank too" with scenarios {
+  ages = each(
+    ["99", "99", "71"],  // The 71 would become 99.
+    ["34", "34", "99"],  // The rare 99 would still be there.
+    ["99", "99", ""],
+    [`"99"`, `"99"`, "71"],
+  )
+  message = `--blank-as is also an answer in "age", so its blanks need another code`
+  with_tool(() => {
+    write_file("survey", "age,job\n" + ages.map(age => "{age},cook\n").join(""))
+    arguments = "survey -f job,age -k 2 --blank-as 99 -o out"
+    expect_refusal(arguments, 2, message)
+    write_file("out", "an earlier copy")
+    expect run_command(arguments).exit_code == 2
+    expect file_names() == ["in", "out", "survey"] and read_file("out") == "an earlier copy"
+  })
+}
+
+test "a code may be a name, or an answer in a field that has no blank written" with scenarios {
+  with_tool(() => {
+    write_file("survey", "NA,job,note\nNA,na,NA\nNA,na,\nNA,NA ,NA\n")
+    expect run_command("survey -f NA,job -k 2 --blank-as NA -o out").exit_code == 0
+    expect read_file("out") == "NA,job,note\nNA,na,NA\nNA,na,\nNA,NA,NA\n"
+  })
+}
+
+test "kept fields that are too rare are reported before a code that's an answer" with scenarios {
+  with_tool(() => {
+    arguments = "in -f age,city -k 2 --keep age --blank-as Laval -o out"
+    expect_refusal(arguments, 4, "kept fields are too rare: age (records: 1)")
   })
 }

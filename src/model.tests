@@ -95,6 +95,17 @@ pub fn with_blanks_as(rows: Rows, code: Text) -> Rows {
   rows.map(row => row.map(answer => if answer == "" { code } else { answer }))
 }
 
+// Returns the first field in which the code would stand for both an answer and a blank.
+pub fn ambiguous_field(original: Rows, blanked: Rows, code: Text) -> Size? {
+  for field in 0..(original.first()?.size else 0) {
+    if original.any(row => row[field] == code) and blanked.any(row => row[field] == "") {
+      return field
+    }
+  }
+
+  none
+}
+
 // Reads rows such as "ax b. ay", which have a letter for each answer and a period for a blank.
 pub fn rows_of(drawing: Str) -> Rows {
   drawing.words().map(word => word.char_list().map(c => if c == '.' { "" } else { "{c}" }))

@@ -29,8 +29,14 @@ pub type Problem = no_header | unknown_field(Text) | too_many_records
 pub data Changed {}
 
 // `header` is the start of the copy. It keeps the original's byte-order mark, without which Excel
-// garbles accents, and its kind of line ending.
-pub type Survey { pub readonly header: Text, format: Format, pub readonly pieces: List<Piece> }
+// garbles accents, and its kind of line ending. `has_code_as_answer` says, for each chosen field,
+// whether one of its answers is the code that blanks are written as.
+pub type Survey {
+  pub readonly header: Text,
+  format: Format,
+  pub readonly pieces: List<Piece>,
+  pub readonly has_code_as_answer: List<Bool> = [],
+}
 
 data Span { start: Int, size: Int }
 
@@ -182,7 +188,15 @@ fn read_pieces<E: Copy>(
     survey.format.positions.size,
     field => join_batches(batches, field, record_count),
   )
+  survey.has_code_as_answer =
+    List.filled_by(columns.size, field => is_answer(survey.format.blank_as, batches, field))
   (survey, columns)
+}
+
+fn is_answer(text: Str, batches: [Batch], field: Size) -> Bool {
+  claim if text != "" and cells_of(batches, field).any(cell => cell == text.bytes) { result }
+
+  text != "" and batches.any(batch => batch.dictionaries[field].has(text))
 }
 
 fn read_batch<E>(
