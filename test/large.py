@@ -86,8 +86,8 @@ def settle(columns, fields, own):
                 left = [each for each in left if loser not in each]
 
 
-def write_survey(name, fields, columns, form="{}", ending="\n"):
-    rows = ([answer and form.format(answer) for answer in row] for row in zip(*columns))
+def write_survey(name, fields, columns, form="{}", ending="\n", blank=""):
+    rows = ([form.format(answer) if answer else blank for answer in row] for row in zip(*columns))
     with open(name, "w", newline="", encoding="utf-8") as file:
         csv.writer(file, lineterminator=ending).writerows([fields, *rows])
 
@@ -107,8 +107,13 @@ def check_exact_copies(record_count=40_000, category_counts=(3, 400, 6, 70, 25))
     for form, ending in forms.items():
         write_survey("survey.csv", fields, original, form, ending)
         write_survey("expected.csv", fields, expected, form, ending)
-        run("survey.csv", fields, MIN_COUNT, "copy.csv")
+        report = run("survey.csv", fields, MIN_COUNT, "copy.csv")
         assert filecmp.cmp("copy.csv", "expected.csv", shallow=False), f"{form!r} differs"
+
+        for code in ("-9", 'none, or "withheld"'):
+            write_survey("expected.csv", fields, expected, form, ending, code)
+            assert run("survey.csv", fields, MIN_COUNT, "copy.csv", "--blank-as", code) == report
+            assert filecmp.cmp("copy.csv", "expected.csv", shallow=False), f"{form!r}, {code}"
 
     write_survey("survey.csv", fields, original)
     for options, levels in (
@@ -130,6 +135,11 @@ def check_many_categories(count=2_700_000):
 
     run("many.csv", ["a", "b", "c"], 2, "copy.csv")
     assert filecmp.cmp("copy.csv", "expected.csv", shallow=False)
+
+    # Each of these many answers is searched for the code.
+    run("many.csv", ["a", "b", "c"], 2, "copy.csv", "--blank-as", "NA")
+    with open("copy.csv") as copy, open("expected.csv") as expected:
+        assert copy.read() == expected.read().replace(",\n", ",NA\n")
 
 
 check_skewed_survey(200_000, [2, 13, 90, 5, 8, 300, 40, 6])
