@@ -102,6 +102,11 @@ pub fn Column.blanks(self) -> List<Marks> {
 
   var blocks = @answered.map(records => marks.all_but(records))
   for spare in @size()..block_size * blocks.size {
+    invariant blocks.size == @answered.size and every record: Int {
+      marks.includes(blocks, record)
+        == (@is_blank(record) or spare <= record < block_size * blocks.size)
+    }
+
     marks.remove(edit blocks[spare / block_size], spare % block_size)
   }
 

@@ -224,6 +224,7 @@ fn refuse_rare_kept_fields(
 // If a field has both blanks and an answer that's written as they are, the copy would seem to alter
 // answers, and could still show a rare one.
 fn refuse_ambiguous_code(original: Survey, published: [Column], names: [Text]) {
+  require published.size == original.has_code_as_answer.size
   claim succeeds == every field, has_code in original.has_code_as_answer {
     not has_code or every record: Int { not published[field].is_blank(record) }
   }
@@ -299,6 +300,9 @@ fn run(options: Options) {
   claim before Release.prepare(_, _, _, has_blank_code) {
     any read_survey(_, _, code) returned _ { has_blank_code == (code != "") }
   }
+
+  // No copy is written with a code that was refused.
+  claim before write_copy(_, _, copied, _) { refuse_ambiguous_code(copied, _, _) returned _ }
 
   // The copy is of that same survey, and doesn't replace it.
   claim before write_copy(copy_path, _, copied, _) {
