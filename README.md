@@ -27,6 +27,7 @@ different answers, and `lost` counts the categories that no longer appear at all
 | `--max-size` | The most fields in a combination: 1, 2 or the default of 3 |
 | `--keep` | The fields that may lose nothing, as in `province,sex` |
 | `--priority` | Ranks fields from 1 to 99, as in `birthplace=1,age=2,education=2`. The smallest matters most |
+| `--blank-as` | A code to write for every blank in the chosen fields, such as `NA` or `-9` |
 | `-o`, `--out` | Where to write the copy, which is replaced whole or not at all |
 
 The survey is UTF-8 CSV with a header row, and an empty cell is a blank. The exit code is 1 for a
@@ -70,6 +71,38 @@ rarecheck: kept fields are too rare: province (records: 1)
 
 Then group that field's small categories, or give it a priority instead.
 
+## Writing blanks as a code
+A blank is an empty cell, unless you give it a code with `--blank-as`:
+
+    tmp/rarecheck sample.csv --fields age,province,job --min-count 2 --out tmp/public.csv \
+      --blank-as NA
+
+The report is the same as without the option, and the copy ends with:
+
+```text
+5,30-39,NA,nurse,98000
+6,60-69,ON,teacher,88000
+7,60-69,ON,teacher,91000
+8,60-69,ON,NA,79000
+9,60-69,ON,NA,150000
+```
+
+The chosen fields' cells that were already empty get the code too, even in kept fields, so they look
+like the answers that were blanked. Empty cells in other fields stay empty. The code is written
+exactly as you give it, and is quoted only where CSV needs that. It may have spaces, commas or
+quotes, or begin with a minus sign. An empty code is the same as none.
+
+Choose a code that isn't an answer. With `--blank-as 99`, a blanked age of 71 would pass for a real
+99, and a rare 99 would stay in the copy. So if a chosen field has the code as an answer in the
+survey, and has a blank to write, the run exits with 2, and there's no copy and no report. For
+`--blank-as NU` above, it says:
+
+```text
+rarecheck: --blank-as is also an answer in "province", so its blanks need another code
+```
+
+A later run reads the code as an ordinary answer, so to check a copy again, make it without one.
+
 ## How it works
 Each answer gets a small code, and a combination's codes are packed into one integer key. Flat
 tables count the keys, in about a byte each. They skip the extensions of a rare answer, and of a rare
@@ -102,7 +135,8 @@ with `--min-count 5` on four cores:
 
 The last row is for 20 to 100 answers in each field. Twice the fields have eight times the triples,
 so 400 fields take half a minute and 1.4 GB even for ten records. A million records and 18 fields
-take under a second in three levels, and about 2 s if each field has a level of its own.
+take under a second in three levels, and about 2 s if each field has a level of its own. Writing
+their blanks as a code adds up to 0.1 s.
 
 The first three rows are for this census-like survey, which has 90 MB for each million records:
 
@@ -111,8 +145,8 @@ The first three rows are for this census-like survey, which has 90 MB for each m
 
 ## What's proved, checked and tested
 The proofs are about calls that return, so none says that a run won't crash. They start from the
-cells that the CSV reader finds, and end at the cells that the CSV writer is told to leave empty.
-src/release.stet has the main claims.
+cells that the CSV reader finds, and end at the cells that the CSV writer is told to write as
+blanks. src/release.stet has the main claims.
 
 **Checked on every run**
 - **Nothing rare is left.** An audit counts every combination again before the copy is written. It's
@@ -124,9 +158,15 @@ src/release.stet has the main claims.
 **Proved**
 - **Answers are only blanked.** The rounds leave every record in its place, with each answer
   unchanged or blank. The marks that the copy is made from are exactly the answers that were lost,
-  and a piece's mask has exactly the cells of those marks.
+  and with a `--blank-as` code, the chosen fields' cells that were already empty. A piece's mask has
+  exactly the cells of those marks.
 - **A kept field never loses an answer.** Each name in the `--keep` list is marked as kept, and the
-  copy's marks have no record in a kept field.
+  copy's marks have no answer in a kept field.
+- **A `--blank-as` code reaches every blank.** With a code, the copy's marks are exactly the chosen
+  fields' cells that show no answer. Writing the code in those cells is only tested.
+- **A code that's found among a field's answers stops the copy,** if that field has a blank. The
+  check refuses no other code, and the search misses no cell that has the code. Passing the code to
+  that search, and its result and the blanked columns to the check, are only tested.
 - **Later levels cost nothing.** Settling a level changes no other level's fields. What it publishes
   is a function of just its own answers, the earlier levels as they're published, `--min-count` and
   `--max-size`. Reading the numbers in `--priority` is only tested, as is comparing a run with one
@@ -136,8 +176,8 @@ src/release.stet has the main claims.
   way with those that are still unbroken, until none is. The step that takes earlier levels' fields
   out of a combination leaves exactly the level's own, if it has any. Finding those combinations,
   putting each through that step, and passing the choice on to the columns, are only tested.
-- **Codes.** Two cells of a field get the same code just when they have the same bytes, whichever
-  pieces and dictionaries they went through. Just the empty cells are blank.
+- **Answers' codes.** Two cells of a field get the same code just when they have the same bytes,
+  whichever pieces and dictionaries they went through. Just the empty cells are blank.
 - **The report's numbers** are exact: each field's answers, blanks, categories and lost categories,
   and the records that lost an answer. Laying them out as text, with the share, is only tested.
 - **Keys.** Different pairs of codes that are within their fields' ranges have different keys, and
@@ -153,13 +193,14 @@ src/release.stet has the main claims.
 
 **Only tested:** the rounds' counting, and so that nothing more is blanked than the rule calls for;
 when kept fields are refused as too rare, and which are named; finding the cells in CSV, and putting
-the pieces in order; and writing the copy's bytes, including the fields that weren't chosen. The
-claims alone would allow a copy with every answer blanked, outside the kept fields.
+the pieces in order; that the report is the same with and without `--blank-as`; and writing the
+copy's bytes, including the fields that weren't chosen. The claims alone would allow a copy with
+every answer blanked, outside the kept fields.
 
 They're compared with slow, plain versions on generated surveys. A script compares the copy of
-40,000 records with one that separate code makes, with and without levels, and audits the copy of
-200,000. Simulated crashes and disk failures test that `--out` is never left half-written. A survey
-of several pieces is changed before each file operation in turn, to test that a change between its
-readings exits with 1 and leaves an earlier copy as it was. Ctrl-C and the other signals to stop are
-tried in the same way, and leave no stray file. Two more scripts test that time grows in step with
-the number of records, and that the survey's text isn't held in memory.
+40,000 records with one that separate code makes, with and without levels or `--blank-as`, and
+audits the copy of 200,000. Simulated crashes and disk failures test that `--out` is never left
+half-written. A survey of several pieces is changed before each file operation in turn, to test that
+a change between its readings exits with 1 and leaves an earlier copy as it was. Ctrl-C and the
+other signals to stop are tried in the same way, and leave no stray file. Two more scripts test that
+time grows in step with the number of records, and that the survey's text isn't held in memory.
