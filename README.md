@@ -144,62 +144,55 @@ The first three rows are for this census-like survey, which has 90 MB for each m
     time PROGRAM=tmp/rarecheck sh slow/load.sh tmp/census.csv tmp/public.csv
 
 ## What's proved, checked and tested
-The proofs are about calls that return, so none says that a run won't crash. They start from the
-cells that the CSV reader finds, and end at the cells that the CSV writer is told to write as
-blanks. src/release.stet has the main claims.
+The proofs start from the answers that were read for each chosen field, and end at the list of cells
+to write as blanks. Reading the options and the CSV, and writing the copy and the report, are only
+tested. No proof says that a run won't crash or run out of memory. src/release.stet has the main
+claims.
 
 **Checked on every run**
 - **Nothing rare is left.** An audit counts every combination again before the copy is written. It's
   proved that if the audit passes, any one, two or three answers that a record still shows (up to
-  `--max-size`) are shown by enough records, and that no copy is written otherwise. The run would
-  stop with exit code 101. That the rounds always satisfy the audit is only tested.
-- Each piece of the survey is copied only if its checksum is the same as when its answers were read.
+  `--max-size`) are shown by at least `--min-count` records. If it fails, there's no copy, and the
+  exit code is 101. That it always passes is only tested.
+- **The copy is of the records that were checked.** Each piece of the survey is copied only if its
+  checksum is the same as when its answers were read.
 
 **Proved**
-- **Answers are only blanked.** The rounds leave every record in its place, with each answer
-  unchanged or blank. The marks that the copy is made from are exactly the answers that were lost,
-  and with a `--blank-as` code, the chosen fields' cells that were already empty. A piece's mask has
-  exactly the cells of those marks.
-- **A kept field never loses an answer.** Each name in the `--keep` list is marked as kept, and the
-  copy's marks have no answer in a kept field.
-- **A `--blank-as` code reaches every blank.** With a code, the copy's marks are exactly the chosen
-  fields' cells that show no answer. Writing the code in those cells is only tested.
+- **Answers are only blanked.** Every record stays in its place, with each answer unchanged or
+  blank. The cells to write as blanks are exactly the answers that were lost, and with a
+  `--blank-as` code, the chosen fields' cells that were already empty.
+- **A field in `--keep` never loses an answer.**
+- **A `--blank-as` code reaches every blank** in the chosen fields.
 - **A code that's found among a field's answers stops the copy,** if that field has a blank. The
-  check refuses no other code, and the search misses no cell that has the code. Passing the code to
-  that search, and its result and the blanked columns to the check, are only tested.
-- **Later levels cost nothing.** Settling a level changes no other level's fields. What it publishes
-  is a function of just its own answers, the earlier levels as they're published, `--min-count` and
-  `--max-size`. Reading the numbers in `--priority` is only tested, as is comparing a run with one
+  search misses no cell that has the code. That it finds the code only where it's an answer, and
+  that the search and the refusal are given the right code and fields, are only tested.
+- **Later levels cost nothing.** A level's result depends only on its own answers, the earlier
+  levels as they're published, `--min-count` and `--max-size`. Settling it changes no other level.
+  That the levels come in the order you asked for is only tested, as is comparing a run with one
   that leaves the later levels out.
-- **The order of blanks.** Given the rare combinations that were found for a record, the command
-  blanks the field that's in the most of them, or the later field in a tie. It goes on in the same
-  way with those that are still unbroken, until none is. The step that takes earlier levels' fields
-  out of a combination leaves exactly the level's own, if it has any. Finding those combinations,
-  putting each through that step, and passing the choice on to the columns, are only tested.
-- **Answers' codes.** Two cells of a field get the same code just when they have the same bytes,
-  whichever pieces and dictionaries they went through. Just the empty cells are blank.
-- **The report's numbers** are exact: each field's answers, blanks, categories and lost categories,
-  and the records that lost an answer. Laying them out as text, with the share, is only tested.
-- **Keys.** Different pairs of codes that are within their fields' ranges have different keys, and
-  the vector code finds a pair's slot and row by that key. A triple's key packs that row with the
-  third code, and differs from any other triple's if the pair was counted and not skipped. Filling
-  the tables, the lanes of small fields and the slots of a cube are only tested.
-- **Options.** The audit gets `--min-count` and `--max-size` as they were parsed, and all the columns
-  that the reader returned for the names in `--fields`. Parsing the options, and finding those names
-  in the header, are only tested.
-- **Files.** One function changes files, and it's called only with the audited marks, after a test
-  has said that its path isn't the file that the survey was read from. The limits in package.stet
-  let the program edit only `--out`.
+- **The order of blanks.** Given a record's rare combinations, the field that's in the most of them
+  is chosen first, or the later field in a tie. That goes on until all of them are broken. Finding
+  those combinations, offering just the level's own fields, and blanking the ones that were chosen
+  are only tested.
+- **Answers are compared exactly.** Two cells of a field count as the same answer just when they
+  have the same bytes, wherever they are in the survey. Only an empty cell is a blank.
+- **The report's counts are exact:** each field's answers, blanks, categories and lost categories,
+  and the records that lost an answer. The share is only tested.
+- **Different combinations get different keys** in the tables that count them, leaving aside those
+  that are skipped. The counting itself is only tested.
+- **Only `--out` is written,** and only after a check that it isn't the survey's file. That check
+  can't see through a pipe, so don't pipe a survey in and also name it as `--out`.
 
-**Only tested:** the rounds' counting, and so that nothing more is blanked than the rule calls for;
-when kept fields are refused as too rare, and which are named; finding the cells in CSV, and putting
-the pieces in order; that the report is the same with and without `--blank-as`; and writing the
-copy's bytes, including the fields that weren't chosen. The claims alone would allow a copy with
-every answer blanked, outside the kept fields.
+**Also only tested**
+- Nothing more is blanked than the rule calls for. The claims alone would allow a copy with every
+  answer blanked, outside the kept fields.
+- When kept fields are refused as too rare, and which are named.
+- The report is the same with and without `--blank-as`.
+- The fields that weren't chosen are copied unchanged.
 
-They're compared with slow, plain versions on generated surveys. A script compares the copy of
-40,000 records with one that separate code makes, with and without levels or `--blank-as`, and
-audits the copy of 200,000. Simulated crashes and disk failures test that `--out` is never left
+The tests compare the program with slow, plain versions on generated surveys. A script compares the
+copy of 40,000 records with one that separate code makes, with and without levels or `--blank-as`,
+and audits the copy of 200,000. Simulated crashes and disk failures test that `--out` is never left
 half-written. A survey of several pieces is changed before each file operation in turn, to test that
 a change between its readings exits with 1 and leaves an earlier copy as it was. Ctrl-C and the
 other signals to stop are tried in the same way, and leave no stray file. Two more scripts test that
