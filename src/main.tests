@@ -738,3 +738,25 @@ test "kept fields that are too rare are reported before a code that's an answer"
     expect_refusal(arguments, 4, "kept fields are too rare: age (records: 1)")
   })
 }
+
+const jobs = "id,job\n1,cook\n2,cook\n3,pilot\n"
+const jobs_report = """
+  field  answers  blanked  share  categories  lost
+  job          3        1  33.3%           2     1
+
+  1 of 3 records lost an answer.
+
+  """
+
+const forgotten_code = "--blank-as needs a code, and what it was given looks like an option"
+
+test "a forgotten code doesn't swallow --keep" with scenarios {
+  with_tool(() => {
+    write_file("survey", jobs)
+    expect_refusal("survey -f job -k 2 --blank-as --keep=job -o out", 2, forgotten_code)
+  })
+}
+
+test "two hyphens alone are a code" with scenarios {
+  expect_copy(jobs, "-f job -k 2 --blank-as --", jobs.replace("pilot", "--"), jobs_report)
+}
