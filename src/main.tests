@@ -760,3 +760,30 @@ test "a forgotten code doesn't swallow --keep" with scenarios {
 test "two hyphens alone are a code" with scenarios {
   expect_copy(jobs, "-f job -k 2 --blank-as --", jobs.replace("pilot", "--"), jobs_report)
 }
+
+// Without the option that was swallowed, the rest of the command line may or may not be valid.
+test "a forgotten code is reported, whichever option follows it" with scenarios {
+  between = each(" ", "=")
+  options = [
+    "fields age,city", "min-count 1", "max-size 2", "keep age", "priority city=1", "out out",
+  ].map(option => "--{option.replace(" ", between)}")
+  at = each(0..options.size)
+  arguments = "in {options[..at].join(" ")} --blank-as {options[at..].join(" ")}"
+  with_tool(() => expect_refusal(arguments, 2, forgotten_code))
+}
+
+test "a code is refused just if it starts with two hyphens and a letter" with scenarios {
+  (between, hyphens) = (each(" ", "="), each("", "-", "--", "---", " --"))
+  with_tool(() => {
+    for rest in ["a", "z=1", "A", "Zoo", "help", "", "9", "@a", "[", "`", "\{", " a", "é"] {
+      code = "{hyphens}{rest}"
+      arguments = "in -f age -k 2 --blank-as{between}'{code}' -o"
+      if hyphens == "--" and rest is "a" | "z=1" | "A" | "Zoo" | "help" {
+        expect_refusal("{arguments} out", 2, forgotten_code)
+      } else {
+        expect run_command("{arguments} coded").exit_code == 0
+        expect read_file("coded") == people.replace("90s", code)
+      }
+    }
+  })
+}
