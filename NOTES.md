@@ -60,8 +60,7 @@
 - The `--blank-as` code is written for the answers that the run blanks, and for the chosen fields'
   cells that were already empty, in kept fields too. It's one piece of text, written as it's given.
   An empty code is the same as none.
-- `--blank-as` takes the next argument as its code, even one that looks like an option. A code that
-  isn't UTF-8 is refused, since the copy is UTF-8.
+- A code that isn't UTF-8 is refused, since the copy is UTF-8.
 - A code is refused, with exit code 2 and no copy or report, if a chosen field has it as an answer in
   the survey and also has a blank in the copy. The message names the first such field in `--fields`.
   Kept fields that are too rare are reported before this.

@@ -92,6 +92,10 @@ like the answers that were blanked. Empty cells in other fields stay empty. The 
 exactly as you give it, and is quoted only where CSV needs that. It may have spaces, commas or
 quotes, or begin with a minus sign. An empty code is the same as none.
 
+A code that begins with two hyphens and an ASCII letter looks like an option, so it's refused with
+exit code 2, even as `--blank-as=--x`. That catches a forgotten code, as in `--blank-as --keep=job`.
+`-9`, `-x`, `--` and `---` are all codes, and so is a short option such as `-k`.
+
 Choose a code that isn't an answer. With `--blank-as 99`, a blanked age of 71 would pass for a real
 99, and a rare 99 would stay in the copy. So if a chosen field has the code as an answer in the
 survey, and has a blank to write, the run exits with 2, and there's no copy and no report. For

@@ -34,6 +34,8 @@ const write_batch_size = 32
 // After a signal, this is how long a run has to remove its unfinished copy.
 const stop_grace = 5s
 
+const option_as_code = "--blank-as needs a code, and what it was given looks like an option"
+
 // Copies a survey's CSV file, and blanks answers until no combination of them is rare.
 //
 // Kept fields come first, then ranked ones, and then the rest. No field loses an answer for the
@@ -138,8 +140,20 @@ fn unassigned_field(option: Str, name: Str, names: [Text], priorities: [Priority
 // Returns the code exactly as it was typed, or else an empty one.
 fn parse_blank_code(given: cli.AnyText?) -> Text {
   code = given else return ""
+  if looks_like_option(code.text()) { fail Failure.bad_options(option_as_code) }
   system.raw_name_bytes(code.text()).into_text()
     else fail Failure.bad_options("--blank-as isn't UTF-8 text")
+}
+
+fn looks_like_option(code: Str) -> Bool {
+  code.bytes is ['-', '-', third, ..] and third.is_letter()
+}
+
+// If --blank-as swallows an option, the parser may stop at that option's value or its absence.
+fn has_swallowed_option() -> Bool {
+  arguments = Env.args().map(argument => "{argument}")
+  at = arguments.find("--blank-as") else return false
+  arguments.get(at + 1) is some(code) and looks_like_option(code)
 }
 
 // Where the survey's text is. It's held in memory only if it can't be read a piece at a time.
@@ -348,7 +362,10 @@ fn main() -> u8 {
   cores.use_huge_pages()
 
   // If a second --fields replaced the first, those fields would be published unchecked.
-  options = cli.read<Options>("rarecheck", reject_repeats: true) catch e { return cli.report(e) }
+  options = cli.read<Options>("rarecheck", reject_repeats: true) catch e {
+    return if has_swallowed_option() { report_error(2, option_as_code) } else { cli.report(e) }
+  }
+
   run(options) catch failure {
     return match failure {
       :bad_survey(message) => report_error(1, message)

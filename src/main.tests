@@ -653,8 +653,8 @@ test "an empty code is the same as none" with scenarios {
   expect_copy(original, "-f age,job -k 2 --blank-as ''", published, report)
 }
 
-test "a code is written as it's given, even if it looks like an option" with scenarios {
-  code = each(".", " n/A ", "-", "--", "-NA", "-k", "--help", "=1", "néant", "\u{10fe80}")
+test "a code is written as it's given, even if it starts with a hyphen" with scenarios {
+  code = each(".", " n/A ", "-", "--", "-NA", "-k", "---", "=1", "néant", "\u{10fe80}")
   with_tool(() => {
     write_file("survey", "a,b\r\n1,\r\n,2\r\n")
     expect run_command(
