@@ -45,6 +45,17 @@ expect_exit 2 "$PROGRAM" in --fields age,city --min-count 2 --out link
 expect_text err 'the survey itself'
 diff original in
 
+# A pipe may come from any file, so a piped survey's copy can't replace one.
+printf 'id,job\n1,cook\n2,cook\n3,pilot\n' | tee jobs > survey.csv
+cat survey.csv | expect_exit 2 "$PROGRAM" /dev/stdin --fields job --min-count 2 --out survey.csv
+expect_text err '--out already exists'
+diff /dev/null out
+expect_exit 0 "$PROGRAM" survey.csv --fields job --min-count 1 --out again.csv
+expect_text out 'job          3        0   0.0%           2     0'
+cat survey.csv | expect_exit 0 "$PROGRAM" /dev/stdin --fields job --min-count 2 --out copy.csv
+expect_text out 'job          3        1  33.3%           2     1'
+sed s/pilot// jobs | diff - copy.csv
+
 expect_exit 1 "$PROGRAM" missing --fields age --min-count 2 --out copy
 expect_text err 'no such file or folder'
 
