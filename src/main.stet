@@ -325,6 +325,14 @@ fn run(options: Options) {
     }
   }
 
+  // Nor does it replace any file that a piped survey could have come from.
+  claim before write_copy(copy_path, _, _, _) {
+    any read_survey(survey_path, _, _) returned _ {
+      (any io.stat(path) returned found { identical(path, survey_path) and found?.kind != :pipe })
+        or any io.stat(path) returned found { identical(path, copy_path) and found?.kind != :file }
+    }
+  }
+
   names = parse_field_names(options.fields)
   priorities = parse_priorities(names, options.keep, options.priority)
   blank_as = parse_blank_code(options.blank_as)

@@ -56,6 +56,37 @@ cat survey.csv | expect_exit 0 "$PROGRAM" /dev/stdin --fields job --min-count 2 
 expect_text out 'job          3        1  33.3%           2     1'
 sed s/pilot// jobs | diff - copy.csv
 
+from_stdin() { cat survey.csv | "$PROGRAM" /dev/stdin "$@"; }
+from_descriptor() { cat survey.csv | "$PROGRAM" /dev/fd/3 "$@" 3<&0 < /dev/null; }
+from_named_pipe() { cat survey.csv > pipe & "$PROGRAM" pipe "$@"; }
+from_linked_pipe() { cat survey.csv > pipe & "$PROGRAM" pipe-link "$@"; }
+
+ln -s pipe pipe-link
+ln -s survey.csv soft-link
+ln -s soft-link second-link
+ln survey.csv hard-link
+touch empty
+for piped_run in from_stdin from_descriptor from_named_pipe from_linked_pipe; do
+  for existing in survey.csv soft-link second-link hard-link copy empty; do
+    cp "$existing" before
+    expect_exit 2 "$piped_run" -f job -k 2 -o "$existing"
+    expect_text err '--out already exists'
+    diff /dev/null out
+    diff before "$existing"
+  done
+
+  expect_exit 0 "$piped_run" -f job -k 2 -o /dev/null
+  expect_exit 0 "$piped_run" -f job -k 2 -o "$piped_run.csv"
+  diff copy.csv "$piped_run.csv"
+done
+
+# A file on standard input isn't a pipe.
+expect_exit 0 "$PROGRAM" /dev/stdin -f job -k 2 -o again.csv < survey.csv
+diff copy.csv again.csv
+expect_exit 2 "$PROGRAM" /dev/stdin -f job -k 2 -o survey.csv < survey.csv
+expect_text err 'the survey itself'
+diff jobs survey.csv
+
 expect_exit 1 "$PROGRAM" missing --fields age --min-count 2 --out copy
 expect_text err 'no such file or folder'
 
