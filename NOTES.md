@@ -49,6 +49,8 @@
 - A survey may have up to 500 million records, which keeps the tables' slots within 32 bits.
 - A repeated option, a field that's chosen twice, or an `--out` that is the survey is refused.
   `--out` can't be a pipe, but it can be /dev/null, to get just the report.
+- `--out` is checked once the survey has been read, so a pipe is read to its end first, and a bad
+  survey is reported before an `--out` that's the survey or already exists.
 - A name that has a comma is quoted in `--fields` and `--keep` as it is in CSV. In `--priority` the
   quotes go around its number too, and the number is what follows the last `=`.
 - A priority may have leading zeros, so 07 is 7, but no sign or spaces.

@@ -34,6 +34,10 @@ The survey is UTF-8 CSV with a header row, and an empty cell is a blank. The exi
 survey that can't be read, changes during the run or lacks a chosen field, 2 for bad options, 3 if
 the copy or the report can't be written, and 4 if the kept fields are too rare.
 
+The survey may be a pipe, such as /dev/stdin. Nothing tells which file a pipe comes from, so `--out`
+then has to be a new name or /dev/null. An existing file, or a link to one, is refused with exit
+code 2.
+
 ## Saying which fields matter most
 Use `--keep` and `--priority`, alone or together, to choose which answers to give up first. Here
 every age is published, and no job is blanked for the sake of a province:
@@ -184,8 +188,8 @@ claims.
   and the records that lost an answer. The share is only tested.
 - **Different combinations get different keys** in the tables that count them, leaving aside those
   that are skipped. The counting itself is only tested.
-- **Only `--out` is written,** and only after a check that it isn't the survey's file. That check
-  can't see through a pipe, so don't pipe a survey in and also name it as `--out`.
+- **Only `--out` is written,** and only after a check that it isn't the survey's file. If the survey
+  is a pipe, it's written only after a check that it isn't an existing file at all.
 
 **Also only tested**
 - Nothing more is blanked than the rule calls for. The claims alone would allow a copy with every

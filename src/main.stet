@@ -157,12 +157,12 @@ fn has_swallowed_option() -> Bool {
 }
 
 // Where the survey's text is. It's held in memory only if it can't be read a piece at a time.
-type Source = file(io.File) | text(Text)
+type Source = file(io.File) | text(Text, is_piped: Bool)
 
 fn Source.read_at(self, at: Int, edit buffer: [u8]) -> Int {
   match self {
     :file(file) => file.read_at(at, edit buffer)
-    :text(text) => {
+    :text(text, _) => {
       buffer.copy_from(text.bytes[at..][..buffer.size])
       buffer.size
     }
@@ -209,17 +209,28 @@ fn read_in_pieces(path: Path, names: [Text], blank_as: Str) -> Input? {
 
 // This way also reads pipes and cells with line breaks, and it says what's wrong with a record.
 fn read_whole(path: Path, names: [Text], blank_as: Str) -> Input {
+  // Some shells make their pipes from sockets.
+  is_piped = io.stat(path)?.kind is some(:pipe | :socket)
   text = io.read_text(path)
   (original, columns) = survey.read_text(text, names, blank_as, survey.default_piece_size)
-  Input { source: :text(text), original, columns }
+  Input { source: :text(text, is_piped), original, columns }
 }
 
-fn refuse_overwriting(options: Options) {
-  overwrites_survey = io.is_same_file(options.survey.path(), options.out.path()) catch e {
+fn refuse_overwriting(options: Options, source: Source) {
+  out = options.out.path()
+  {
+    if io.is_same_file(options.survey.path(), out) {
+      fail Failure.bad_options("--out is the survey itself")
+    }
+
+    if source is :text(_, true) and io.stat(out)?.kind == :file {
+      fail Failure.bad_options(
+        "--out already exists, and could be the file that the survey is piped from, so give a new name"
+      )
+    }
+  } catch io.Error(e) {
     fail Failure.write_failed("the copy wasn't written: {e}")
   }
-
-  if overwrites_survey { fail Failure.bad_options("--out is the survey itself") }
 }
 
 fn refuse_rare_kept_fields(
@@ -337,7 +348,7 @@ fn run(options: Options) {
   priorities = parse_priorities(names, options.keep, options.priority)
   blank_as = parse_blank_code(options.blank_as)
   Input { source, original, columns } = take read_survey(options.survey.path(), names, blank_as)
-  refuse_overwriting(options)
+  refuse_overwriting(options, source)
 
   policy = Policy { min_count: options.min_count, max_size: options.max_size }
   refuse_rare_kept_fields(columns, names, priorities, policy)
