@@ -787,3 +787,32 @@ test "a code is refused just if it starts with two hyphens and a letter" with sc
     }
   })
 }
+
+fn ambiguous_code(field: Str) -> Text {
+  "--blank-as is also an answer in \"{field}\", so its blanks need another code"
+}
+
+test "a code is refused if it's the same number as an answer" with scenarios {
+  (original, options, field): (Str, Str, Str) = each(
+    ("id,age\n1,99.0\n2,99.0\n3,71.0\n", "-f age --blank-as 99", "age"),
+    ("hours,change\n40,5\n40,5\n12, -009\n", "-f hours,change --blank-as -9.0", "change"),
+  )
+  with_tool(() => {
+    write_file("survey", original)
+    expect_refusal("survey {options} -k 2 -o out", 2, ambiguous_code(field))
+  })
+}
+
+test "other numbers don't clash with a code, and answers are compared exactly" with scenarios {
+  start = "age,hours\n099,990\n099,990\n"
+  original = "{start}099,-99\n099,9.9e1\n099,99.00000000000000000001\n099,7\n099,07\n"
+  report = """
+    field  answers  blanked  share  categories  lost
+    age          7        0   0.0%           1     0
+    hours        7        5  71.4%           6     5
+
+    5 of 7 records lost an answer.
+
+    """
+  expect_copy(original, "-f age,hours -k 2 --blank-as 99", start + "099,99\n".repeat(5), report)
+}
