@@ -3,6 +3,7 @@ import server/scenarios {
   CommandResult, check_all_or_nothing, check_concurrent, main_host, read_file, run_command,
   start_command, write_file,
 }
+import random
 import sim
 import unix
 import ./model { Sample }
@@ -697,8 +698,7 @@ test "with a code, the copy is the model's, and the report is unchanged" (sample
 
     expected = model.suppressed_by_level(rows, levels, min_count, max_size)
     if model.ambiguous_field(rows, expected, code) is some(field) {
-      problem = "--blank-as is also an answer in \"{names[field]}\""
-      expect_refusal(coded, 2, "{problem}, so its blanks need another code")
+      expect_refusal(coded, 2, ambiguous_code(names[field]))
     } else {
       expect run_command(coded) == uncoded
       expect read_file("out") == as_csv(model.with_blanks_as(expected, code), names)
@@ -815,4 +815,35 @@ test "other numbers don't clash with a code, and answers are compared exactly" w
 
     """
   expect_copy(original, "-f age,hours -k 2 --blank-as 99", start + "099,99\n".repeat(5), report)
+}
+
+// Writes these digits as a number, or now and then as something that's nearly one.
+fn spelling(edit rng: random.Rng, whole: Str, fraction: Str) -> Text {
+  (spaces, zeros) = (["", "", " ", "  "], ["", "", "0", "00000000000000000000"])
+  var text = spaces[rng.below(4)] + ["", "", "+", "-"][rng.below(4)] + zeros[rng.below(4)] + whole
+  if fraction != "" or rng.chance(0.5) { text.add(".{fraction}{zeros[rng.below(4)]}") }
+  if text == "" or rng.chance(0.2) {
+    text.insert(rng.below(text.size + 1), ["0", "1", ".", "-", " ", "\t", "e0", "٩"][rng.below(8)])
+  }
+
+  text + spaces[rng.below(4)]
+}
+
+test "a code is refused just when a blank would read as an answer" (seed: u64) with scenarios {
+  var rng = random.new(seed)
+  (whole, fraction) =
+    each(("", ""), ("99", ""), ("", "05"), ("123456789012345678901234567890", "25"))
+  code = spelling(edit rng, whole, fraction)
+  rows: model.Rows = [[spelling(edit rng, whole, fraction)], ["71"], ["71"]]
+  expected = model.suppressed(rows, 2, 3)
+  arguments = "survey -f age -k 2 --blank-as '{code}' -o out"
+  with_tool(() => {
+    write_file("survey", as_csv(rows, ["age"]))
+    if model.ambiguous_field(rows, expected, code) is none {
+      expect run_command(arguments).exit_code == 0
+      expect read_file("out") == as_csv(model.with_blanks_as(expected, code), ["age"])
+    } else {
+      expect_refusal(arguments, 2, ambiguous_code("age"))
+    }
+  })
 }

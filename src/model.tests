@@ -98,12 +98,28 @@ pub fn with_blanks_as(rows: Rows, code: Text) -> Rows {
 // Returns the first field in which the code would stand for both an answer and a blank.
 pub fn ambiguous_field(original: Rows, blanked: Rows, code: Text) -> Size? {
   for field in 0..(original.first()?.size else 0) {
-    if original.any(row => row[field] == code) and blanked.any(row => row[field] == "") {
+    if original.any(row => read_alike(row[field], code)) and blanked.any(row => row[field] == "") {
       return field
     }
   }
 
   none
+}
+
+// Says whether two cells have the same text, or are plain numbers of the same value.
+pub fn read_alike(a: Str, b: Str) -> Bool {
+  width = max(a.size, b.size)
+  a == b or (written_out(a, width) is some(number) and written_out(b, width) == number)
+}
+
+// Writes a plain number with this many digits on each side of its point.
+fn written_out(cell: Str, width: Size) -> Text? {
+  text = cell.trim_chars(" ")
+  (whole, fraction) = (text.strip_prefix("+") else text.trim_prefix("-")).cut('.')
+  digits = whole + (fraction else "")
+  if digits == "" or not digits.bytes.all(digit => digit.is_digit()) { return none }
+  sign = if text.starts_with("-") and digits.bytes.any(digit => digit != '0') { "-" } else { "+" }
+  "{sign}{whole.pad_start(width, '0')}.{(fraction else "").pad_end(width, '0')}"
 }
 
 // Reads rows such as "ax b. ay", which have a letter for each answer and a period for a blank.
