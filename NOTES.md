@@ -1,11 +1,7 @@
 # Notes
 
 ## Open questions about the spec
-- What if the `--blank-as` code is also an answer, such as an age of 99? The ticket doesn't say. A
-  blanked 71 would then read as 99, and a rare 99 would stay in the copy though the report calls it
-  lost, against rules 1, 2 and 4. So the run is refused, as under "Other rules". That also refuses
-  `--blank-as NA` where a field already uses NA for a missing value, since NA is an ordinary answer.
-  Should such cells count as blanks instead? That would change the report.
+None.
 
 ## Rules that must always hold
 1. In the copy, any one, two or three answers that a record shows in the chosen fields are shown by
@@ -63,7 +59,9 @@
   cells that were already empty, in kept fields too. It's one piece of text, written as it's given.
   An empty code is the same as none.
 - A code that isn't UTF-8 is refused, since the copy is UTF-8.
-- A code is refused, with exit code 2 and no copy or report, if a chosen field has it as an answer in
-  the survey and also has a blank in the copy. The message names the first such field in `--fields`.
-  Kept fields that are too rare are reported before this.
+- A cell that already holds the code is an ordinary answer. A code is refused, with exit code 2 and
+  no copy or report, if a chosen field has it or an equal plain number as an answer in the survey,
+  and also has a blank in the copy. The message names the first such field in `--fields`. Kept fields
+  that are too rare are reported before this.
+- Only ordinary spaces are ignored around a plain number, and not tabs or no-break spaces.
 - The report's share is rounded to the nearest tenth of a percent, but a loss never shows as 0.0%.

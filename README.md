@@ -109,6 +109,12 @@ survey, and has a blank to write, the run exits with 2, and there's no copy and 
 rarecheck: --blank-as is also an answer in "province", so its blanks need another code
 ```
 
+A code also counts as an answer if both are plain numbers of exactly the same value, however long.
+A plain number is an optional `+` or `-`, and then ASCII digits with at most one point before, among
+or after them. Spaces around it are ignored. So 99 clashes with `099`, `+99`, `99.` and `99.00`, and
+0 with `-0`. Anything else, such as `9.9e1` or `99,0`, is compared as text. Answers are still
+compared exactly with each other, so `7` and `07` are two answers.
+
 A later run reads the code as an ordinary answer, so to check a copy again, make it without one.
 
 ## How it works
@@ -172,8 +178,9 @@ claims.
 - **A field in `--keep` never loses an answer.**
 - **A `--blank-as` code reaches every blank** in the chosen fields.
 - **A code that's found among a field's answers stops the copy,** if that field has a blank. The
-  search misses no cell that has the code. That it finds the code only where it's an answer, and
-  that the search and the refusal are given the right code and fields, are only tested.
+  search misses no cell that has the code. For a plain number, it misses no cell that the comparison
+  calls equal. That comparison, that the code is found only where it's an answer, and that the search
+  and the refusal are given the right code and fields, are only tested.
 - **Later levels cost nothing.** A level's result depends only on its own answers, the earlier
   levels as they're published, `--min-count` and `--max-size`. Settling it changes no other level.
   That the levels come in the order you asked for is only tested, as is comparing a run with one

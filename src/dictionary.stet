@@ -84,6 +84,25 @@ pub fn Dictionary.has(self, answer: [u8]) -> Bool {
   @answers.has(pack_alone(answer))
 }
 
+// Says whether any answer matches, counting the blank's empty one.
+pub fn Dictionary.any(self, matches: pure fn([u8]) -> Bool) -> Bool {
+  claim result == any text in @texts { matches(text) }
+
+  @answers.any(packed => packed != not_packed and is_match(packed, matches))
+    or @long.any((answer, _) => matches(answer))
+}
+
+inline fn is_match(packed: Packed, matches: pure fn([u8]) -> Bool) -> Bool {
+  claim every text: List<u8> {
+    if packs(packed, text) { result == matches(text) }
+  }
+
+  var bytes = [u8(0); read_size]
+  bytes[..8].copy_from(packed.low.le_bytes())
+  bytes[8..].copy_from(packed.high.le_bytes())
+  matches(bytes[..bytes[max_packed]])
+}
+
 // Where one field's answers are in a text. `starts` says where each cell starts, and the field has
 // every `stride`th cell from the first one on. The last `separator_size` bytes aren't the answer's.
 pub data Cells { text: [u8], starts: [u32], stride: u32, separator_size: u8 }

@@ -13,6 +13,7 @@ import ./column { Column }
 import ./dictionary { Coded, Dictionary }
 import ./marks { Marks }
 import ./piece { Format, Malformed, byte_order_mark }
+import ./plain_number
 
 // A piece is about this many bytes, so that it stays in the cache while it's worked on.
 pub const default_piece_size = 1 << 17
@@ -30,7 +31,7 @@ pub data Changed {}
 
 // `header` is the start of the copy. It keeps the original's byte-order mark, without which Excel
 // garbles accents, and its kind of line ending. `has_code_as_answer` says, for each chosen field,
-// whether one of its answers is the code that blanks are written as.
+// whether one of its answers is the code that blanks are written as, or is the same number.
 pub type Survey {
   pub readonly header: Text,
   format: Format,
@@ -188,8 +189,13 @@ fn read_pieces<E: Copy>(
     survey.format.positions.size,
     field => join_batches(batches, field, record_count),
   )
-  survey.has_code_as_answer =
-    List.filled_by(columns.size, field => is_answer(survey.format.blank_as, batches, field))
+  code = survey.format.blank_as
+  survey.has_code_as_answer = parallel.filled_by(columns.size, field => {
+    is_answer(code, batches, field)
+      or (plain_number.parse(code) is some(number)
+        and any_answer(batches, field, answer => plain_number.parse(answer) == number))
+  })
+
   (survey, columns)
 }
 
@@ -197,6 +203,24 @@ fn is_answer(text: Str, batches: [Batch], field: Size) -> Bool {
   claim if text != "" and cells_of(batches, field).any(cell => cell == text.bytes) { result }
 
   text != "" and batches.any(batch => batch.dictionaries[field].has(text))
+}
+
+fn any_answer(batches: [Batch], field: Size, matches: pure fn([u8]) -> Bool) -> Bool {
+  claim if cells_of(batches, field).any(cell => cell.size <= Size.max_items() and matches(cell)) {
+    result
+  }
+
+  proof cells_are_known(batches, field)
+  batches.any(batch => batch.dictionaries[field].any(matches))
+}
+
+proof fn cells_are_known(batches: [Batch], field: Size) {
+  claim every cell in cells_of(batches, field) {
+    any batch in batches {
+      field < batch.dictionaries.size
+        and any text in batch.dictionaries[field].texts { text == cell }
+    }
+  }
 }
 
 fn read_batch<E>(

@@ -189,10 +189,12 @@ test "an answer has one code in all the pieces and batches" (seed: u64) {
 }
 
 test "the code is found among the answers of any batch" {
-  code = each("NA", "a code that's too long to pack")
+  long = "a code that's too long to pack"
+  (code, answer): (Str, Str) =
+    each(("NA", "NA"), (long, long), ("99", "099"), ("99", "99.00000000000000000000"))
   (before, after): (Size, Size) = each((0, 3), (1, 2), (3, 0))
   filler = "x,x,1234\n".repeat(batch_size)
-  text = "a,b,c\n{filler.repeat(before)},{code},{code}\n{filler.repeat(after)}"
+  text = "a,b,c\n{filler.repeat(before)},{answer},{answer}\n{filler.repeat(after)}"
   expect read_text(text, ["b", "a"], code, 4).0.has_code_as_answer == [true, false]
   expect read_text(text, ["b", "a"], "", 4).0.has_code_as_answer == [false, false]
 }
