@@ -186,6 +186,48 @@ test "a survey that changes between its readings fails, and leaves an earlier co
   })
 }
 
+// Makes a change before each of the command's file operations in turn, once the first has found the
+// survey. Until the copy is whole, the run has to fail.
+fn expect_change_noticed(original: Str, change: concurrent fn()) {
+  message = "rarecheck: the survey changed while it was being checked\n"
+  whole_copy = original.replace("90,", ",")
+  for operation in 2..100 {
+    write_file("survey", original)
+    write_file("out", "an earlier copy")
+    scenarios.wait(1s)
+    (outcome, was_whole) = sim.pause_at_file_operation(
+      operation,
+      1m,
+      () => run_command("survey -f age -k 2 -o out"),
+      _ => {
+        change()
+        file_names().any(name => read_file(name) == whole_copy)
+      },
+    )
+
+    expect file_names() == ["in", "out", "survey"]
+    if was_whole is none or (was_whole == true and outcome.exit_code == 0) {
+      expect outcome.exit_code == 0 and read_file("out") == whole_copy
+    } else {
+      expect outcome == CommandResult { exit_code: 1, stderr: message }
+      expect read_file("out") == "an earlier copy"
+    }
+
+    if was_whole is none { return }
+  }
+
+  panic("the command has more file operations than were tried")
+}
+
+fn noted_survey(note: Str) -> Text { "age,note\n30,{note}\n30,{note}\n90,{note}\n" }
+
+test "a survey with line breaks fails if a longer one is written over it" with scenarios {
+  longer = noted_survey("\"new\nnote\"") + "90,\n"
+  with_tool(() => {
+    expect_change_noticed(noted_survey("\"old\nnote\""), () => write_file("survey", longer))
+  })
+}
+
 // This includes hidden files.
 fn file_names() -> List<Text> { main_host().edit_disk(disk => disk.files.keys().sorted()) }
 
