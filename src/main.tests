@@ -3,6 +3,7 @@ import server/scenarios {
   CommandResult, check_all_or_nothing, check_concurrent, main_host, read_file, run_command,
   start_command, write_file,
 }
+import file_details
 import random
 import sim
 import unix
@@ -186,11 +187,12 @@ test "a survey that changes between its readings fails, and leaves an earlier co
   })
 }
 
-// Makes a change before each of the command's file operations in turn, once the first has found the
-// survey. Until the copy is whole, the run has to fail.
-fn expect_change_noticed(original: Str, change: concurrent fn()) {
+// Makes a change before each of the command's file operations in turn, from when the first has
+// found the survey until the copy is whole. Returns each run's copy, or none if it noticed the
+// change.
+fn copies_despite(original: Str, change: concurrent fn()) -> List<Text?> {
   message = "rarecheck: the survey changed while it was being checked\n"
-  whole_copy = original.replace("90,", ",")
+  var copies = List<Text?>()
   for operation in 2..100 {
     write_file("survey", original)
     write_file("out", "an earlier copy")
@@ -201,30 +203,83 @@ fn expect_change_noticed(original: Str, change: concurrent fn()) {
       () => run_command("survey -f age -k 2 -o out"),
       _ => {
         change()
-        file_names().any(name => read_file(name) == whole_copy)
+        file_names().any(name => read_file(name) == copy_of(original))
       },
     )
 
     expect file_names() == ["in", "out", "survey"]
-    if was_whole is none or (was_whole == true and outcome.exit_code == 0) {
-      expect outcome.exit_code == 0 and read_file("out") == whole_copy
-    } else {
+    if outcome.exit_code != 0 {
       expect outcome == CommandResult { exit_code: 1, stderr: message }
       expect read_file("out") == "an earlier copy"
     }
 
-    if was_whole is none { return }
+    if was_whole == true and not copies.is_empty() { return copies }
+    copies.push(if outcome.exit_code == 0 { read_file("out") } else { none })
   }
 
-  panic("the command has more file operations than were tried")
+  panic("the copy was never whole")
 }
 
+fn copy_of(original: Str) -> Text { original.replace("90,", ",") }
 fn noted_survey(note: Str) -> Text { "age,note\n30,{note}\n30,{note}\n90,{note}\n" }
 
 test "a survey with line breaks fails if a longer one is written over it" with scenarios {
   longer = noted_survey("\"new\nnote\"") + "90,\n"
   with_tool(() => {
-    expect_change_noticed(noted_survey("\"old\nnote\""), () => write_file("survey", longer))
+    copies = copies_despite(noted_survey("\"old\nnote\""), () => write_file("survey", longer))
+    expect copies.all(copied => copied is none)
+  })
+}
+
+test "any write to the survey fails the run, whatever it leaves there" with scenarios {
+  set_time_limit(120s)
+  original = noted_survey(each("plain", "\"line\nbreak\""))
+  written: List<u8> = each(
+    concat([original]),
+    concat([original, "30,\n"]),
+    concat([original, "30,\"cut sh"]),
+    concat([original, [0xc3]]),
+    concat([original.replace("90", "30")]),
+    concat([original.replace("age", "AGE")]),
+    concat(["age,note\n"]),
+    [],
+  )
+  with_tool(() => {
+    expect copies_despite(original, () => write_file("survey", written))
+      .all(copied => copied is none)
+  })
+}
+
+test "a write that keeps the survey's size and time gives no stale or mixed copy" with scenarios {
+  original = noted_survey(each("plain", "\"line\nbreak\""))
+  written = original.replace("note", each("note", "NOTE")).replace("30", each("30", "40"))
+  with_tool(() => {
+    copies = copies_despite(original, () => main_host().edit_disk(disk => {
+      with Fs, Disk, FileInfo, FileControl = edit disk {
+        before = io.stat("survey") else panic("there's no survey")
+        Fs.write_file("survey", written)
+        file_details.set_times("survey", before.modified, before.modified)
+      } catch e {
+        panic("{e}")
+      }
+    }))
+
+    expect copies.all(copied => copied is none or copied == copy_of(written))
+  })
+}
+
+test "a change to the survey's permissions isn't a write" with scenarios {
+  original = noted_survey(each("plain", "\"line\nbreak\""))
+  with_tool(() => {
+    copies = copies_despite(original, () => main_host().edit_disk(disk => {
+      with Fs, Disk, FileInfo, FileControl = edit disk {
+        file_details.chmod("survey", 0o600)
+      } catch e {
+        panic("{e}")
+      }
+    }))
+
+    expect copies.all(copied => copied == copy_of(original))
   })
 }
 
