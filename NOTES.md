@@ -12,8 +12,9 @@ None.
    earlier ones. Within a record and a level, the field that's in the most rare combinations goes
    first. Without `--keep` or `--priority`, all the fields are one level.
 4. The report says exactly how many answers each field lost, and never quotes one of them.
-5. My survey file is never changed, and a run that fails or is told to stop leaves no half-written
-   copy.
+5. A copy comes from just one version of my survey, which no run ever changes. A run that fails or is
+   told to stop leaves no half-written copy. One that's refused prints no report, and leaves an
+   earlier copy as it was.
 6. A kept field never loses an answer. If the kept fields alone show a rare combination, there's no
    copy and no report, and the message never quotes an answer.
 7. A field comes out exactly as it would if all later levels' fields were left out of the options.
@@ -37,9 +38,8 @@ None.
   quotes a cell only where CSV needs that. An empty line isn't a record, and is left out, even in a
   survey of one field.
 - A survey is refused if its header repeats a name, or a row has the wrong number of cells.
-- The survey is read twice. If a record that was checked has changed by the second time, the run
-  fails and writes no copy. Rows that were appended meanwhile are left out, and the header is copied
-  as it was first read. A change during the first reading starts that again.
+- A survey that has changed is reported as that, even if what was read of it would be refused for
+  another reason. It fails a run with `--out /dev/null` too.
 - Until it's whole, the copy is a hidden file beside `--out`. A crash, `kill -9` or a power cut can
   leave that file, and the next run with the same `--out` removes it.
 - A survey may have up to 500 million records, which keeps the tables' slots within 32 bits.

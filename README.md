@@ -38,6 +38,20 @@ The survey may be a pipe, such as /dev/stdin. Nothing tells which file a pipe co
 then has to be a new name or /dev/null. An existing file, or a link to one, is refused with exit
 code 2.
 
+## If the survey changes
+If the survey's file is written to after the run opens it and before the copy is fully written, even
+just to append rows, the run exits with 1 and says that it changed. There's no report, and an earlier
+copy is left alone. `touch` counts as a write. A survey that's removed, or replaced by renaming, once
+it's open gives a whole copy of the version that was opened.
+
+The run goes by the file's size and times, and reads every byte twice. These can't be noticed:
+- A writer that began before the run, and writes nothing until the copy is done. The part that it
+  has written passes for the whole survey.
+- A write that keeps the file's size and modification time, and doesn't come between the two
+  readings of its bytes. That can happen through a memory map, within a tick of the disk's clock
+  after an earlier write, on a network disk, or if the writer puts the time back.
+- Any change to the file that a pipe comes from, or a pipe whose writer dies.
+
 ## Saying which fields matter most
 Use `--keep` and `--priority`, alone or together, to choose which answers to give up first. Here
 every age is published, and no job is blanked for the sake of a province:

@@ -6,10 +6,12 @@ import cli
 import cores
 import csv
 import file_changes
+import file_details
 import io
 import parallel
 import sockets
 import system
+import unix
 import ./column { Column }
 import ./marks { Marks }
 import ./piece { Malformed }
@@ -35,6 +37,7 @@ const write_batch_size = 32
 const stop_grace = 5s
 
 const option_as_code = "--blank-as needs a code, and what it was given looks like an option"
+const survey_changed = "the survey changed while it was being checked"
 
 // Copies a survey's CSV file, and blanks answers until no combination of them is rare.
 //
@@ -156,12 +159,28 @@ fn has_swallowed_option() -> Bool {
   arguments.get(at + 1) is some(code) and looks_like_option(code)
 }
 
-// Where the survey's text is. It's held in memory only if it can't be read a piece at a time.
-type Source = file(io.File) | text(Text, is_piped: Bool)
+// Where the survey's text is. A regular file is opened just once, and comes with its metadata from
+// before that. Anything else, such as a pipe, can't be read again, so its text is held in memory.
+type Source = file(io.File, before: unix.Metadata) | text(Text, is_piped: Bool)
+
+fn Source.open(path: Path) -> Source {
+  {
+    before = file_details.metadata(path, follow: true)
+    if before?.kind is some(kind) and kind is not :file {
+      // Some shells make their pipes from sockets.
+      return :text(io.read_text(path), kind is :pipe | :socket)
+    }
+
+    file = io.open(path)
+    Source.file(file, before else fail Failure.bad_survey(survey_changed))
+  } catch io.Error(e) {
+    fail Failure.bad_survey("{e}")
+  }
+}
 
 fn Source.read_at(self, at: Int, edit buffer: [u8]) -> Int {
   match self {
-    :file(file) => file.read_at(at, edit buffer)
+    :file(file, _) => file.read_at(at, edit buffer)
     :text(text, _) => {
       buffer.copy_from(text.bytes[at..][..buffer.size])
       buffer.size
@@ -169,10 +188,29 @@ fn Source.read_at(self, at: Int, edit buffer: [u8]) -> Int {
   }
 }
 
-data Input { source: Source, original: Survey, columns: List<Column> }
+// Fails if the file has been written to. `checked` is the pieces that have been read from it.
+fn Source.refuse_if_changed(self, checked: [survey.Piece]) {
+  :file(file, before) = self else return
+  now = file_details.metadata_of(file) catch e { fail Failure.bad_survey("{e}") }
+  if now.size != before.size or now.modified != before.modified {
+    fail Failure.bad_survey(survey_changed)
+  }
 
-fn read_survey(path: Path, names: [Text], blank_as: Str) -> Input {
-  (read_in_pieces(path, names, blank_as) else read_whole(path, names, blank_as)) catch e {
+  // A writer can put `modified` back, but not `changed`. A new name or mode moves that too, so only
+  // the bytes can tell which it was.
+  if now.changed != before.changed {
+    for part in checked { _ = @reread(part) }
+  }
+}
+
+data Input { original: Survey, columns: List<Column> }
+
+fn read_survey(source: Source, names: [Text], blank_as: Str) -> Input {
+  match source {
+    :file(file, before) => read_in_pieces(file, before.size, names, blank_as)
+      else read_whole(file.read_all().into_text() else fail file.error(:not_utf8), names, blank_as)
+    :text(text, _) => read_whole(text, names, blank_as)
+  } catch e {
     fail Failure.bad_survey(match e {
       io.Error(reason) => "{reason}"
       csv.ParseError(reason) => "the survey isn't valid CSV: {reason}"
@@ -184,36 +222,29 @@ fn read_survey(path: Path, names: [Text], blank_as: Str) -> Input {
 }
 
 // Returns none if the survey has to be read whole instead.
-fn read_in_pieces(path: Path, names: [Text], blank_as: Str) -> Input? {
-  if (try io.stat(path)).kind is not :file { return none }
-  file = io.open(path)
-  (original, columns) = file.fail_if_changed(() => {
-    survey.read_by_lines(
-      file.size(),
-      names,
-      blank_as,
-      survey.default_piece_size,
-      (at, edit buffer) => { file.read_at(at, edit buffer) },
-    )
-  }) catch e {
+fn read_in_pieces(file: io.File, size: Size, names: [Text], blank_as: Str) -> Input? {
+  (original, columns) = survey.read_by_lines(
+    size,
+    names,
+    blank_as,
+    survey.default_piece_size,
+    (at, edit buffer) => { file.read_at(at, edit buffer) },
+  ) catch e {
     match e {
-      Malformed(_) | survey.Changed(_) | io.Error { reason: :changed, .. } => return none
+      Malformed(_) | survey.Changed(_) => return none
       io.Error(reason) => fail reason
       csv.ParseError(reason) => fail reason
       survey.Problem(problem) => fail problem
     }
   }
 
-  Input { source: :file(file), original, columns }
+  Input { original, columns }
 }
 
-// This way also reads pipes and cells with line breaks, and it says what's wrong with a record.
-fn read_whole(path: Path, names: [Text], blank_as: Str) -> Input {
-  // Some shells make their pipes from sockets.
-  is_piped = io.stat(path)?.kind is some(:pipe | :socket)
-  text = io.read_text(path)
+// This way also reads cells with line breaks, and it says what's wrong with a record.
+fn read_whole(text: Str, names: [Text], blank_as: Str) -> Input {
   (original, columns) = survey.read_text(text, names, blank_as, survey.default_piece_size)
-  Input { source: :text(text, is_piped), original, columns }
+  Input { original, columns }
 }
 
 fn refuse_overwriting(options: Options, source: Source) {
@@ -267,7 +298,7 @@ fn Source.reread(self, part: survey.Piece) -> survey.Reread {
   part.reread((at, edit buffer) => @read_at(at, edit buffer)) catch e {
     fail Failure.bad_survey(match e {
       io.Error(reason) => "{reason}"
-      survey.Changed(_) => "the survey changed while it was being checked"
+      survey.Changed(_) => survey_changed
     })
   }
 }
@@ -275,6 +306,9 @@ fn Source.reread(self, part: survey.Piece) -> survey.Reread {
 // The other cores prepare a batch of pieces while this one writes the last. All the writes have to
 // come from one core, or the disk doesn't start on them until the sync.
 fn write_copy(path: Path, source: Source, original: Survey, blanked: [List<Marks>]) {
+  // Like each piece, the header is copied only if it reads the same twice.
+  _ = source.reread(original.header_piece)
+  checked = [original.header_piece] + original.pieces
   file_changes.save_by_writer(path, out => {
     var ready: List<List<u8>> = [copy original.header.bytes]
     for batch in original.pieces.chunks(write_batch_size) {
@@ -289,11 +323,16 @@ fn write_copy(path: Path, source: Source, original: Survey, blanked: [List<Marks
     }
 
     for copied in ready { out.add(copied) }
+
+    // The sync can take a while, so the last look at the survey comes after it.
+    out.sync()
+    source.refuse_if_changed(checked)
   }) catch io.Error { reason: :invalid, .. } {
     // Only this slower call accepts /dev/null, for a run that just wants the report.
     io.save_with(path, add => {
       add(original.header)
       for part in original.pieces { add(original.copy_of(source.reread(part), blanked)) }
+      source.refuse_if_changed(checked)
     })
   }
 }
@@ -330,32 +369,43 @@ fn run(options: Options) {
   claim before write_copy(_, _, copied, _) { refuse_ambiguous_code(copied, _, _) returned _ }
 
   // The copy is of that same survey, and doesn't replace it.
-  claim before write_copy(copy_path, _, copied, _) {
-    any read_survey(survey_path, _, _) returned input {
-      input.original == copied and io.is_same_file(survey_path, copy_path) returned false
-    }
+  claim before write_copy(copy_path, copied_from, copied, _) {
+    (any read_survey(source, _, _) returned input {
+      identical(source, copied_from) and input.original == copied
+    })
+      and any Source.open(survey_path) returned source {
+        identical(source, copied_from) and io.is_same_file(survey_path, copy_path) returned false
+      }
   }
 
   // Nor does it replace any file that a piped survey could have come from.
   claim before write_copy(copy_path, _, _, _) {
-    any read_survey(survey_path, _, _) returned _ {
-      (any io.stat(path) returned found { identical(path, survey_path) and found?.kind != :pipe })
-        or any io.stat(path) returned found { identical(path, copy_path) and found?.kind != :file }
+    any Source.open(survey_path) returned _ {
+      (any file_details.metadata(path, _) returned found {
+        identical(path, survey_path) and found?.kind != :pipe
+      }) or any io.stat(path) returned found { identical(path, copy_path) and found?.kind != :file }
     }
   }
 
   names = parse_field_names(options.fields)
   priorities = parse_priorities(names, options.keep, options.priority)
   blank_as = parse_blank_code(options.blank_as)
-  Input { source, original, columns } = take read_survey(options.survey.path(), names, blank_as)
-  refuse_overwriting(options, source)
-
   policy = Policy { min_count: options.min_count, max_size: options.max_size }
-  refuse_rare_kept_fields(columns, names, priorities, policy)
+  source = Source.open(options.survey.path())
+  (original, Release { blanked, report }) = {
+    input = read_survey(source, names, blank_as)
+    refuse_overwriting(options, source)
+    refuse_rare_kept_fields(input.columns, names, priorities, policy)
 
-  var published = columns
-  Release { blanked, report } = Release.prepare(edit published, priorities, policy, blank_as != "")
-  refuse_ambiguous_code(original, published, names)
+    var published = take input.columns
+    prepared = Release.prepare(edit published, priorities, policy, blank_as != "")
+    refuse_ambiguous_code(input.original, published, names)
+    (take input.original, prepared)
+  } catch failure {
+    // A half-written survey can seem to have any fault.
+    source.refuse_if_changed([])
+    fail failure
+  }
 
   // The copy is a hidden file until it's whole. A signal cancels the write, which removes that.
   out = options.out.path()

@@ -174,7 +174,7 @@ test "a survey that changes between its readings fails, and leaves an earlier co
       }
 
       if outcome.exit_code == 0 {
-        // The change came before the first reading had ended, or after the second.
+        // The change came before the survey was opened, or after the copy was whole.
         expect read_file("out") == original or read_file("out") == changed.replace("90,", ",")
       } else {
         refusals += 1

@@ -35,6 +35,7 @@ pub data Changed {}
 pub type Survey {
   pub readonly header: Text,
   format: Format,
+  pub readonly header_piece: Piece,
   pub readonly pieces: List<Piece>,
   pub readonly has_code_as_answer: List<Bool> = [],
 }
@@ -125,6 +126,12 @@ fn Survey.new(header: Str, chosen: [Text], blank_as: Str) -> Survey {
   Survey {
     header: copied,
     format: Format { width: names.size, positions, line_ending, blank_as },
+    header_piece: Piece {
+      span: Span { start: 0, size: header.size },
+      checksum: crc.crc32c(0, concat([header, [u8(0); piece.padding]])),
+      is_plain: false,
+      record_count: 0,
+    },
     pieces: [],
   }
 }
