@@ -1,0 +1,43 @@
+#!/usr/bin/env python3
+# Tests that a few blanks in a wide survey don't cost the built program, $PROGRAM, much memory.
+import os
+import random
+import subprocess
+
+
+# Each field has 20 to 100 skewed answers.
+def donors(rng, count, field_count):
+    columns = []
+    for _ in range(field_count):
+        answers = [str(answer) for answer in range(rng.randint(20, 100))]
+        columns.append(rng.choices(answers, [(int(n) + 1) ** -1.1 for n in answers], k=count))
+
+    return [",".join(row) for row in zip(*columns)]
+
+
+def drawn_from_donors(field_count):
+    rng = random.Random(1)
+    return rng.choices(donors(rng, 10_000, field_count), k=100_000)
+
+
+def check(rows, min_count, losers, megabytes, *options):
+    header = ",".join(f"q{field}" for field in range(rows[0].count(",") + 1))
+    with open("survey.csv", "w") as file:
+        print(header, *rows, sep="\n", file=file)
+
+    # Each core has tables of its own.
+    command = [os.environ["PROGRAM"], "survey.csv", "-f", header, "-k", str(min_count), *options]
+    variables = {**os.environ, "STET_CORES": "4"}
+    process = subprocess.Popen(
+        [*command, "-o", "/dev/null"], env=variables, text=True, stdout=subprocess.PIPE
+    )
+    report = process.stdout.read()
+    _, status, usage = os.wait4(process.pid, 0)
+    assert status == 0 and f"\n{losers} of {len(rows)} records" in report, report
+    used = usage.ru_maxrss // 1000
+    assert used < megabytes, f"it took {used} MB to blank answers in {losers} records"
+
+
+twice = 2 * donors(random.Random(1), 50_000, 50)
+check(twice[:-1], 2, 1, 400)
+check(drawn_from_donors(50), 5, 1077, 400)
