@@ -20,6 +20,15 @@ def drawn_from_donors(field_count):
     return rng.choices(donors(rng, 10_000, field_count), k=100_000)
 
 
+# Each link shares a triple with the one before it, and another with the one after.
+def chain(size, field_count):
+    return [
+        f"a{link // 2},b{(link + 1) // 2},{ending}" + "," * (field_count - 4)
+        for link in range(size)
+        for ending in ("y,z", "y,", "y,", ",z", ",z")
+    ]
+
+
 def check(rows, min_count, losers, megabytes, *options):
     header = ",".join(f"q{field}" for field in range(rows[0].count(",") + 1))
     with open("survey.csv", "w") as file:
@@ -41,3 +50,9 @@ def check(rows, min_count, losers, megabytes, *options):
 twice = 2 * donors(random.Random(1), 50_000, 50)
 check(twice[:-1], 2, 1, 400)
 check(drawn_from_donors(50), 5, 1077, 400)
+check(drawn_from_donors(80), 5, 1130, 1000)
+
+# More records lose answers, or they do so in levels, or two at a time for 50 rounds.
+check(drawn_from_donors(50), 8, 12647, 400)
+check(drawn_from_donors(50), 5, 1077, 400, "--priority", "q7=1,q9=2")
+check(twice + chain(100, 50), 2, 100, 400)
