@@ -14,6 +14,7 @@ import ./marks { Marks, block_size, both, either, nobody, without }
 import ./pair_table { Counted, Rows, Sheet, Showing }
 import ./plan { PairPlan, Plan, Third, pair_lane }
 import ./ranking { Rare }
+import ./record_set { RecordSet }
 
 pub type MinCount = Int where it >= 1
 pub type CombinationSize = Int where 1 <= it <= 3
@@ -109,8 +110,8 @@ type Findings {
 }
 
 // `groups` follows the pair's `lane_uses`. For each of its `others`, there are the records that
-// were counted in a rare triple, by block. That list is empty if there are none.
-type Verdict { rows: Rows, groups: List<RareLanes>, others: List<List<Marks>> }
+// were counted in a rare triple.
+type Verdict { rows: Rows, groups: List<RareLanes>, others: List<RecordSet> }
 
 // `by_row` is empty if no row has a rare lane.
 type RareLanes { by_row: List<Lanes>, in_any_row: Lanes }
@@ -152,11 +153,11 @@ simd fn rare_records(
   third: Codes,
   table: KeyTable,
   min_count: MinCount,
-) -> List<Marks> {
+) -> RecordSet {
+  var found = RecordSet(third.size())
   rare_slots = table.counters.between(1, min_count - 1)
-  if rare_slots.all(lanes => lanes == 0) { return [] }
+  if rare_slots.all(lanes => lanes == 0) { return found }
 
-  var found = List.filled(third.size().ceil_div(block_size), nobody)
   if third.fit_in_bytes() {
     bytes = third.low_bytes()
     for start in 0..showing.records.size by block_size {
@@ -175,7 +176,7 @@ simd fn rare_records(
 
 // It takes up to a block of records. The rare ones are listed first, which needs no branch.
 inline fn mark_rare(
-  edit found: [Marks],
+  edit found: RecordSet,
   records: [u32],
   slots: Slots,
   rare_slots: [Lanes],
@@ -187,9 +188,7 @@ inline fn mark_rare(
     count += Int((rare_slots[slot / lane_count] >> (slot % lane_count)) & 1)
   })
 
-  for record in rare[..count] {
-    marks.add(edit found[record / block_size], record % block_size)
-  }
+  found.extend(rare[..count])
 }
 
 fn Findings.range_count(self) -> Size { @shown[0].size.ceil_div(range_blocks) }
@@ -273,7 +272,7 @@ inline fn Findings.add_pair(
   }
 
   for at, third in pair.others {
-    counted = if verdict.others[at].is_empty() { nobody } else { verdict.others[at][block.number] }
+    counted = verdict.others[at].in_block(block.number)
     @add_triple(edit block, third, shows_pair, either(rare_pair, counted))
   }
 }
