@@ -44,3 +44,17 @@ test "codes can be blanked and renumbered" {
   narrow.store_renumbered(1, codes, List.filled_by(301, code => u32(min(2 * code, 3))))
   expect narrow.list() == [0, 3, 2, 0]
 }
+
+test "a code matches just its own records, in every plane and in the last word" {
+  size: Size = each(0, 1, 63, 64, 65, 200)
+  lookalikes: List<Code> = [1, 0, 0x101, 0x1_0001, 0x100]
+  list = List.filled_by(size, record => lookalikes[record % lookalikes.size])
+  for code in lookalikes {
+    var found = List<Int>()
+    for at, word in Codes.of(list, 0x2_0000).matching(code) {
+      marks.each_bit(word, bit => found.push(64 * at + bit))
+    }
+
+    expect found == List.filled_by(size, record => record).filter(record => list[record] == code)
+  }
+}

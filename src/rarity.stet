@@ -10,6 +10,7 @@ import ./column { Column, is_blanked_copy }
 import ./counters { Lanes, lane_count }
 import ./key_table { KeyTable, Slots }
 import ./losers { Losers, range_blocks, range_size }
+import ./losses { Losses }
 import ./marks { Marks, block_size, both, either, nobody, without }
 import ./pair_table { Counted, Rows, Sheet, Showing }
 import ./plan { PairPlan, Plan, Third, pair_lane }
@@ -26,19 +27,14 @@ pub data Policy { min_count: MinCount, max_size: CombinationSize }
 // once as can't have more than this many Rare sets between them.
 const max_rare = 8192
 
-// Runs one round of blanking, and returns the number of answers that it blanked. The first
-// `settled` fields have nothing rare among themselves, and lose nothing.
-pub fn blank_rare(edit columns: [Column], settled: Size, policy: Policy) -> Int {
+// Runs one round of blanking, and returns what it blanked. The first `settled` fields have nothing
+// rare among themselves, and lose nothing.
+pub fn blank_rare(edit columns: [Column], settled: Size, policy: Policy) -> Losses {
   claim is_blanked_copy(columns, old columns)
 
   shown = drop_rare_answers(edit columns, policy)
   chosen = choose_losers(Findings(columns, shown, policy), settled)
-  columns.parallel_each((field, edit answers) => {
-    // A rare answer is always chosen, and has been dropped already.
-    answers.blank_out(chosen.by_field[field].filter(record => answers.is_answered(record)))
-  })
-
-  chosen.count()
+  losses.blank_chosen(edit columns, chosen)
 }
 
 // Returns the records that were answered in each field before.

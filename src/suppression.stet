@@ -151,7 +151,7 @@ fn run_rounds(edit columns: [Column], settled: Size, policy: Policy) {
     invariant is_blanked_copy(columns, old columns)
 
     answers = columns.sum(field => field.answer_count())
-    blanked = rarity.blank_rare(edit columns, settled, policy)
+    blanked = rarity.blank_rare(edit columns, settled, policy).count()
     if blanked == 0 { return }
     if blanked <= answers / recount_ratio
         and cascade.follow(edit columns, settled, policy, max_cost) {
