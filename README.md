@@ -144,7 +144,8 @@ group those first, or give it a priority. Each level has rounds of its own.
 | Read the CSV in pieces, and again for the copy | survey, piece, dictionary, column, codes |
 | Settle the levels in order | priority, suppression |
 | Count every combination | plan, pair_table, cube, key_table, counters |
-| Run a round that judges every record | rarity |
+| Run a round that judges every record | rarity, record_set |
+| Run the next rounds without tables, if few records lost answers | lean_rounds, recheck, losses |
 | Run the later rounds, by subtracting each blank and looking up what has become rare | cascade, tally, search |
 | Choose what a record loses | ranking and numbers, by the rule in choice |
 | Audit the result, without the rounds' tables | audit, joint, indicators |
@@ -166,7 +167,19 @@ so 400 fields take half a minute and 1.4 GB even for ten records. A million reco
 take under a second in three levels, and about 2 s if each field has a level of its own. Writing
 their blanks as a code adds up to 0.1 s.
 
-The first three rows are for this census-like survey, which has 90 MB for each million records:
+**What can still take gigabytes.** The later rounds keep a count of every combination that's left,
+and in a wide survey those tables are large. They're skipped if few records lose answers and the
+blanks soon die out. So 100,000 records drawn from 10,000 donors, of which 1% lose answers, take
+150 MB with 50 fields and 520 MB with 80. With the tables, they would take 1.9 and 7.7 GB. The tables
+are still made in these cases:
+- Over a quarter of the records lose answers in a level's first round.
+- The blanks don't die out quickly, as in a long chain where each causes the next. In a survey of
+  100,000 records and 50 fields, a chain of 400 blanks took 60 MB, and one of 4,000 took 3 GB.
+
+Hundreds of fields can take gigabytes too, as can tens of millions of records, or a large survey
+whose text has to be held in memory.
+
+The table's first three rows are for this census-like survey, which has 90 MB for each million records:
 
     python3 slow/census.py 1000000 tmp/census.csv
     time PROGRAM=tmp/rarecheck sh slow/load.sh tmp/census.csv tmp/public.csv
@@ -182,8 +195,9 @@ claims.
   proved that if the audit passes, any one, two or three answers that a record still shows (up to
   `--max-size`) are shown by at least `--min-count` records. If it fails, there's no copy, and the
   exit code is 101. That it always passes is only tested.
-- **The copy is of the records that were checked.** Each piece of the survey is copied only if its
-  checksum is the same as when its answers were read.
+- **The copy is of the records that were checked.** The header and each piece of the survey are
+  copied only if their checksums are the same as when they were first read. The copy replaces `--out`
+  only if the survey's size and modification time are as they were before it was opened.
 
 **Proved**
 - **Answers are only blanked.** Every record stays in its place, with each answer unchanged or
@@ -216,13 +230,15 @@ claims.
 - Nothing more is blanked than the rule calls for. The claims alone would allow a copy with every
   answer blanked, outside the kept fields.
 - When kept fields are refused as too rare, and which are named.
-- The report is the same with and without `--blank-as`.
+- The report is the same with and without `--blank-as`, and a code that looks like an option is
+  refused.
 - The fields that weren't chosen are copied unchanged.
 
 The tests compare the program with slow, plain versions on generated surveys. A script compares the
 copy of 40,000 records with one that separate code makes, with and without levels or `--blank-as`,
 and audits the copy of 200,000. Simulated crashes and disk failures test that `--out` is never left
-half-written. A survey of several pieces is changed before each file operation in turn, to test that
-a change between its readings exits with 1 and leaves an earlier copy as it was. Ctrl-C and the
-other signals to stop are tried in the same way, and leave no stray file. Two more scripts test that
-time grows in step with the number of records, and that the survey's text isn't held in memory.
+half-written. A survey is rewritten, cut or added to before each file operation in turn, to test that
+the run exits with 1 and leaves an earlier copy as it was. Ctrl-C and the other signals to stop are
+tried in the same way, and leave no stray file. More scripts change a real survey during a run, and
+test that time grows in step with the number of records, that the survey's text isn't held in memory,
+and that a few blanks take little memory.

@@ -27,6 +27,16 @@ pub fn blank_chosen(edit columns: [Column], take chosen: Losers) -> Losses {
 
 pub fn Losses.count(self) -> Int { @losers.count() }
 
+pub fn Losses.loser_count(self) -> Int {
+  var words = List<u64>()
+  for records in @losers.by_field {
+    if records.last() is some(last) { words.grow_to(last / 64 + 1, 0) }
+    for record in records { words[record / 64] |= u64(1) << (record % 64) }
+  }
+
+  words.sum(word => word.count_ones())
+}
+
 pub fn Losses.by_record(self) -> List<Loser> {
   var lost_by = Map<u32, List<Answer>>()
   for field, records in @losers.by_field {

@@ -173,3 +173,16 @@ fn plan_pair(
 
   PairPlan { first, second, set, lane_uses, others }
 }
+
+// Returns the number of ways to choose up to `max_size` of the fields.
+pub fn set_count(field_count: Size, max_size: Int) -> Int {
+  var total = 0, of_size = 1
+  for size in 1..=max_size {
+    of_size = of_size * (field_count - size + 1) / size
+    total += of_size
+  }
+
+  total
+}
+
+expect set_count(18, 3) == 987 and set_count(2, 3) == 3 and set_count(5, 1) == 5

@@ -9,6 +9,8 @@ import ./audit { has_nothing_rare }
 import ./cascade
 import ./codes { Codes }
 import ./column { Column, is_blanked_copy }
+import ./lean_rounds
+import ./plan
 import ./priority { Priority, fields_in, kept_level, last_level, level_of }
 import ./rarity { Policy }
 
@@ -145,30 +147,18 @@ fn take_out(edit answers: Column) -> Column { replace(edit answers, Column(Codes
 fn run_rounds(edit columns: [Column], settled: Size, policy: Policy) {
   claim is_blanked_copy(columns, old columns)
 
-  max_cost = count_cost * columns[0].size() * set_count(columns.size, policy.max_size)
-  loop {
+  max_cost = count_cost * columns[0].size() * plan.set_count(columns.size, policy.max_size)
+  var blanked = lean_rounds.run(edit columns, settled, policy)
+  while blanked > 0 {
     // Each round only blanks what the last one left.
     invariant is_blanked_copy(columns, old columns)
 
-    answers = columns.sum(field => field.answer_count())
-    blanked = rarity.blank_rare(edit columns, settled, policy).count()
-    if blanked == 0 { return }
+    answers = blanked + columns.sum(field => field.answer_count())
     if blanked <= answers / recount_ratio
         and cascade.follow(edit columns, settled, policy, max_cost) {
       return
     }
+
+    blanked = rarity.blank_rare(edit columns, settled, policy).count()
   }
 }
-
-// Returns the number of ways to choose up to `max_size` of the fields.
-fn set_count(field_count: Size, max_size: Int) -> Int {
-  var total = 0, of_size = 1
-  for size in 1..=max_size {
-    of_size = of_size * (field_count - size + 1) / size
-    total += of_size
-  }
-
-  total
-}
-
-expect set_count(18, 3) == 987 and set_count(2, 3) == 3 and set_count(5, 1) == 5
