@@ -241,4 +241,4 @@ half-written. A survey is rewritten, cut or added to before each file operation 
 the run exits with 1 and leaves an earlier copy as it was. Ctrl-C and the other signals to stop are
 tried in the same way, and leave no stray file. More scripts change a real survey during a run, and
 test that time grows in step with the number of records, that the survey's text isn't held in memory,
-and that a few blanks take little memory.
+and that a few blanks take little memory. slow/many_fields.py tests that last for 80 fields.

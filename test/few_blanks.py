@@ -47,12 +47,12 @@ def check(rows, min_count, losers, megabytes, *options):
     assert used < megabytes, f"it took {used} MB to blank answers in {losers} records"
 
 
-twice = 2 * donors(random.Random(1), 50_000, 50)
-check(twice[:-1], 2, 1, 400)
-check(drawn_from_donors(50), 5, 1077, 400)
-check(drawn_from_donors(80), 5, 1130, 1000)
+if __name__ == "__main__":
+    twice = 2 * donors(random.Random(1), 50_000, 50)
+    check(twice[:-1], 2, 1, 400)
+    check(drawn_from_donors(50), 5, 1077, 400)
 
-# More records lose answers, or they do so in levels, or two at a time for 50 rounds.
-check(drawn_from_donors(50), 8, 12647, 400)
-check(drawn_from_donors(50), 5, 1077, 400, "--priority", "q7=1,q9=2")
-check(twice + chain(100, 50), 2, 100, 400)
+    # More records lose answers, or they do so in levels, or two at a time for 50 rounds.
+    check(drawn_from_donors(50), 8, 12647, 400)
+    check(drawn_from_donors(50), 5, 1077, 400, "--priority", "q7=1,q9=2")
+    check(twice + chain(100, 50), 2, 100, 400)
