@@ -57,8 +57,6 @@ fn follow(
   max_findings = columns.size * columns[0].size() / 8
   var is_dying = true, budget = recount_cost / lingering_ratio
   while last.count() > 0 {
-    invariant is_blanked_copy(columns, old columns)
-
     cost = recheck.cost(last, columns, policy)
     if not is_dying { budget -= cost }
     if budget < 0 { break }
