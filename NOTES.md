@@ -12,8 +12,8 @@ None.
    earlier ones. Within a record and a level, the field that's in the most rare combinations goes
    first. Without `--keep` or `--priority`, all the fields are one level.
 4. The report says exactly how many answers each field lost, and never quotes one of them.
-5. A copy comes from just one version of my survey, which no run ever changes. A run that fails or is
-   told to stop leaves no half-written copy. One that's refused prints no report, and leaves an
+5. A copy comes from just one version of my survey, which no run ever changes. A run that fails or
+   is told to stop leaves no half-written copy. One that's refused prints no report, and leaves an
    earlier copy as it was.
 6. A kept field never loses an answer. If the kept fields alone show a rare combination, there's no
    copy and no report, and the message never quotes an answer.
@@ -61,7 +61,7 @@ None.
 - A code that isn't UTF-8 is refused, since the copy is UTF-8.
 - A cell that already holds the code is an ordinary answer. A code is refused, with exit code 2 and
   no copy or report, if a chosen field has it or an equal plain number as an answer in the survey,
-  and also has a blank in the copy. The message names the first such field in `--fields`. Kept fields
-  that are too rare are reported before this.
+  and also has a blank in the copy. The message names the first such field in `--fields`. Kept
+  fields that are too rare are reported before this.
 - Only ordinary spaces are ignored around a plain number, and not tabs or no-break spaces.
 - The report's share is rounded to the nearest tenth of a percent, but a loss never shows as 0.0%.

@@ -40,13 +40,13 @@ code 2.
 
 ## If the survey changes
 If the survey's file is written to after the run opens it and before the copy is fully written, even
-just to append rows, the run exits with 1 and says that it changed. There's no report, and an earlier
-copy is left alone. `touch` counts as a write. A survey that's removed, or replaced by renaming, once
-it's open gives a whole copy of the version that was opened.
+just to append rows, the run exits with 1 and says that it changed. There's no report, and an
+earlier copy is left alone. `touch` counts as a write. A survey that's removed, or replaced by
+renaming, once it's open gives a whole copy of the version that was opened.
 
 The run goes by the file's size and times, and reads every byte twice. These can't be noticed:
-- A writer that began before the run, and writes nothing until the copy is done. The part that it
-  has written passes for the whole survey.
+- A writer that began before the run, and writes nothing until the copy is done. The file as it
+  has left it passes for the whole survey.
 - A write that keeps the file's size and modification time, and doesn't come between the two
   readings of its bytes. That can happen through a memory map, within a tick of the disk's clock
   after an earlier write, on a network disk, or if the writer puts the time back.
@@ -169,8 +169,8 @@ their blanks as a code adds up to 0.1 s.
 
 **What can still take gigabytes.** The later rounds keep a count of every combination that's left,
 and in a wide survey those tables are large. They're skipped if few records lose answers and the
-blanks soon die out. So 100,000 records drawn from 10,000 donors, of which 1% lose answers, take
-150 MB with 50 fields and 520 MB with 80. With the tables, they would take 1.9 and 7.7 GB. The tables
+blanks soon die out. So 100,000 records drawn from 10,000 donors, of which 1% lose answers, take 150
+MB with 50 fields and 520 MB with 80. With the tables, they would take 1.9 and 7.7 GB. The tables
 are still made in these cases:
 - Over a quarter of the records lose answers in a level's first round.
 - The blanks don't die out quickly, as in a long chain where each causes the next. In a survey of
@@ -179,7 +179,8 @@ are still made in these cases:
 Hundreds of fields can take gigabytes too, as can tens of millions of records, or a large survey
 whose text has to be held in memory.
 
-The table's first three rows are for this census-like survey, which has 90 MB for each million records:
+The table's first three rows are for this census-like survey, which has 90 MB for each million
+records:
 
     python3 slow/census.py 1000000 tmp/census.csv
     time PROGRAM=tmp/rarecheck sh slow/load.sh tmp/census.csv tmp/public.csv
@@ -196,8 +197,8 @@ claims.
   `--max-size`) are shown by at least `--min-count` records. If it fails, there's no copy, and the
   exit code is 101. That it always passes is only tested.
 - **The copy is of the records that were checked.** The header and each piece of the survey are
-  copied only if their checksums are the same as when they were first read. The copy replaces `--out`
-  only if the survey's size and modification time are as they were before it was opened.
+  copied only if their checksums are the same as when they were first read. The copy replaces
+  `--out` only if the survey's size and modification time are as they were before it was opened.
 
 **Proved**
 - **Answers are only blanked.** Every record stays in its place, with each answer unchanged or
@@ -207,8 +208,8 @@ claims.
 - **A `--blank-as` code reaches every blank** in the chosen fields.
 - **A code that's found among a field's answers stops the copy,** if that field has a blank. The
   search misses no cell that has the code. For a plain number, it misses no cell that the comparison
-  calls equal. That comparison, that the code is found only where it's an answer, and that the search
-  and the refusal are given the right code and fields, are only tested.
+  calls equal. That comparison, that the code is found only where it's an answer, and that the
+  search and the refusal are given the right code and fields, are only tested.
 - **Later levels cost nothing.** A level's result depends only on its own answers, the earlier
   levels as they're published, `--min-count` and `--max-size`. Settling it changes no other level.
   That the levels come in the order you asked for is only tested, as is comparing a run with one
@@ -237,8 +238,8 @@ claims.
 The tests compare the program with slow, plain versions on generated surveys. A script compares the
 copy of 40,000 records with one that separate code makes, with and without levels or `--blank-as`,
 and audits the copy of 200,000. Simulated crashes and disk failures test that `--out` is never left
-half-written. A survey is rewritten, cut or added to before each file operation in turn, to test that
-the run exits with 1 and leaves an earlier copy as it was. Ctrl-C and the other signals to stop are
-tried in the same way, and leave no stray file. More scripts change a real survey during a run, and
-test that time grows in step with the number of records, that the survey's text isn't held in memory,
-and that a few blanks take little memory. slow/many_fields.py tests that last for 80 fields.
+half-written. A survey is rewritten, cut or added to before each file operation in turn, to test
+that the run exits with 1 and leaves an earlier copy as it was. Ctrl-C and the other signals to stop
+are tried in the same way, and leave no stray file. More scripts change a real survey during a run,
+and test that time grows in step with the number of records, that the survey's text isn't held in
+memory, and that a few blanks take little memory. slow/many_fields.py tests that last for 80 fields.

@@ -256,7 +256,7 @@ fn refuse_overwriting(options: Options, source: Source) {
 
     if source is :text(_, true) and io.stat(out)?.kind == :file {
       fail Failure.bad_options(
-        "--out already exists, and could be the file that the survey is piped from, so give a new name"
+        "--out already exists, and the piped survey could come from it, so give the copy a new name"
       )
     }
   } catch io.Error(e) {

@@ -57,7 +57,7 @@ def check(change, old, new, delay):
     os.kill(run.pid, signal.SIGSTOP)
     os.waitid(os.P_PID, run.pid, os.WSTOPPED | os.WEXITED | os.WNOWAIT)
     is_open = any(survey.samefile(name) for name in glob.glob(f"/proc/{run.pid}/fd/*"))
-    is_whole = any(name != survey.name and os.path.getsize(name) == len(old) for name in os.listdir())
+    is_whole = len(old) in (os.path.getsize(name) for name in os.listdir() if name != survey.name)
     change(new)
     os.kill(run.pid, signal.SIGCONT)
 
