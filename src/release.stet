@@ -46,12 +46,12 @@ pub fn Release.prepare(
     }
   }
 
-  // Rule 7.
+  // Rule 3: no later level has a part in how a field comes out.
   claim every level in kept_level + 1..last_level + 1 {
     suppression.is_settled(columns, old columns, priorities, level, policy)
   }
 
-  // Rule 8: the code goes wherever a chosen field shows no answer.
+  // Rule 7: the code goes wherever a chosen field shows no answer.
   claim if has_blank_code {
     every field, marked in result.blanked {
       every record: Int {
