@@ -851,6 +851,7 @@ test "a forgotten code doesn't swallow --keep" with scenarios {
   with_tool(() => {
     write_file("survey", jobs)
     expect_refusal("survey -f job -k 2 --blank-as --keep=job -o out", 2, forgotten_code)
+    expect_refusal("survey -f job -k 2 --blank-as --keep job -o out", 2, forgotten_code)
   })
 }
 
@@ -942,5 +943,103 @@ test "a code is refused just when a blank would read as an answer" (seed: u64) w
     } else {
       expect_refusal(arguments, 2, ambiguous_code("age"))
     }
+  })
+}
+
+test "a blank can cost another record its answer" with scenarios {
+  original = "id,age,job\n1,30s,pilot\n2,,pilot\n3,30s,cook\n4,30s,cook\n"
+  report = """
+    field  answers  blanked  share  categories  lost
+    age          3        0   0.0%           1     0
+    job          4        2  50.0%           2     1
+
+    2 of 4 records lost an answer.
+
+    """
+  expect_copy(original, "-f age,job -k 2", original.replace("pilot", ""), report)
+}
+
+// All of the first record's pairs are common, but its triple isn't.
+const rare_triple = """
+  sex,age,job
+  F,30s,cook
+  F,30s,nurse
+  F,30s,nurse
+  F,60s,cook
+  F,60s,cook
+  M,30s,cook
+  M,30s,cook
+
+  """
+
+test "a rare triple loses the field that's last in --fields" with scenarios {
+  report = """
+    field  answers  blanked  share  categories  lost
+    job          7        0   0.0%           2     0
+    age          7        0   0.0%           2     0
+    sex          7        1  14.3%           2     0
+
+    1 of 7 records lost an answer.
+
+    """
+  published = rare_triple.replace("F,30s,cook", ",30s,cook")
+  expect_copy(rare_triple, "-f job,age,sex -k 2", published, report)
+}
+
+test "--max-size 2 allows a rare triple, and /dev/null gives just the report" with scenarios {
+  stdout = """
+    field  answers  blanked  share  categories  lost
+    job          7        0   0.0%           2     0
+    age          7        0   0.0%           2     0
+    sex          7        0   0.0%           2     0
+
+    0 of 7 records lost an answer.
+
+    """
+  with_tool(() => {
+    write_file("survey", rare_triple)
+    expect run_command("survey -f job,age,sex -k 2 --max-size 2 -o /dev/null")
+      == CommandResult { stdout }
+    expect file_names() == ["in", "survey"]
+  })
+}
+
+test "the copy has the survey's byte-order mark and its header's line ending" with scenarios {
+  original = "\u{feff}age,job\r\n30s,nurse\r\n\"30s\",cook\r\n30s,cook\r\n\r\n60s,nurse\n60s,nurse"
+  published = "\u{feff}age,job\r\n,nurse\r\n30s,cook\r\n30s,cook\r\n60s,nurse\r\n60s,nurse\r\n"
+  report = """
+    field  priority  answers  blanked  share  categories  lost
+    job           7        5        0   0.0%           2     0
+    age           7        5        1  20.0%           2     0
+
+    1 of 5 records lost an answer.
+
+    """
+  expect_copy(original, "-f job,age -k 2 --priority age=07,job=7", published, report)
+}
+
+test "the copy of a survey with no records is its header" with scenarios {
+  report = """
+    field  answers  blanked  share  categories  lost
+    age          0        0      -           0     0
+    job          0        0      -           0     0
+
+    0 of 0 records lost an answer.
+
+    """
+  expect_copy("id,age,job\n", "-f age,job -k 2", "id,age,job\n", report)
+}
+
+test "an --out that's the survey is refused after a bad survey, and before rare kept fields"
+    with scenarios {
+  wrong_size = "a row has a different number of cells than the header, on line 3"
+  (original, options, exit_code, message): (Text, Str, u8, Text) = each(
+    ("id,job\n1,cook\n2\n3,cook\n", "-o survey", 1, "the survey isn't valid CSV: {wrong_size}"),
+    (jobs, "--keep job -o ./survey", 2, "--out is the survey itself"),
+  )
+  with_tool(() => {
+    write_file("survey", original)
+    expect_refusal("survey -f job -k 2 {options}", exit_code, message)
+    expect file_names() == ["in", "survey"] and read_file("survey") == original
   })
 }
