@@ -1,7 +1,7 @@
 // These tests run the real main on a simulated machine.
 import server/scenarios {
-  CommandResult, check_all_or_nothing, check_concurrent, main_host, read_file, run_command,
-  start_command, write_file,
+  CommandResult, HostProcess, check_all_or_nothing, check_concurrent, main_host, read_file,
+  run_command, start_command, write_file,
 }
 import file_details
 import random
@@ -56,14 +56,31 @@ fn as_csv(rows: model.Rows, names: [Text]) -> Text {
   text
 }
 
+fn names_of(sample: Sample) -> List<Text> {
+  List.filled_by(sample.field_count, field => "q{field}")
+}
+
+// The command line, without --out. --keep and --priority are in the opposite order to --fields.
+fn arguments_for(sample: Sample, priorities: [Priority]) -> Text {
+  names = names_of(sample)
+  var kept = List<Text>(), ranked = List<Text>()
+  for field, given in reverse priorities {
+    if given is :keep { kept.push(names[field]) }
+    if given is :ranked(rank) { ranked.push("{names[field]}={rank}") }
+  }
+
+  var arguments = "sample -f {names.join(",")} -k {sample.min_count} --max-size {sample.max_size}"
+  if not kept.is_empty() { arguments.add(" --keep {kept.join(",")}") }
+  if not ranked.is_empty() { arguments.add(" --priority {ranked.join(",")}") }
+  arguments
+}
+
 test "the copy and the report match the model's" (sample: Sample) with scenarios {
-  rows = sample.rows()
-  names = List.filled_by(sample.field_count, field => "q{field}")
-  options = "-f {names.join(",")} -k {sample.min_count} --max-size {sample.max_size}"
+  (rows, names) = (sample.rows(), names_of(sample))
   expected = model.suppressed(rows, sample.min_count, sample.max_size)
   with_tool(() => {
     write_file("sample", as_csv(rows, names))
-    outcome = run_command("sample {options} -o out")
+    outcome = run_command("{arguments_for(sample, [])} -o out")
     expect outcome.exit_code == 0 and read_file("out") == as_csv(expected, names)
 
     for field, name in names {
@@ -131,7 +148,7 @@ test "a report that can't be printed is an error" with scenarios {
 
 test "whatever fails, the copy is the old one or the new one" with scenarios {
   with_tool(() => {
-    write_file("out", "an earlier copy")
+    write_file("out", earlier_copy)
     check_all_or_nothing("in -f age,city -k 2 -o out")
   })
 }
@@ -147,6 +164,47 @@ fn long_survey(piece_count: Size, odd_record: Int) -> Text {
   "age,note\n" + ages.map(age => "{age},{note}\n").join("")
 }
 
+const earlier_copy = "an earlier copy"
+
+const changed_survey = CommandResult {
+  exit_code: 1,
+  stderr: "rarecheck: the survey changed while it was being checked\n",
+}
+
+// Runs the command again and again, with an earlier copy in place. Each run is paused for
+// `interrupt` before a file operation, which is `step` later than in the last run. `check` is given
+// how the run ended, and what `interrupt` returned if the run got that far. It says when to stop.
+fn interrupt_in_turn<T>(
+  original: Str,
+  first: Size,
+  step: Size,
+  interrupt: concurrent fn(HostProcess) -> T,
+  check: fn(CommandResult, T?) -> Progress,
+  survey_age: Duration = 0s,
+) {
+  for operation in first..100 * step by step {
+    write_file("survey", original)
+    write_file("out", earlier_copy)
+    scenarios.wait(survey_age)
+    process = start_command("survey -f age -k 2 -o out")
+    (ended, interrupted) = sim.pause_at_file_operation(
+      operation,
+      1m,
+      () => process.wait_for_exit(1m),
+      _ => interrupt(process),
+    )
+
+    expect file_names() == ["in", "out", "survey"]
+    exit_code = ended else panic("the command didn't end")
+    outcome = CommandResult { exit_code, stdout: process.stdout(), stderr: process.stderr() }
+    if check(outcome, interrupted) is :stop { return }
+  }
+
+  panic("the command has more file operations than were tried")
+}
+
+type Progress = go_on | stop
+
 // Another program makes one record unique, before each of the command's file operations in turn. In
 // the longest survey, a batch of the copy has been written by the time that the change is found.
 test "a survey that changes between its readings fails, and leaves an earlier copy" with scenarios {
@@ -155,35 +213,30 @@ test "a survey that changes between its readings fails, and leaves an earlier co
   (piece_count, odd_record, step): (Size, Int, Size) =
     each((3, 0, 1), (3, 6, 1), (3, 11, 1), (longest, 4 * longest - 1, longest))
   (original, changed) = (long_survey(piece_count, -1), long_survey(piece_count, odd_record))
-  message = "rarecheck: the survey changed while it was being checked\n"
   with_tool(() => {
     var refusals = 0
-    for operation in step..100 * step by step {
-      write_file("long", original)
-      write_file("out", "an earlier copy")
-      (outcome, change) = sim.pause_at_file_operation(
-        operation,
-        1m,
-        () => run_command("long -f age -k 2 -o out"),
-        _ => write_file("long", changed),
-      )
+    interrupt_in_turn(
+      original,
+      step,
+      step,
+      _ => write_file("survey", changed),
+      (outcome, change) => {
+        if change is none {
+          expect refusals > 0 and outcome.exit_code == 0 and read_file("out") == original
+          return :stop
+        }
 
-      if change is none {
-        expect refusals > 0 and outcome.exit_code == 0 and read_file("out") == original
-        return
-      }
+        if outcome.exit_code == 0 {
+          // The change came before the survey was opened, or after the copy was whole.
+          expect read_file("out") == original or read_file("out") == copy_of(changed)
+        } else {
+          refusals += 1
+          expect outcome == changed_survey and read_file("out") == earlier_copy
+        }
 
-      if outcome.exit_code == 0 {
-        // The change came before the survey was opened, or after the copy was whole.
-        expect read_file("out") == original or read_file("out") == changed.replace("90,", ",")
-      } else {
-        refusals += 1
-        expect outcome == CommandResult { exit_code: 1, stderr: message }
-        expect file_names() == ["in", "long", "out"] and read_file("out") == "an earlier copy"
-      }
-    }
-
-    panic("the command has more file operations than were tried")
+        :go_on
+      },
+    )
   })
 }
 
@@ -191,33 +244,28 @@ test "a survey that changes between its readings fails, and leaves an earlier co
 // found the survey until the copy is whole. Returns each run's copy, or none if it noticed the
 // change.
 fn copies_despite(original: Str, change: concurrent fn()) -> List<Text?> {
-  message = "rarecheck: the survey changed while it was being checked\n"
   var copies = List<Text?>()
-  for operation in 2..100 {
-    write_file("survey", original)
-    write_file("out", "an earlier copy")
-    scenarios.wait(1s)
-    (outcome, was_whole) = sim.pause_at_file_operation(
-      operation,
-      1m,
-      () => run_command("survey -f age -k 2 -o out"),
-      _ => {
-        change()
-        file_names().any(name => read_file(name) == copy_of(original))
-      },
-    )
+  interrupt_in_turn(
+    original,
+    first: 2,
+    step: 1,
+    interrupt: _ => {
+      change()
+      file_names().any(name => read_file(name) == copy_of(original))
+    },
+    check: (outcome, was_whole) => {
+      if outcome.exit_code != 0 {
+        expect outcome == changed_survey and read_file("out") == earlier_copy
+      }
 
-    expect file_names() == ["in", "out", "survey"]
-    if outcome.exit_code != 0 {
-      expect outcome == CommandResult { exit_code: 1, stderr: message }
-      expect read_file("out") == "an earlier copy"
-    }
+      if was_whole == true and not copies.is_empty() { return :stop }
+      copies.push(if outcome.exit_code == 0 { read_file("out") } else { none })
+      :go_on
+    },
+    survey_age: 1s,
+  )
 
-    if was_whole == true and not copies.is_empty() { return copies }
-    copies.push(if outcome.exit_code == 0 { read_file("out") } else { none })
-  }
-
-  panic("the copy was never whole")
+  copies
 }
 
 fn copy_of(original: Str) -> Text { original.replace("90,", ",") }
@@ -293,30 +341,27 @@ test "a run that's told to stop leaves the earlier copy or the whole new one" wi
   (signal, piece_count, step): (unix.SignalKind, Size, Size) =
     each((:int, 2, 1), (:term, 1, 1), (:hup, 1, 1), (:quit, 1, 1), (:int, longest, longest))
   original = long_survey(piece_count, 0)
-  whole_copy = original.replace("90,", ",")
   with_tool(() => {
-    write_file("long", original)
-    for operation in step..100 * step by step {
-      write_file("out", "an earlier copy")
-      process = start_command("long -f age -k 2 -o out")
-      (exit_code, sent) = sim.pause_at_file_operation(
-        operation,
-        1m,
-        () => process.wait_for_exit(1m),
-        _ => process.signal(signal),
-      )
+    var signals_sent = 0
+    interrupt_in_turn(
+      original,
+      step,
+      step,
+      process => process.signal(signal),
+      (outcome, sent) => {
+        if sent is none {
+          expect signals_sent > 0
+            and outcome.exit_code == 0
+            and read_file("out") == copy_of(original)
+          return :stop
+        }
 
-      expect file_names() == ["in", "long", "out"]
-      if sent is none {
-        expect operation > step and exit_code == 0 and read_file("out") == whole_copy
-        return
-      }
-
-      expect exit_code == Int(signal.exit_code())
-      expect read_file("out") == "an earlier copy" or read_file("out") == whole_copy
-    }
-
-    panic("the command has more file operations than were tried")
+        signals_sent += 1
+        expect outcome.exit_code == Int(signal.exit_code())
+        expect read_file("out") == earlier_copy or read_file("out") == copy_of(original)
+        :go_on
+      },
+    )
   })
 }
 
@@ -324,10 +369,10 @@ test "a full disk leaves the earlier copy, and no part of the new one" with scen
   free_bytes = each(0, 1000, 2 * survey.default_piece_size)
   with_tool(() => {
     write_file("long", long_survey(3, 0))
-    write_file("out", "an earlier copy")
+    write_file("out", earlier_copy)
     main_host().edit_disk(disk => { disk.free_bytes = free_bytes })
     expect run_command("long -f age -k 2 -o out").exit_code == 3
-    expect file_names() == ["in", "long", "out"] and read_file("out") == "an earlier copy"
+    expect file_names() == ["in", "long", "out"] and read_file("out") == earlier_copy
   })
 }
 
@@ -551,9 +596,9 @@ test "kept fields that are too rare are named, and an earlier copy is left alone
   with_tool(() => {
     write_file("survey", original)
     expect_refusal("survey {options} -k 2 -o out", 4, "kept fields are too rare: {named}")
-    write_file("out", "an earlier copy")
+    write_file("out", earlier_copy)
     expect run_command("survey {options} -k 2 -o out").exit_code == 4
-    expect file_names() == ["in", "out", "survey"] and read_file("out") == "an earlier copy"
+    expect file_names() == ["in", "out", "survey"] and read_file("out") == earlier_copy
   })
 }
 
@@ -597,26 +642,12 @@ test "a survey with no records can have priorities" with scenarios {
   expect_copy("a,b,c\n", "-f a,b,c -k 2 --keep a --priority b=1", "a,b,c\n", report)
 }
 
-// Lists the names in the opposite order to --fields.
-fn priority_options(names: [Text], priorities: [Priority]) -> Text {
-  var kept = List<Text>(), ranked = List<Text>(), options = ""
-  for field, given in reverse priorities {
-    if given is :keep { kept.push(names[field]) }
-    if given is :ranked(rank) { ranked.push("{names[field]}={rank}") }
-  }
-
-  if not kept.is_empty() { options.add(" --keep {kept.join(",")}") }
-  if not ranked.is_empty() { options.add(" --priority {ranked.join(",")}") }
-  options
-}
-
 test "with priorities, the copy or the refusal matches the model's" (sample: Sample)
     with scenarios {
   Sample { field_count, min_count, max_size, .. } = sample
   (rows, priorities) = (sample.rows(), sample.priorities())
-  (names, levels) = (List.filled_by(field_count, field => "q{field}"), model.levels_of(priorities))
-  options = "-f {names.join(",")} -k {min_count} --max-size {max_size}"
-  arguments = "sample {options}{priority_options(names, priorities)} -o out"
+  (names, levels) = (names_of(sample), model.levels_of(priorities))
+  arguments = "{arguments_for(sample, priorities)} -o out"
   too_rare = model.smallest_rare_set(model.up_to_level(rows, levels, 0), min_count, max_size)
   with_tool(() => {
     write_file("sample", as_csv(rows, names))
@@ -780,9 +811,8 @@ test "with a code, the copy is the model's, and the report is unchanged" (sample
     with scenarios {
   Sample { field_count, min_count, max_size, .. } = sample
   (rows, priorities) = (sample.rows(), sample.priorities())
-  (names, levels) = (List.filled_by(field_count, field => "q{field}"), model.levels_of(priorities))
-  options = "-f {names.join(",")} -k {min_count} --max-size {max_size}"
-  arguments = "sample {options}{priority_options(names, priorities)}"
+  (names, levels) = (names_of(sample), model.levels_of(priorities))
+  arguments = arguments_for(sample, priorities)
   code: Text = each("NA", "b")
   coded = "{arguments} --blank-as {code} -o out"
   with_tool(() => {
@@ -810,14 +840,13 @@ test "a code is refused if a field has it as an answer, and has a blank too" wit
     ["99", "99", ""],
     [`"99"`, `"99"`, "71"],
   )
-  message = `--blank-as is also an answer in "age", so its blanks need another code`
   with_tool(() => {
     write_file("survey", "age,job\n" + ages.map(age => "{age},cook\n").join(""))
     arguments = "survey -f job,age -k 2 --blank-as 99 -o out"
-    expect_refusal(arguments, 2, message)
-    write_file("out", "an earlier copy")
+    expect_refusal(arguments, 2, ambiguous_code("age"))
+    write_file("out", earlier_copy)
     expect run_command(arguments).exit_code == 2
-    expect file_names() == ["in", "out", "survey"] and read_file("out") == "an earlier copy"
+    expect file_names() == ["in", "out", "survey"] and read_file("out") == earlier_copy
   })
 }
 
