@@ -31,7 +31,7 @@ claim before write_copy(_, _, _, blanked) {
 claim before write_copy(_, _, _, _) { io.is_same_file returned false }
 
 // The copy is made this many pieces at a time.
-const write_batch_size = 32
+pub const write_batch_size = 32
 
 // After a signal, this is how long a run has to remove its unfinished copy.
 const stop_grace = 5s
