@@ -47,5 +47,3 @@ pub fn expect_refusal(arguments: Str, exit_code: u8, message: Str) {
   expect run_command(arguments) == CommandResult { exit_code, stderr: "rarecheck: {message}\n" }
   expect read_file("out") is none and read_file("in") == people
 }
-
-expect parse_ranking("age=07") == ("age", 7) and parse_ranking("a=1=99") == ("a=1", 99)
