@@ -4,22 +4,20 @@
 // prints a report of what each field lost.
 import cli
 import cores
-import csv
 import file_changes
 import file_details
 import io
 import parallel
 import sockets
 import system
-import unix
 import ./column { Column }
 import ./command_line { Options, parse_blank_code, parse_field_names, parse_priorities }
 import ./failure { Failure }
 import ./marks { Marks }
-import ./piece { Malformed }
 import ./priority { Priority, kept_level }
 import ./rarity { Policy }
 import ./release { Release }
+import ./source { Source, read_survey }
 import ./survey { Survey }
 
 // Only write_copy changes a file. It's called only with the blanks that the claims of
@@ -37,96 +35,6 @@ pub const write_batch_size = 32
 
 // After a signal, this is how long a run has to remove its unfinished copy.
 const stop_grace = 5s
-
-const survey_changed = "the survey changed while it was being checked"
-
-// Where the survey's text is. A regular file is opened just once, and comes with its metadata from
-// before that. Anything else, such as a pipe, can't be read again, so its text is held in memory.
-type Source = file(io.File, before: unix.Metadata) | text(Text, is_piped: Bool)
-
-fn Source.open(path: Path) -> Source {
-  {
-    before = file_details.metadata(path, follow: true)
-    if before?.kind is some(kind) and kind is not :file {
-      // Some shells make their pipes from sockets.
-      return :text(io.read_text(path), kind is :pipe | :socket)
-    }
-
-    file = io.open(path)
-    Source.file(file, before else fail Failure.bad_survey(survey_changed))
-  } catch io.Error(e) {
-    fail Failure.bad_survey("{e}")
-  }
-}
-
-fn Source.read_at(self, at: Int, edit buffer: [u8]) -> Int {
-  match self {
-    :file(file, _) => file.read_at(at, edit buffer)
-    :text(text, _) => {
-      buffer.copy_from(text.bytes[at..][..buffer.size])
-      buffer.size
-    }
-  }
-}
-
-// Fails if the file has been written to. `checked` is the pieces that have been read from it.
-fn Source.refuse_if_changed(self, checked: [survey.Piece]) {
-  :file(file, before) = self else return
-  now = file_details.metadata_of(file) catch e { fail Failure.bad_survey("{e}") }
-  if now.size != before.size or now.modified != before.modified {
-    fail Failure.bad_survey(survey_changed)
-  }
-
-  // A writer can put `modified` back, but not `changed`. A new name or mode moves that too, so only
-  // the bytes can tell which it was.
-  if now.changed != before.changed {
-    for part in checked { _ = @reread(part) }
-  }
-}
-
-data Input { original: Survey, columns: List<Column> }
-
-fn read_survey(source: Source, names: [Text], blank_as: Str) -> Input {
-  match source {
-    :file(file, before) => read_in_pieces(file, before.size, names, blank_as)
-      else read_whole(file.read_all().into_text() else fail file.error(:not_utf8), names, blank_as)
-    :text(text, _) => read_whole(text, names, blank_as)
-  } catch e {
-    fail Failure.bad_survey(match e {
-      io.Error(reason) => "{reason}"
-      csv.ParseError(reason) => "the survey isn't valid CSV: {reason}"
-      survey.Problem(:no_header) => "the survey has no header row"
-      survey.Problem(:unknown_field(name)) => "the survey has no field \"{name}\""
-      survey.Problem(:too_many_records) => "the survey has more than 500 million records"
-    })
-  }
-}
-
-// Returns none if the survey has to be read whole instead.
-fn read_in_pieces(file: io.File, size: Size, names: [Text], blank_as: Str) -> Input? {
-  (original, columns) = survey.read_by_lines(
-    size,
-    names,
-    blank_as,
-    survey.default_piece_size,
-    (at, edit buffer) => { file.read_at(at, edit buffer) },
-  ) catch e {
-    match e {
-      Malformed(_) | survey.Changed(_) => return none
-      io.Error(reason) => fail reason
-      csv.ParseError(reason) => fail reason
-      survey.Problem(problem) => fail problem
-    }
-  }
-
-  Input { original, columns }
-}
-
-// This way also reads cells with line breaks, and it says what's wrong with a record.
-fn read_whole(text: Str, names: [Text], blank_as: Str) -> Input {
-  (original, columns) = survey.read_text(text, names, blank_as, survey.default_piece_size)
-  Input { original, columns }
-}
 
 fn refuse_overwriting(options: Options, source: Source) {
   out = options.out.path()
@@ -172,15 +80,6 @@ fn refuse_ambiguous_code(original: Survey, published: [Column], names: [Text]) {
         "--blank-as is also an answer in \"{names[field]}\", so its blanks need another code"
       )
     }
-  }
-}
-
-fn Source.reread(self, part: survey.Piece) -> survey.Reread {
-  part.reread((at, edit buffer) => @read_at(at, edit buffer)) catch e {
-    fail Failure.bad_survey(match e {
-      io.Error(reason) => "{reason}"
-      survey.Changed(_) => survey_changed
-    })
   }
 }
 

@@ -61,8 +61,7 @@ pub fn read_text(
   survey = Survey.new(text[..header_size], chosen, blank_as)
   ends = split.split_offsets(text.bytes[header_size..], piece_size).map(end => header_size + end)
   read_pieces(survey, spans(header_size, ends, text.size), (at, edit buffer) => {
-    buffer.copy_from(text.bytes[at..][..buffer.size])
-    buffer.size
+    read_from_text(text, at, edit buffer)
   }) catch e {
     match e {
       Problem(problem) => fail problem
@@ -72,6 +71,12 @@ pub fn read_text(
       }
     }
   }
+}
+
+// The `read` for a survey that's all in memory.
+pub fn read_from_text(text: Str, at: Int, edit buffer: [u8]) -> Int {
+  buffer.copy_from(text.bytes[at..][..buffer.size])
+  buffer.size
 }
 
 // Reads a survey of this size a piece at a time, guessing that the pieces can be cut at any line.
