@@ -4,6 +4,7 @@ stet 55 sha384:26ddffcae810c9e652173bd82c143449b901fbec22662ef3d37be99e9c436ea6b
 limits src/main.stet
   may read $1
   may edit $--out
-  only src/main may use files except files.read
-  only src/main, src/source may use files.read
-  only src/main may use src/source.stet
+  only src/output may use files except files.read
+  only src/source, src/output may use files.read
+  only src/main, src/output may use src/source.stet
+  only src/main may use src/output.stet

@@ -4,16 +4,13 @@
 // prints a report of what each field lost.
 import cli
 import cores
-import file_changes
 import file_details
 import io
-import parallel
-import sockets
 import system
 import ./column { Column }
 import ./command_line { Options, parse_blank_code, parse_field_names, parse_priorities }
 import ./failure { Failure }
-import ./marks { Marks }
+import ./output { write_copy }
 import ./priority { Priority, kept_level }
 import ./rarity { Policy }
 import ./release { Release }
@@ -29,29 +26,6 @@ claim before write_copy(_, _, _, blanked) {
 }
 
 claim before write_copy(_, _, _, _) { io.is_same_file returned false }
-
-// The copy is made this many pieces at a time.
-pub const write_batch_size = 32
-
-// After a signal, this is how long a run has to remove its unfinished copy.
-const stop_grace = 5s
-
-fn refuse_overwriting(options: Options, source: Source) {
-  out = options.out.path()
-  {
-    if io.is_same_file(options.survey.path(), out) {
-      fail Failure.bad_options("--out is the survey itself")
-    }
-
-    if source is :text(_, true) and io.stat(out)?.kind == :file {
-      fail Failure.bad_options(
-        "--out already exists, and the piped survey could come from it, so give the copy a new name"
-      )
-    }
-  } catch io.Error(e) {
-    fail Failure.write_failed("the copy wasn't written: {e}")
-  }
-}
 
 fn refuse_rare_kept_fields(
   columns: [Column],
@@ -80,40 +54,6 @@ fn refuse_ambiguous_code(original: Survey, published: [Column], names: [Text]) {
         "--blank-as is also an answer in \"{names[field]}\", so its blanks need another code"
       )
     }
-  }
-}
-
-// The other cores prepare a batch of pieces while this one writes the last. All the writes have to
-// come from one core, or the disk doesn't start on them until the sync.
-fn write_copy(path: Path, source: Source, original: Survey, blanked: [List<Marks>]) {
-  // Like each piece, the header is copied only if it reads the same twice.
-  _ = source.reread(original.header_piece)
-  checked = [original.header_piece] + original.pieces
-  file_changes.save_by_writer(path, out => {
-    var ready: List<List<u8>> = [copy original.header.bytes]
-    for batch in original.pieces.chunks(write_batch_size) {
-      texts = cores.map(batch, part => source.reread(part))
-      (_, next) = parallel.both_complete(
-        () => {
-          for copied in ready { out.add(copied) }
-        },
-        () => parallel.map(texts, text => original.copy_of(text, blanked)),
-      )
-      ready = next
-    }
-
-    for copied in ready { out.add(copied) }
-
-    // The sync can take a while, so the last look at the survey comes after it.
-    out.sync()
-    source.refuse_if_changed(checked)
-  }) catch io.Error { reason: :invalid, .. } {
-    // Only this slower call accepts /dev/null, for a run that just wants the report.
-    io.save_with(path, add => {
-      add(original.header)
-      for part in original.pieces { add(original.copy_of(source.reread(part), blanked)) }
-      source.refuse_if_changed(checked)
-    })
   }
 }
 
@@ -174,7 +114,7 @@ fn run(options: Options) {
   source = Source.open(options.survey.path())
   (original, Release { blanked, report }) = {
     input = read_survey(source, names, blank_as)
-    refuse_overwriting(options, source)
+    output.refuse_overwriting(options.out.path(), options.survey.path(), source)
     refuse_rare_kept_fields(input.columns, names, priorities, policy)
 
     var published = take input.columns
@@ -187,16 +127,7 @@ fn run(options: Options) {
     fail failure
   }
 
-  // The copy is a hidden file until it's whole. A signal cancels the write, which removes that.
-  out = options.out.path()
-  (_, received) = sockets.until_signal([:int, :term, :hup, :quit], stop_grace, () => {
-    write_copy(out, source, original, blanked)
-  }) catch io.Error(e) {
-    fail Failure.write_failed("the copy wasn't written: {e}")
-  }
-
-  if received is some(signal) { Signals.exit_with_signal(signal) }
-
+  output.save(options.out.path(), source, original, blanked)
   io.write_stdout(report.describe(names, priorities)) catch e {
     fail Failure.write_failed("the copy was written, but its report wasn't: {e}")
   }

@@ -99,7 +99,10 @@ pub fn Source.refuse_if_changed(self, checked: [survey.Piece]) {
 
   // A writer can put `modified` back, but not `changed`. A new name or mode moves that too, so only
   // the bytes can tell which it was.
-  if now.changed != before.changed {
-    for part in checked { _ = @reread(part) }
-  }
+  if now.changed != before.changed { @verify_pieces(checked) }
+}
+
+// Fails unless the pieces have the same bytes as when they were first read.
+pub fn Source.verify_pieces(self, pieces: [survey.Piece]) {
+  for part in pieces { _ = @reread(part) }
 }

@@ -320,6 +320,8 @@ spec fn starts_with(joined: Codes, size: Int, cells: [List<u8>], answers: Dictio
     and every record, answer in cells { answers.gives(joined.code(record), answer) }
 }
 
+pub fn Survey.all_pieces(self) -> List<Piece> { [@header_piece] + @pieces }
+
 // A piece's text, which is the same as when it was checked.
 pub type Reread { original: Piece, padded: List<u8> }
 

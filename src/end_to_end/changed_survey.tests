@@ -2,7 +2,8 @@
 import file_details
 import io
 import server/scenarios { CommandResult, main_host, read_file, write_file }
-import ../main { earlier_copy, file_names, with_tool, write_batch_size }
+import ../main { earlier_copy, file_names, with_tool }
+import ../output { write_batch_size }
 import ./interruptions { copy_of, interrupt_in_turn, long_survey }
 
 const changed_survey = CommandResult {
@@ -99,6 +100,29 @@ test "any write to the survey fails the run, whatever it leaves there" with scen
   with_tool(() => {
     expect copies_despite(original, () => write_file("survey", written))
       .all(copied => copied is none)
+  })
+}
+
+test "a write to the survey fails a run that only wants the report" with scenarios {
+  original = noted_survey("plain")
+  written = each(original, original.replace("90", "30"))
+  with_tool(() => {
+    var outcomes = List<CommandResult>()
+    interrupt_in_turn(
+      original,
+      first: 2,
+      step: 1,
+      interrupt: _ => write_file("survey", written),
+      check: (outcome, change) => {
+        if change is none { return :stop }
+        outcomes.push(outcome)
+        :go_on
+      },
+      survey_age: 1s,
+      out: "/dev/null",
+    )
+
+    expect not outcomes.is_empty() and outcomes.all(outcome => outcome == changed_survey)
   })
 }
 

@@ -4,7 +4,8 @@ import server/scenarios {
   check_all_or_nothing, check_concurrent, main_host, read_file, run_command, start_command,
   write_file,
 }
-import ../main { earlier_copy, expect_refusal, file_names, with_tool, write_batch_size }
+import ../main { earlier_copy, expect_refusal, file_names, with_tool }
+import ../output { write_batch_size }
 import ../survey
 import ./interruptions { copy_of, interrupt_in_turn, long_survey }
 

@@ -25,12 +25,13 @@ pub fn interrupt_in_turn<T>(
   interrupt: concurrent fn(HostProcess) -> T,
   check: fn(CommandResult, T?) -> Progress,
   survey_age: Duration = 0s,
+  out: Str = "out",
 ) {
   for operation in first..100 * step by step {
     write_file("survey", original)
     write_file("out", earlier_copy)
     scenarios.wait(survey_age)
-    process = start_command("survey -f age -k 2 -o out")
+    process = start_command("survey -f age -k 2 -o {out}")
     (ended, interrupted) = sim.pause_at_file_operation(
       operation,
       1m,
