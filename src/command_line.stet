@@ -109,21 +109,22 @@ fn chosen_field(option: Str, name: Str, names: [Text]) -> Size {
 
 fn given_twice(option: Str, name: Str) -> Failure { :bad_options("{option} has \"{name}\" twice") }
 
-// Returns the code exactly as it was typed, or else an empty one.
-pub fn parse_blank_code(given: cli.AnyText?) -> Text {
-  code = given else return ""
-  if looks_like_option(code.text()) { fail Failure.bad_options(swallowed_option) }
-  system.raw_name_bytes(code.text()).into_text()
+// The placeholder is the text that the copy has for a blank. It's exactly as it was typed, or else
+// empty. Users know it as a code, but in this program that word means an answer's number.
+pub fn parse_placeholder(given: cli.AnyText?) -> Text {
+  typed = given else return ""
+  if looks_like_option(typed.text()) { fail Failure.bad_options(swallowed_option) }
+  system.raw_name_bytes(typed.text()).into_text()
     else fail Failure.bad_options("--blank-as isn't UTF-8 text")
 }
 
-fn looks_like_option(code: Str) -> Bool {
-  code.bytes is ['-', '-', third, ..] and third.is_letter()
+fn looks_like_option(argument: Str) -> Bool {
+  argument.bytes is ['-', '-', third, ..] and third.is_letter()
 }
 
 // If --blank-as swallows an option, the parser may stop at that option's value or its absence.
 pub fn has_swallowed_option() -> Bool {
   arguments = Env.args().map(argument => "{argument}")
   at = arguments.find("--blank-as") else return false
-  arguments.get(at + 1) is some(code) and looks_like_option(code)
+  arguments.get(at + 1) is some(next) and looks_like_option(next)
 }

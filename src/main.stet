@@ -8,7 +8,7 @@ import file_details
 import io
 import system
 import ./column { Column }
-import ./command_line { Options, parse_blank_code, parse_field_names, parse_priorities }
+import ./command_line { Options, parse_placeholder, parse_field_names, parse_priorities }
 import ./failure { Failure }
 import ./output { write_copy }
 import ./priority { Priority, kept_level }
@@ -21,8 +21,8 @@ import ./survey { Survey }
 // Release.prepare are about, and only once --out has been found not to be the survey.
 claim never uses files except [files.read, write_copy]
 
-claim before write_copy(_, _, _, blanked) {
-  last Release.prepare returned prepared and prepared.blanked == blanked
+claim before write_copy(_, _, _, blanks) {
+  last Release.prepare returned prepared and prepared.blanks == blanks
 }
 
 claim before write_copy(_, _, _, _) { io.is_same_file returned false }
@@ -42,14 +42,14 @@ fn refuse_rare_kept_fields(
 
 // If a field has both blanks and an answer that's written as they are, the copy would seem to alter
 // answers, and could still show a rare one.
-fn refuse_ambiguous_code(original: Survey, published: [Column], names: [Text]) {
-  require published.size == original.has_code_as_answer.size
-  claim succeeds == every field, has_code in original.has_code_as_answer {
-    not has_code or every record: Int { not published[field].is_blank(record) }
+fn refuse_clash(original: Survey, published: [Column], names: [Text]) {
+  require published.size == original.has_lookalike.size
+  claim succeeds == every field, has_lookalike in original.has_lookalike {
+    not has_lookalike or every record: Int { not published[field].is_blank(record) }
   }
 
-  for field, has_code in original.has_code_as_answer {
-    if has_code and published[field].answer_count() < published[field].size() {
+  for field, has_lookalike in original.has_lookalike {
+    if has_lookalike and published[field].answer_count() < published[field].size() {
       fail Failure.bad_options(
         "--blank-as is also an answer in \"{names[field]}\", so its blanks need another code"
       )
@@ -80,13 +80,13 @@ fn run(options: Options) {
     any parse_priorities returned parsed { parsed == given }
   }
 
-  // The empty cells are marked just when there's a code to write in them.
-  claim before Release.prepare(_, _, _, has_blank_code) {
-    any read_survey(_, _, code) returned _ { has_blank_code == (code != "") }
+  // The empty cells are marked just when there's a placeholder to write in them.
+  claim before Release.prepare(_, _, _, has_placeholder) {
+    any read_survey(_, _, code) returned _ { has_placeholder == (code != "") }
   }
 
-  // No copy is written with a code that was refused.
-  claim before write_copy(_, _, copied, _) { refuse_ambiguous_code(copied, _, _) returned _ }
+  // No copy is written with a placeholder that was refused.
+  claim before write_copy(_, _, copied, _) { refuse_clash(copied, _, _) returned _ }
 
   // The copy is of that same survey, and doesn't replace it.
   claim before write_copy(copy_path, copied_from, copied, _) {
@@ -109,17 +109,17 @@ fn run(options: Options) {
 
   names = parse_field_names(options.fields)
   priorities = parse_priorities(names, options.keep, options.priority)
-  blank_as = parse_blank_code(options.blank_as)
+  placeholder = parse_placeholder(options.blank_as)
   policy = Policy { min_count: options.min_count, max_size: options.max_size }
   source = Source.open(options.survey.path())
-  (original, Release { blanked, report }) = {
-    input = read_survey(source, names, blank_as)
+  (original, Release { blanks, report }) = {
+    input = read_survey(source, names, placeholder)
     output.refuse_overwriting(options.out.path(), options.survey.path(), source)
     refuse_rare_kept_fields(input.columns, names, priorities, policy)
 
     var published = take input.columns
-    prepared = Release.prepare(edit published, priorities, policy, blank_as != "")
-    refuse_ambiguous_code(input.original, published, names)
+    prepared = Release.prepare(edit published, priorities, policy, placeholder != "")
+    refuse_clash(input.original, published, names)
     (take input.original, prepared)
   } catch failure {
     // A half-written survey can seem to have any fault.
@@ -127,7 +127,7 @@ fn run(options: Options) {
     fail failure
   }
 
-  output.save(options.out.path(), source, original, blanked)
+  output.save(options.out.path(), source, original, blanks)
   io.write_stdout(report.describe(names, priorities)) catch e {
     fail Failure.write_failed("the copy was written, but its report wasn't: {e}")
   }

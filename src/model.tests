@@ -91,14 +91,15 @@ pub fn up_to_level(rows: Rows, levels: [Int], level: Int) -> Rows {
   })
 }
 
-pub fn with_blanks_as(rows: Rows, code: Text) -> Rows {
-  rows.map(row => row.map(answer => if answer == "" { code } else { answer }))
+pub fn with_blanks_as(rows: Rows, placeholder: Text) -> Rows {
+  rows.map(row => row.map(answer => if answer == "" { placeholder } else { answer }))
 }
 
-// Returns the first field in which the code would stand for both an answer and a blank.
-pub fn ambiguous_field(original: Rows, blanked: Rows, code: Text) -> Size? {
+// Returns the first field in which the placeholder would stand for both an answer and a blank.
+pub fn ambiguous_field(original: Rows, blanked: Rows, placeholder: Text) -> Size? {
   for field in 0..(original.first()?.size else 0) {
-    if original.any(row => read_alike(row[field], code)) and blanked.any(row => row[field] == "") {
+    if original.any(row => read_alike(row[field], placeholder))
+        and blanked.any(row => row[field] == "") {
       return field
     }
   }

@@ -30,9 +30,9 @@ pub fn refuse_overwriting(out: Path, survey_path: Path, source: Source) {
 }
 
 // The copy is a hidden file until it's whole. A signal cancels the write, which removes that.
-pub fn save(out: Path, source: Source, original: Survey, blanked: [List<Marks>]) {
+pub fn save(out: Path, source: Source, original: Survey, blanks: [List<Marks>]) {
   (_, received) = sockets.until_signal([:int, :term, :hup, :quit], stop_grace, () => {
-    write_copy(out, source, original, blanked)
+    write_copy(out, source, original, blanks)
   }) catch io.Error(e) {
     fail Failure.write_failed("the copy wasn't written: {e}")
   }
@@ -40,19 +40,19 @@ pub fn save(out: Path, source: Source, original: Survey, blanked: [List<Marks>])
   if received is some(signal) { Signals.exit_with_signal(signal) }
 }
 
-pub fn write_copy(out: Path, source: Source, original: Survey, blanked: [List<Marks>]) {
+pub fn write_copy(out: Path, source: Source, original: Survey, blanks: [List<Marks>]) {
   // Like each piece, the header is copied only if it reads the same twice.
   _ = source.reread(original.header_piece)
   if io.stat(out)?.kind == :char_device {
     discard_copy(out, source, original)
   } else {
-    replace_file(out, source, original, blanked)
+    replace_file(out, source, original, blanks)
   }
 }
 
 // The other cores prepare a batch of pieces while this one writes the last. All the writes have to
 // come from one core, or the disk doesn't start on them until the sync.
-fn replace_file(out: Path, source: Source, original: Survey, blanked: [List<Marks>]) {
+fn replace_file(out: Path, source: Source, original: Survey, blanks: [List<Marks>]) {
   file_changes.save_by_writer(out, writer => {
     var ready: List<List<u8>> = [copy original.header.bytes]
     for batch in original.pieces.chunks(write_batch_size) {
@@ -61,7 +61,7 @@ fn replace_file(out: Path, source: Source, original: Survey, blanked: [List<Mark
         () => {
           for copied in ready { writer.add(copied) }
         },
-        () => parallel.map(texts, text => original.copy_of(text, blanked)),
+        () => parallel.map(texts, text => original.copy_of(text, blanks)),
       )
       ready = next
     }

@@ -15,12 +15,12 @@ pub const byte_order_mark = "\u{feff}"
 pub const padding = 64
 
 // Every row has `width` cells, and `positions` says where each chosen field is. The copy writes a
-// blank as `blank_as`.
+// blank as `placeholder`.
 pub data Format {
   width: Size,
   positions: List<Size>,
   line_ending: csv.LineEnding,
-  blank_as: Text = "",
+  placeholder: Text = "",
 }
 
 // The piece isn't UTF-8, or isn't whole rows of CSV with the right number of cells.
@@ -91,27 +91,27 @@ pub spec fn all_extend(dictionaries: [Dictionary], earlier: [Dictionary]) -> Boo
 }
 
 // Returns the copy of a piece that has been encoded. Its cells are numbered from 0, row by row, and
-// `blanked` has a bit for each that's to be written as a blank.
+// `blanks` has a bit for each that's to be written as a blank.
 pub fn with_blanks(
   padded: [u8],
   format: Format,
   is_plain: Bool,
   record_count: Size,
-  blanked: [u64],
+  blanks: [u64],
 ) -> List<u8> {
   if is_plain {
-    if blanked.all(word => word == 0) { return padded[..padded.size - padding].list() }
+    if blanks.all(word => word == 0) { return padded[..padded.size - padding].list() }
     starts =
       cell_starts(padded, record_count * format.width) else panic("the cells were found before")
-    return copy_plain(padded, starts, format, blanked)
+    return copy_plain(padded, starts, format, blanks)
   }
 
   var copied = "", cells = List<Text>.filled(format.width, ""), cell = 0
   each_row(padded, format, row => {
     for position, answer in row {
       cells[position].clear()
-      is_blanked = (blanked[cell / 64] >> (cell % 64)) & 1 == 1
-      cells[position].add(if is_blanked { format.blank_as } else { answer })
+      is_blank = (blanks[cell / 64] >> (cell % 64)) & 1 == 1
+      cells[position].add(if is_blank { format.placeholder } else { answer })
       cell += 1
     }
 
@@ -236,12 +236,12 @@ simd fn encode_plain(
   fields
 }
 
-simd fn copy_plain(padded: [u8], starts: [u32], format: Format, blanked: [u64]) -> List<u8> {
-  filler = as_cell(format.blank_as)
+simd fn copy_plain(padded: [u8], starts: [u32], format: Format, blanks: [u64]) -> List<u8> {
+  filler = as_cell(format.placeholder)
   padded_filler = concat([filler, [u8(0); padding]])
-  room = padded.size + filler.size * blanked.sum(word => word.count_ones())
+  room = padded.size + filler.size * blanks.sum(word => word.count_ones())
   var copied = List.filled(room, u8(0)), from = 0, to = 0
-  for at, word in blanked {
+  for at, word in blanks {
     marks.each_bit(word, bit => {
       cell = starts[64 * at + bit..][..2]
       to += copy_run(padded, from, cell[0], edit copied, to)

@@ -52,7 +52,7 @@ test as_cell {
 // Empty cells put up to 64 separators in a word, and long ones make runs of several vectors.
 test "a plain piece is read and copied as the csv library would" (seed: u64, is_crlf: Bool) {
   var rng = random.new(seed)
-  blank_as: Text = each("", "NA", "\"a\",\r\n", "\u{feff}", `\.`, "x".repeat(64), "é".repeat(75))
+  placeholder: Text = each("", "NA", "\"a\",\r\n", "\u{feff}", `\.`, "x".repeat(64), "é".repeat(75))
   (width, record_count) = (2 + rng.below(9), 1 + rng.below(40))
   answers = ["", "a", "é", "seventeen letters", "x".repeat(150)][..1 + rng.below(5)].list()
   rows =
@@ -63,7 +63,7 @@ test "a plain piece is read and copied as the csv library would" (seed: u64, is_
     width,
     positions: [width - 1, 0],
     line_ending: if is_crlf { :crlf } else { :lf },
-    blank_as,
+    placeholder,
   }
 
   var dictionaries = List.filled(2, Dictionary.new())
@@ -75,12 +75,12 @@ test "a plain piece is read and copied as the csv library would" (seed: u64, is_
     }
   }
 
-  var blanked = List.filled(7, u64(0))
+  var blanks = List.filled(7, u64(0))
   for _ in 0..rng.below(20) {
     cell = rng.below(width * record_count)
-    blanked[cell / 64] |= u64(1) << (cell % 64)
+    blanks[cell / 64] |= u64(1) << (cell % 64)
   }
 
-  expect with_blanks(text, format, true, record_count, blanked)
-    == with_blanks(text, format, false, record_count, blanked)
+  expect with_blanks(text, format, true, record_count, blanks)
+    == with_blanks(text, format, false, record_count, blanks)
 }

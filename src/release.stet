@@ -7,17 +7,17 @@ import ./rarity { Policy }
 import ./report { Original, Report }
 import ./suppression
 
-// The copy is the survey with a blank written in each cell of `blanked`, which marks records for
-// each chosen field.
-pub data Release { blanked: List<List<Marks>>, report: Report }
+// The copy is the survey with a blank written in each cell of `blanks`, which marks records for
+// each chosen field. Those are the cells that lost an answer. With a placeholder, the cells that
+// were always empty have to be written again, so they're marked too.
+pub data Release { blanks: List<List<Marks>>, report: Report }
 
-// Takes the survey's chosen fields, and leaves them as they'll be in the copy. If blanks are
-// written as a code, the cells that were already empty have to be written again too.
+// Takes the survey's chosen fields, and leaves them as they'll be in the copy.
 pub fn Release.prepare(
   edit columns: [Column],
   priorities: [Priority],
   policy: Policy,
-  has_blank_code: Bool,
+  has_placeholder: Bool,
 ) -> Release {
   require priorities.size == columns.size
 
@@ -25,12 +25,12 @@ pub fn Release.prepare(
   claim audit.has_nothing_rare(columns, policy)
 
   // Rule 2: answers are only blanked, and the copy leaves out exactly those.
-  claim is_blanked_copy(columns, old columns) and result.blanked.size == columns.size
-  claim every field, marked in result.blanked {
+  claim is_blanked_copy(columns, old columns) and result.blanks.size == columns.size
+  claim every field, marked in result.blanks {
     every record: Int {
       marks.includes(marked, record)
         == (columns[field].has_lost((old columns)[field], record)
-          or (has_blank_code and (old columns)[field].is_blank(record)))
+          or (has_placeholder and (old columns)[field].is_blank(record)))
     }
   }
 
@@ -41,8 +41,8 @@ pub fn Release.prepare(
   claim every field, given in priorities {
     every record: Int {
       given is not :keep
-        or not marks.includes(result.blanked[field], record)
-        or (has_blank_code and (old columns)[field].is_blank(record))
+        or not marks.includes(result.blanks[field], record)
+        or (has_placeholder and (old columns)[field].is_blank(record))
     }
   }
 
@@ -51,9 +51,9 @@ pub fn Release.prepare(
     suppression.is_settled(columns, old columns, priorities, level, policy)
   }
 
-  // Rule 7: the code goes wherever a chosen field shows no answer.
-  claim if has_blank_code {
-    every field, marked in result.blanked {
+  // Rule 7: the placeholder goes wherever a chosen field shows no answer.
+  claim if has_placeholder {
+    every field, marked in result.blanks {
       every record: Int {
         marks.includes(marked, record) == columns[field].is_blank(record)
       }
@@ -63,8 +63,8 @@ pub fn Release.prepare(
   before = columns.map(Original.of)
   suppression.suppress(edit columns, priorities, policy)
   Release {
-    blanked: List.filled_by(before.size, field => {
-      if has_blank_code {
+    blanks: List.filled_by(before.size, field => {
+      if has_placeholder {
         columns[field].blanks()
       } else {
         before[field].blanked_in(columns[field])

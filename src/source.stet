@@ -31,11 +31,14 @@ pub fn Source.open(path: Path) -> Source {
 
 pub data Input { original: Survey, columns: List<Column> }
 
-pub fn read_survey(source: Source, names: [Text], blank_as: Str) -> Input {
+pub fn read_survey(source: Source, names: [Text], placeholder: Str) -> Input {
   match source {
-    :file(file, before) => read_in_pieces(file, before.size, names, blank_as)
-      else read_whole(file.read_all().into_text() else fail file.error(:not_utf8), names, blank_as)
-    :text(text, _) => read_whole(text, names, blank_as)
+    :file(file, before) => read_in_pieces(file, before.size, names, placeholder) else read_whole(
+      file.read_all().into_text() else fail file.error(:not_utf8),
+      names,
+      placeholder,
+    )
+    :text(text, _) => read_whole(text, names, placeholder)
   } catch e {
     fail Failure.bad_survey(match e {
       io.Error(reason) => "{reason}"
@@ -48,11 +51,11 @@ pub fn read_survey(source: Source, names: [Text], blank_as: Str) -> Input {
 }
 
 // Returns none if the survey has to be read whole instead.
-fn read_in_pieces(file: io.File, size: Size, names: [Text], blank_as: Str) -> Input? {
+fn read_in_pieces(file: io.File, size: Size, names: [Text], placeholder: Str) -> Input? {
   (original, columns) = survey.read_by_lines(
     size,
     names,
-    blank_as,
+    placeholder,
     survey.default_piece_size,
     (at, edit buffer) => { file.read_at(at, edit buffer) },
   ) catch e {
@@ -68,8 +71,8 @@ fn read_in_pieces(file: io.File, size: Size, names: [Text], blank_as: Str) -> In
 }
 
 // This way also reads cells with line breaks, and it says what's wrong with a record.
-fn read_whole(text: Str, names: [Text], blank_as: Str) -> Input {
-  (original, columns) = survey.read_text(text, names, blank_as, survey.default_piece_size)
+fn read_whole(text: Str, names: [Text], placeholder: Str) -> Input {
+  (original, columns) = survey.read_text(text, names, placeholder, survey.default_piece_size)
   Input { original, columns }
 }
 

@@ -30,14 +30,14 @@ pub type Problem = no_header | unknown_field(Text) | too_many_records
 pub data Changed {}
 
 // `header` is the start of the copy. It keeps the original's byte-order mark, without which Excel
-// garbles accents, and its kind of line ending. `has_code_as_answer` says, for each chosen field,
-// whether one of its answers is the code that blanks are written as, or is the same number.
+// garbles accents, and its kind of line ending. `has_lookalike` says, for each chosen field,
+// whether one of its answers is the placeholder, or is the same number.
 pub type Survey {
   pub readonly header: Text,
   format: Format,
   pub readonly header_piece: Piece,
   pub readonly pieces: List<Piece>,
-  pub readonly has_code_as_answer: List<Bool> = [],
+  pub readonly has_lookalike: List<Bool> = [],
 }
 
 data Span { start: Int, size: Int }
@@ -54,11 +54,11 @@ pub type Piece {
 pub fn read_text(
   text: Str,
   chosen: [Text],
-  blank_as: Str,
+  placeholder: Str,
   piece_size: Size,
 ) -> (Survey, List<Column>) {
   header_size = header_size(text) else text.size
-  survey = Survey.new(text[..header_size], chosen, blank_as)
+  survey = Survey.new(text[..header_size], chosen, placeholder)
   ends = split.split_offsets(text.bytes[header_size..], piece_size).map(end => header_size + end)
   read_pieces(survey, spans(header_size, ends, text.size), (at, edit buffer) => {
     read_from_text(text, at, edit buffer)
@@ -85,14 +85,14 @@ pub fn read_from_text(text: Str, at: Int, edit buffer: [u8]) -> Int {
 pub fn read_by_lines<E: Copy>(
   size: Size,
   chosen: [Text],
-  blank_as: Str,
+  placeholder: Str,
   piece_size: Size,
   read: concurrent fn(Int, edit [u8]) -> Int fails E,
 ) -> (Survey, List<Column>) {
   var buffer = List.filled(min(size, piece_size), u8(0))
   buffer.truncate(read(0, edit buffer))
   header_size = header_size(buffer) else fail Malformed {}
-  survey = Survey.new(buffer[..header_size].utf8() else fail Malformed {}, chosen, blank_as)
+  survey = Survey.new(buffer[..header_size].utf8() else fail Malformed {}, chosen, placeholder)
 
   var ends = List<Int>(), at = header_size + piece_size, nearby = [u8(0); 1024]
   while at < size {
@@ -120,7 +120,7 @@ fn header_size(text: [u8]) -> Int? {
   }
 }
 
-fn Survey.new(header: Str, chosen: [Text], blank_as: Str) -> Survey {
+fn Survey.new(header: Str, chosen: [Text], placeholder: Str) -> Survey {
   names = csv.named_reader(header, ',').names
   if names.is_empty() { fail Problem.no_header }
   positions: List<Size> = chosen.map(name => names.find(name) else fail Problem.unknown_field(name))
@@ -130,7 +130,7 @@ fn Survey.new(header: Str, chosen: [Text], blank_as: Str) -> Survey {
   csv.add_exact_row(edit copied, names, ',', line_ending)
   Survey {
     header: copied,
-    format: Format { width: names.size, positions, line_ending, blank_as },
+    format: Format { width: names.size, positions, line_ending, placeholder },
     header_piece: Piece {
       span: Span { start: 0, size: header.size },
       checksum: crc.crc32c(0, concat([header, [u8(0); piece.padding]])),
@@ -201,10 +201,10 @@ fn read_pieces<E: Copy>(
     survey.format.positions.size,
     field => join_batches(batches, field, record_count),
   )
-  code = survey.format.blank_as
-  survey.has_code_as_answer = parallel.filled_by(columns.size, field => {
-    is_answer(code, batches, field)
-      or (plain_number.parse(code) is some(number)
+  placeholder = survey.format.placeholder
+  survey.has_lookalike = parallel.filled_by(columns.size, field => {
+    is_answer(placeholder, batches, field)
+      or (plain_number.parse(placeholder) is some(number)
         and any_answer(batches, field, answer => plain_number.parse(answer) == number))
   })
 
@@ -331,9 +331,9 @@ pub fn Piece.reread<E>(self, read: fn(Int, edit [u8]) -> Int fails E) -> Reread 
   Reread { original: self, padded }
 }
 
-// Returns a piece's copy. `blanked` has the records to write as blanks in each chosen field.
-pub fn Survey.copy_of(self, text: Reread, blanked: [List<Marks>]) -> List<u8> {
+// Returns a piece's copy. `blanks` has the records to write as blanks in each chosen field.
+pub fn Survey.copy_of(self, text: Reread, blanks: [List<Marks>]) -> List<u8> {
   Piece { first_record, record_count, is_plain, .. } = text.original
-  cells = cell_mask.of_piece(blanked, first_record, record_count, @format)
+  cells = cell_mask.of_piece(blanks, first_record, record_count, @format)
   piece.with_blanks(text.padded, @format, is_plain, record_count, cells)
 }

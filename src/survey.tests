@@ -85,7 +85,7 @@ test "a piece that has changed since it was checked isn't copied" {
 
 // The plain version: it reads every row with the csv library, and blanks the first field of every
 // third record. It also returns that field's codes.
-fn plain_copy(text: Str, blank_as: Str) -> (Text, List<u32>) {
+fn plain_copy(text: Str, placeholder: Str) -> (Text, List<u32>) {
   var reader = csv.named_reader(text, ','), whole = "", found = List<u32>()
   if reader.names.is_empty() { fail Problem.no_header }
   position = reader.names.find("a") else fail Problem.unknown_field("a")
@@ -100,7 +100,7 @@ fn plain_copy(text: Str, blank_as: Str) -> (Text, List<u32>) {
   while reader.next() {
     var row = copy reader.row
     found.push(code_of.get_or_insert(row[position], u32(code_of.size)))
-    if found.size % 3 == 1 { row[position] = blank_as }
+    if found.size % 3 == 1 { row[position] = placeholder }
     csv.add_exact_row(edit whole, row, ',', line_ending)
   }
 
@@ -140,10 +140,10 @@ fn awkward_survey(seed: u64) -> Text {
 
 test "pieces are read, copied and refused as the whole text would be" (seed: u64, size: u8) {
   (text, piece_size) = (awkward_survey(seed), 1 + Size(size) % 40)
-  blank_as = each("", "NA", "\"a\",\n")
-  expected = ("{plain_copy(text, blank_as)}") catch e { "{e}" }
+  placeholder = each("", "NA", "\"a\",\n")
+  expected = ("{plain_copy(text, placeholder)}") catch e { "{e}" }
   in_memory = {
-    (survey, columns) = read_text(text, ["a"], blank_as, piece_size)
+    (survey, columns) = read_text(text, ["a"], placeholder, piece_size)
     "{copy_in_pieces(text, survey, columns[0])}"
   } catch e {
     "{e}"
@@ -155,7 +155,7 @@ test "pieces are read, copied and refused as the whole text would be" (seed: u64
   (survey, columns) = read_by_lines(
     text.size,
     ["a"],
-    blank_as,
+    placeholder,
     piece_size,
     (at, edit buffer) => fill_from(text, at, edit buffer),
   ) catch _ {
@@ -188,13 +188,13 @@ test "an answer has one code in all the pieces and batches" (seed: u64) {
     == expected.map(code => (code == blank, expected.find(code)))
 }
 
-test "the code is found among the answers of any batch" {
+test "the placeholder is found among the answers of any batch" {
   long = "a code that's too long to pack"
-  (code, answer): (Str, Str) =
+  (placeholder, answer): (Str, Str) =
     each(("NA", "NA"), (long, long), ("99", "099"), ("99", "99.00000000000000000000"))
   (before, after): (Size, Size) = each((0, 3), (1, 2), (3, 0))
   filler = "x,x,1234\n".repeat(batch_size)
   text = "a,b,c\n{filler.repeat(before)},{answer},{answer}\n{filler.repeat(after)}"
-  expect read_text(text, ["b", "a"], code, 4).0.has_code_as_answer == [true, false]
-  expect read_text(text, ["b", "a"], "", 4).0.has_code_as_answer == [false, false]
+  expect read_text(text, ["b", "a"], placeholder, 4).0.has_lookalike == [true, false]
+  expect read_text(text, ["b", "a"], "", 4).0.has_lookalike == [false, false]
 }

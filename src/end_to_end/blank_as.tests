@@ -3,7 +3,7 @@ import system
 import server/scenarios { read_file, run_command, write_file }
 import ../main { expect_copy, expect_refusal, jobs, people, with_tool }
 import ../model { Sample }
-import ./clashes { ambiguous_code }
+import ./clashes { clash_message }
 import ./samples { arguments_for, as_csv, names_of }
 
 const jobs_report = """
@@ -14,7 +14,7 @@ const jobs_report = """
 
   """
 
-const forgotten_code = "--blank-as needs a code, and what it was given looks like an option"
+const forgotten_placeholder = "--blank-as needs a code, and what it was given looks like an option"
 
 test "blanks can be written as a code, which a later run reads as an answer" with scenarios {
   original = """
@@ -138,13 +138,13 @@ test "an empty code is the same as none" with scenarios {
 }
 
 test "a code is written as it's given, even if it starts with a hyphen" with scenarios {
-  code = each(".", " n/A ", "-", "--", "-NA", "-k", "---", "=1", "néant", "\u{10fe80}")
+  placeholder = each(".", " n/A ", "-", "--", "-NA", "-k", "---", "=1", "néant", "\u{10fe80}")
   with_tool(() => {
     write_file("survey", "a,b\r\n1,\r\n,2\r\n")
     expect run_command(
-      "survey -f a,b -k 1 --blank-as '{system.decode_file_name(code)}' -o out"
+      "survey -f a,b -k 1 --blank-as '{system.decode_file_name(placeholder)}' -o out"
     ).exit_code == 0
-    expect read_file("out") == "a,b\r\n1,{code}\r\n{code},2\r\n"
+    expect read_file("out") == "a,b\r\n1,{placeholder}\r\n{placeholder},2\r\n"
   })
 }
 
@@ -155,8 +155,8 @@ test "with a code, the copy is the model's, and the report is unchanged" (sample
   (rows, priorities) = (sample.rows(), sample.priorities())
   (names, levels) = (names_of(sample), model.levels_of(priorities))
   arguments = arguments_for(sample, priorities)
-  code: Text = each("NA", "b")
-  coded = "{arguments} --blank-as {code} -o out"
+  placeholder: Text = each("NA", "b")
+  coded = "{arguments} --blank-as {placeholder} -o out"
   with_tool(() => {
     write_file("sample", as_csv(rows, names))
     uncoded = run_command("{arguments} -o uncoded")
@@ -166,11 +166,11 @@ test "with a code, the copy is the model's, and the report is unchanged" (sample
     }
 
     expected = model.suppressed_by_level(rows, levels, min_count, max_size)
-    if model.ambiguous_field(rows, expected, code) is some(field) {
-      expect_refusal(coded, 2, ambiguous_code(names[field]))
+    if model.ambiguous_field(rows, expected, placeholder) is some(field) {
+      expect_refusal(coded, 2, clash_message(names[field]))
     } else {
       expect run_command(coded) == uncoded
-      expect read_file("out") == as_csv(model.with_blanks_as(expected, code), names)
+      expect read_file("out") == as_csv(model.with_blanks_as(expected, placeholder), names)
     }
   })
 }
@@ -191,8 +191,8 @@ test "a bad --blank-as is refused" with scenarios {
 test "a forgotten code doesn't swallow --keep" with scenarios {
   with_tool(() => {
     write_file("survey", jobs)
-    expect_refusal("survey -f job -k 2 --blank-as --keep=job -o out", 2, forgotten_code)
-    expect_refusal("survey -f job -k 2 --blank-as --keep job -o out", 2, forgotten_code)
+    expect_refusal("survey -f job -k 2 --blank-as --keep=job -o out", 2, forgotten_placeholder)
+    expect_refusal("survey -f job -k 2 --blank-as --keep job -o out", 2, forgotten_placeholder)
   })
 }
 
@@ -208,20 +208,20 @@ test "a forgotten code is reported, whichever option follows it" with scenarios 
   ].map(option => "--{option.replace(" ", between)}")
   at = each(0..options.size)
   arguments = "in {options[..at].join(" ")} --blank-as {options[at..].join(" ")}"
-  with_tool(() => expect_refusal(arguments, 2, forgotten_code))
+  with_tool(() => expect_refusal(arguments, 2, forgotten_placeholder))
 }
 
 test "a code is refused just if it starts with two hyphens and a letter" with scenarios {
   (between, hyphens) = (each(" ", "="), each("", "-", "--", "---", " --"))
   with_tool(() => {
     for rest in ["a", "z=1", "A", "Zoo", "help", "", "9", "@a", "[", "`", "\{", " a", "é"] {
-      code = "{hyphens}{rest}"
-      arguments = "in -f age -k 2 --blank-as{between}'{code}' -o"
+      placeholder = "{hyphens}{rest}"
+      arguments = "in -f age -k 2 --blank-as{between}'{placeholder}' -o"
       if hyphens == "--" and rest is "a" | "z=1" | "A" | "Zoo" | "help" {
-        expect_refusal("{arguments} out", 2, forgotten_code)
+        expect_refusal("{arguments} out", 2, forgotten_placeholder)
       } else {
         expect run_command("{arguments} coded").exit_code == 0
-        expect read_file("coded") == people.replace("90s", code)
+        expect read_file("coded") == people.replace("90s", placeholder)
       }
     }
   })

@@ -5,7 +5,7 @@ import ../main { earlier_copy, expect_copy, expect_refusal, file_names, with_too
 import ../model
 import ./samples { as_csv }
 
-pub fn ambiguous_code(field: Str) -> Text {
+pub fn clash_message(field: Str) -> Text {
   "--blank-as is also an answer in \"{field}\", so its blanks need another code"
 }
 
@@ -31,7 +31,7 @@ test "a code is refused if a field has it as an answer, and has a blank too" wit
   with_tool(() => {
     write_file("survey", "age,job\n" + ages.map(age => "{age},cook\n").join(""))
     arguments = "survey -f job,age -k 2 --blank-as 99 -o out"
-    expect_refusal(arguments, 2, ambiguous_code("age"))
+    expect_refusal(arguments, 2, clash_message("age"))
     write_file("out", earlier_copy)
     expect run_command(arguments).exit_code == 2
     expect file_names() == ["in", "out", "survey"] and read_file("out") == earlier_copy
@@ -53,7 +53,7 @@ test "a code is refused if it's the same number as an answer" with scenarios {
   )
   with_tool(() => {
     write_file("survey", original)
-    expect_refusal("survey {options} -k 2 -o out", 2, ambiguous_code(field))
+    expect_refusal("survey {options} -k 2 -o out", 2, clash_message(field))
   })
 }
 
@@ -75,17 +75,17 @@ test "a code is refused just when a blank would read as an answer" (seed: u64) w
   var rng = random.new(seed)
   (whole, fraction) =
     each(("", ""), ("99", ""), ("", "05"), ("123456789012345678901234567890", "25"))
-  code = spelling(edit rng, whole, fraction)
+  placeholder = spelling(edit rng, whole, fraction)
   rows: model.Rows = [[spelling(edit rng, whole, fraction)], ["71"], ["71"]]
   expected = model.suppressed(rows, 2, 3)
-  arguments = "survey -f age -k 2 --blank-as '{code}' -o out"
+  arguments = "survey -f age -k 2 --blank-as '{placeholder}' -o out"
   with_tool(() => {
     write_file("survey", as_csv(rows, ["age"]))
-    if model.ambiguous_field(rows, expected, code) is none {
+    if model.ambiguous_field(rows, expected, placeholder) is none {
       expect run_command(arguments).exit_code == 0
-      expect read_file("out") == as_csv(model.with_blanks_as(expected, code), ["age"])
+      expect read_file("out") == as_csv(model.with_blanks_as(expected, placeholder), ["age"])
     } else {
-      expect_refusal(arguments, 2, ambiguous_code("age"))
+      expect_refusal(arguments, 2, clash_message("age"))
     }
   })
 }
