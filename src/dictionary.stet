@@ -76,14 +76,6 @@ pub fn Dictionary.code_of(edit self, answer: [u8]) -> Code {
   @code_of_packed(pack_alone(answer), proof_only(answer))
 }
 
-// Goes through all the short answers, so it isn't for use on each cell.
-pub fn Dictionary.has(self, answer: [u8]) -> Bool {
-  claim result == any code in 0..@texts.size { @gives(code, answer) }
-
-  if answer.size > max_packed { return @long.has(answer) }
-  @answers.has(pack_alone(answer))
-}
-
 // Says whether any answer matches, counting the blank's empty one.
 pub fn Dictionary.any(self, matches: pure fn([u8]) -> Bool) -> Bool {
   claim result == any text in @texts { matches(text) }

@@ -32,11 +32,11 @@ test "a dictionary has just the answers that it was given" {
   answers = lookalikes().filter(answer => not answer.is_empty())
   var known = Dictionary.new()
   for answer in answers {
-    expect not known.has(answer) and not known.any(text => text == answer)
+    expect not known.any(text => text == answer)
     _ = known.code_of(answer)
   }
 
-  expect answers.all(answer => known.has(answer) and known.any(text => text == answer))
+  expect answers.all(answer => known.any(text => text == answer))
 }
 
 test "merged dictionaries agree on their answers" {

@@ -7,6 +7,7 @@ import cores
 import file_details
 import io
 import system
+import ./clash
 import ./column { Column }
 import ./command_line { Options, parse_placeholder, parse_field_names, parse_priorities }
 import ./failure { Failure }
@@ -15,7 +16,6 @@ import ./priority { Priority, kept_level }
 import ./rarity { Policy }
 import ./release { Release }
 import ./source { Source, read_survey }
-import ./survey { Survey }
 
 // Only write_copy changes a file. It's called only with the blanks that the claims of
 // Release.prepare are about, and only once --out has been found not to be the survey.
@@ -38,23 +38,6 @@ fn refuse_rare_kept_fields(
   rare = rarity.smallest_rare_set(kept.map(field => copy columns[field]), policy) else return
   listed = rare.fields.map(at => names[kept[at]]).join("+")
   fail Failure.too_rare("kept fields are too rare: {listed} (records: {rare.records})")
-}
-
-// If a field has both blanks and an answer that's written as they are, the copy would seem to alter
-// answers, and could still show a rare one.
-fn refuse_clash(original: Survey, published: [Column], names: [Text]) {
-  require published.size == original.has_lookalike.size
-  claim succeeds == every field, has_lookalike in original.has_lookalike {
-    not has_lookalike or every record: Int { not published[field].is_blank(record) }
-  }
-
-  for field, has_lookalike in original.has_lookalike {
-    if has_lookalike and published[field].answer_count() < published[field].size() {
-      fail Failure.bad_options(
-        "--blank-as is also an answer in \"{names[field]}\", so its blanks need another code"
-      )
-    }
-  }
 }
 
 fn run(options: Options) {
@@ -86,7 +69,9 @@ fn run(options: Options) {
   }
 
   // No copy is written with a placeholder that was refused.
-  claim before write_copy(_, _, copied, _) { refuse_clash(copied, _, _) returned _ }
+  claim before write_copy(_, _, copied, _) {
+    any clash.refuse(lookalikes, _, _) returned _ { lookalikes == copied.has_lookalike }
+  }
 
   // The copy is of that same survey, and doesn't replace it.
   claim before write_copy(copy_path, copied_from, copied, _) {
@@ -119,7 +104,7 @@ fn run(options: Options) {
 
     var published = take input.columns
     prepared = Release.prepare(edit published, priorities, policy, placeholder != "")
-    refuse_clash(input.original, published, names)
+    clash.refuse(input.original.has_lookalike, published, names)
     (take input.original, prepared)
   } catch failure {
     // A half-written survey can seem to have any fault.

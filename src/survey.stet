@@ -8,12 +8,12 @@ import csv
 import parallel
 import csv/split
 import ./cell_mask
+import ./clash
 import ./codes { Code, Codes, blank }
 import ./column { Column }
 import ./dictionary { Coded, Dictionary }
 import ./marks { Marks }
 import ./piece { Format, Malformed, byte_order_mark }
-import ./plain_number
 
 // A piece is about this many bytes, so that it stays in the cache while it's worked on.
 pub const default_piece_size = 1 << 17
@@ -31,7 +31,7 @@ pub data Changed {}
 
 // `header` is the start of the copy. It keeps the original's byte-order mark, without which Excel
 // garbles accents, and its kind of line ending. `has_lookalike` says, for each chosen field,
-// whether one of its answers is the placeholder, or is the same number.
+// whether one of its answers would be taken for the placeholder, as `clash` defines that.
 pub type Survey {
   pub readonly header: Text,
   format: Format,
@@ -201,29 +201,19 @@ fn read_pieces<E: Copy>(
     survey.format.positions.size,
     field => join_batches(batches, field, record_count),
   )
-  placeholder = survey.format.placeholder
-  survey.has_lookalike = parallel.filled_by(columns.size, field => {
-    is_answer(placeholder, batches, field)
-      or (plain_number.parse(placeholder) is some(number)
-        and any_answer(batches, field, answer => plain_number.parse(answer) == number))
-  })
-
+  survey.has_lookalike = parallel.filled_by(
+    columns.size,
+    field => has_lookalike(batches, field, survey.format.placeholder),
+  )
   (survey, columns)
 }
 
-fn is_answer(text: Str, batches: [Batch], field: Size) -> Bool {
-  claim if text != "" and cells_of(batches, field).any(cell => cell == text.bytes) { result }
-
-  text != "" and batches.any(batch => batch.dictionaries[field].has(text))
-}
-
-fn any_answer(batches: [Batch], field: Size, matches: pure fn([u8]) -> Bool) -> Bool {
-  claim if cells_of(batches, field).any(cell => cell.size <= Size.max_items() and matches(cell)) {
-    result
-  }
+// The answers' text isn't kept, so this has to be asked while the batches are still here.
+fn has_lookalike(batches: [Batch], field: Size, placeholder: Str) -> Bool {
+  claim if cells_of(batches, field).any(cell => clash.is_lookalike(cell, placeholder)) { result }
 
   proof cells_are_known(batches, field)
-  batches.any(batch => batch.dictionaries[field].any(matches))
+  batches.any(batch => clash.has_lookalike(batch.dictionaries[field], placeholder))
 }
 
 proof fn cells_are_known(batches: [Batch], field: Size) {
