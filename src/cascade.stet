@@ -10,7 +10,6 @@ import ./buckets { Buckets }
 import ./choice { FieldSet }
 import ./codes { Code, Codes }
 import ./column { Column, is_blanked_copy }
-import ./losers { Losers, range_blocks, range_size }
 import ./marks { block_size }
 import ./pair_table { Sheet }
 import ./plan { PairPlan, Plan }
@@ -18,6 +17,7 @@ import ./ranking { Rare }
 import ./rarity { Policy }
 import ./search { Index, Lead, Sighting }
 import ./tally { Tally }
+import ./targets { Targets, range_blocks, range_size }
 
 // Leads are gathered in at most this many parts, since each part has a bucket for every field.
 const max_parts = 256
@@ -25,7 +25,7 @@ const max_parts = 256
 // Runs rounds until nothing is rare, and returns true. It stops and returns false before a round
 // whose searches would cost more than `max_cost`, as `search.cost` measures it. The first `settled`
 // fields have nothing rare among themselves, and lose nothing.
-pub fn follow(edit columns: [Column], settled: Size, policy: Policy, max_cost: Int) -> Bool {
+pub fn run(edit columns: [Column], settled: Size, policy: Policy, max_cost: Int) -> Bool {
   claim is_blanked_copy(columns, old columns)
 
   columns.parallel_each((_, edit answers) => answers.keep_from(1))
@@ -42,9 +42,9 @@ pub fn follow(edit columns: [Column], settled: Size, policy: Policy, max_cost: I
     cost = leads.sum(part => part.cost)
     if cost == 0 or cost > max_cost { return cost == 0 }
 
-    sightings = index.follow(leads.map(part => part.by_anchor), layout.sets, columns)
+    sightings = index.find_sightings(leads.map(part => part.by_anchor), layout.sets, columns)
     leads.clear()
-    chosen = choose_losers(sightings, layout.sets, columns, settled)
+    chosen = judge_sightings(sightings, layout.sets, columns, settled)
     index.forget(chosen)
     suspects = parallel.filled_by(columns.size, field => {
       chosen.by_field[field].map(record => columns[field].codes.at(record))
@@ -87,12 +87,12 @@ fn rare_answers(columns: [Column], suspects: [List<Code>], min_count: Int) -> Li
   leads
 }
 
-fn choose_losers(
+fn judge_sightings(
   take sightings: List<Buckets<Sighting>>,
   sets: [FieldSet],
   columns: [Column],
   settled: Size,
-) -> Losers {
+) -> Targets {
   var sighted = List<Size>()
   for range in 0..columns[0].size().ceil_div(range_size) {
     if sightings.any(batch => not batch.get(range).is_empty()) { sighted.push(range) }
@@ -103,7 +103,7 @@ fn choose_losers(
       found.record / block_size % range_blocks
     })
 
-    var chosen = Losers(columns.size), places = List.filled(sets.size, u32(0))
+    var chosen = Targets(columns.size), places = List.filled(sets.size, u32(0))
     for k in 0..range_blocks {
       block = range * range_blocks + k
       chosen.judge(block, rare_in(by_block.get(k), sets, edit places), settled)
@@ -112,7 +112,7 @@ fn choose_losers(
     chosen
   })
 
-  Losers.join(ranges, columns.size)
+  Targets.join(ranges, columns.size)
 }
 
 // Gathers a block's sightings by their set of fields. `places` is scratch space with a zero for
@@ -137,8 +137,8 @@ fn rare_in(sightings: [Sighting], sets: [FieldSet], edit places: [u32]) -> List<
 }
 
 // Blanks one field after another, so that a combination that loses two is subtracted only once.
-// For each field, it returns what each field's losers showed in it just before their turn.
-fn blank_in_turn(edit columns: [Column], take chosen: Losers) -> List<List<Codes>> {
+// For each field, it returns what each field's targets showed in it just before their turn.
+fn blank_in_turn(edit columns: [Column], take chosen: Targets) -> List<List<Codes>> {
   claim is_blanked_copy(columns, old columns)
 
   var before = List.filled(columns.size, List<Codes>())
@@ -159,12 +159,12 @@ fn subtract(
   columns: [Column],
   min_count: Int,
 ) -> List<Leads> {
-  losses = parallel.filled_by(before.size, turn => Sheet(before.map(turns => turns[turn]), layout))
+  sheets = parallel.filled_by(before.size, turn => Sheet(before.map(turns => turns[turn]), layout))
   gather_leads(
     edit tallies,
     layout,
     columns,
-    (pair, edit counts) => counts.remove(pair, losses, min_count),
+    (pair, edit counts) => counts.remove(pair, sheets, min_count),
   )
 }
 

@@ -6,8 +6,8 @@
 // records usually die out, in less time than it takes to fill the tables.
 //
 // Costs are in the time that it takes to count one record in one set of fields.
+import ./blanked_answers { BlankedAnswers }
 import ./column { Column, is_blanked_copy }
-import ./losses { Losses }
 import ./plan
 import ./rarity { Policy }
 import ./recheck
@@ -19,7 +19,7 @@ const small_bytes_per_cell = 32
 // A hashed table takes about this much for each combination.
 const hashed_bytes = 27
 
-// A round has few losers if they're at most one record in this many.
+// A round changed few records if they're at most one in this many.
 const few_ratio = 4
 
 // Blanks are dying out if a round has at most one for this many in the last.
@@ -35,7 +35,7 @@ pub fn run(edit columns: [Column], settled: Size, policy: Policy) -> Int {
   claim is_blanked_copy(columns, old columns)
 
   first = rarity.blank_rare(edit columns, settled, policy)
-  if not has_large_tables(columns, policy) or first.loser_count() > columns[0].size() / few_ratio {
+  if not has_large_tables(columns, policy) or first.record_count() > columns[0].size() / few_ratio {
     return first.count()
   }
 
@@ -46,7 +46,7 @@ pub fn run(edit columns: [Column], settled: Size, policy: Policy) -> Int {
 // Each round is a recheck or a count of every record, whichever costs less.
 fn follow(
   edit columns: [Column],
-  take last: Losses,
+  take last: BlankedAnswers,
   settled: Size,
   policy: Policy,
   recount_cost: Int,

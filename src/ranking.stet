@@ -12,34 +12,34 @@ pub spec fn shown_by(rare: [Rare], at: Int) -> [FieldSet] {
 }
 
 // Returns the records to blank in each field.
-pub simd fn choose_losers(take rare: List<Rare>, field_count: Size) -> List<Marks> {
+pub simd fn choose_blanks(take rare: List<Rare>, field_count: Size) -> List<Marks> {
   claim result.size == field_count
-  claim every field, losers in result {
+  claim every field, blanks in result {
     every at in 0..block_size {
-      is_marked(losers, at) == blank_order(shown_by(old rare, at)).has(field)
+      is_marked(blanks, at) == blank_order(shown_by(old rare, at)).has(field)
     }
   }
 
   // The proof is about calls that return. This tests that they all do.
-  tested claim same as plain_losers
+  tested claim same as plain_blanks
 
   var members = room_for_members(rare, field_count)
-  var losers = List.filled(field_count, nobody), chosen = copy losers
+  var blanks = List.filled(field_count, nobody), chosen = copy blanks
   while not rare.is_empty() {
     invariant members.size == field_count
-      and losers.size == field_count
+      and blanks.size == field_count
       and chosen.size == field_count
     invariant every field in 0..field_count {
       every at in 0..block_size {
         blank_order(shown_by(old rare, at)).has(field)
-          == (is_marked(losers[field], at) or blank_order(shown_by(rare, at)).has(field))
+          == (is_marked(blanks[field], at) or blank_order(shown_by(rare, at)).has(field))
       }
     }
 
     undecided = list_members(rare, edit members)
     find_contenders(rare, members, edit chosen)
     pick_leaders(proof_only(rare), undecided, edit chosen)
-    for field in 0..field_count { losers[field] = either(losers[field], chosen[field]) }
+    for field in 0..field_count { blanks[field] = either(blanks[field], chosen[field]) }
     spec before = rare
     drop_broken(edit rare, chosen)
     prove every field in 0..field_count {
@@ -50,7 +50,7 @@ pub simd fn choose_losers(take rare: List<Rare>, field_count: Size) -> List<Mark
     }
   }
 
-  losers
+  blanks
 }
 
 // Returns an empty list for each field, with room for its combinations.
@@ -179,8 +179,8 @@ inline fn pick_leaders(rare: ProofOnly<List<Rare>>, records: Marks, edit chosen:
       and (not is_marked(records, at) or leader(shown_by(rare, at)) < chosen.size)
   }
 
-  claim every field, losers in chosen {
-    every at in 0..block_size { is_marked(losers, at) == is_lost(rare, field, at) }
+  claim every field, blanks in chosen {
+    every at in 0..block_size { is_marked(blanks, at) == is_lost(rare, field, at) }
   }
 
   var undecided = records
@@ -196,8 +196,8 @@ inline fn pick_leaders(rare: ProofOnly<List<Rare>>, records: Marks, edit chosen:
 
 // Keeps only what the records still show once they've lost the chosen fields.
 inline fn drop_broken(edit rare: List<Rare>, chosen: [Marks]) {
-  proved require every field, losers in chosen {
-    every at in 0..block_size { is_marked(losers, at) == is_lost(rare, field, at) }
+  proved require every field, blanks in chosen {
+    every at in 0..block_size { is_marked(blanks, at) == is_lost(rare, field, at) }
   }
 
   claim every at in 0..block_size {
@@ -243,21 +243,21 @@ inline fn each_field(fields: FieldSet, visit: fn(Size)) {
 }
 
 // The same choice, made for one record at a time.
-fn plain_losers(take rare: List<Rare>, field_count: Size) -> List<Marks> {
+fn plain_blanks(take rare: List<Rare>, field_count: Size) -> List<Marks> {
   if rare.any(found => found.fields.any(field => field >= field_count)) {
     panic("there's no such field")
   }
 
-  var losers = List.filled(field_count, nobody), rare_by_record = Map<Size, List<FieldSet>>()
+  var blanks = List.filled(field_count, nobody), rare_by_record = Map<Size, List<FieldSet>>()
   for Rare { fields, records } in rare {
     marks.each(records, offset => rare_by_record.get_or_insert(offset, []).push(fields))
   }
 
   for offset, shown in rare_by_record {
     for field in choice.fields_to_blank(shown, field_count) {
-      marks.add(edit losers[field], offset)
+      marks.add(edit blanks[field], offset)
     }
   }
 
-  losers
+  blanks
 }

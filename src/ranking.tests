@@ -13,7 +13,7 @@ test "each record of a block gets its own choice" {
     Rare { fields: field_set([0, 2]), records: only([0, 64]) },
     Rare { fields: field_set([2]), records: only([511]) },
   ]
-  expect choose_losers(rare, 3) == [only([0]), only([511]), only([64, 511])]
+  expect choose_blanks(rare, 3) == [only([0]), only([511]), only([64, 511])]
 }
 
 // With 12 fields, one can be in 67 combinations, which takes seven digits.
@@ -28,5 +28,5 @@ test "it chooses as it does for one record at a time" (seed: u64) {
     rare.push(Rare { fields: field_set(fields), records })
   }
 
-  expect choose_losers(rare, field_count) == plain_losers(rare, field_count)
+  expect choose_blanks(rare, field_count) == plain_blanks(rare, field_count)
 }

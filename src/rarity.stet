@@ -4,18 +4,18 @@
 // the tables, as are the rare pairs of large fields, and their extensions are known to be rare.
 // Whether one is skipped depends on the answers alone, so the counts that are made are exact.
 import parallel
+import ./blanked_answers { BlankedAnswers }
 import ./choice { FieldSet }
 import ./codes { Code, Codes }
 import ./column { Column, is_blanked_copy }
 import ./counters { Lanes, lane_count }
 import ./key_table { KeyTable, Slots }
-import ./losers { Losers, range_blocks, range_size }
-import ./losses { Losses }
 import ./marks { Marks, block_size, both, either, nobody, without }
 import ./pair_table { Counted, Rows, Sheet, Showing }
 import ./plan { PairPlan, Plan, Third, pair_lane }
 import ./ranking { Rare }
 import ./record_set { RecordSet }
+import ./targets { Targets, range_blocks, range_size }
 
 pub type MinCount = Int where it >= 1
 pub type CombinationSize = Int where 1 <= it <= 3
@@ -29,12 +29,12 @@ const max_rare = 8192
 
 // Runs one round of blanking, and returns what it blanked. The first `settled` fields have nothing
 // rare among themselves, and lose nothing.
-pub fn blank_rare(edit columns: [Column], settled: Size, policy: Policy) -> Losses {
+pub fn blank_rare(edit columns: [Column], settled: Size, policy: Policy) -> BlankedAnswers {
   claim is_blanked_copy(columns, old columns)
 
   shown = drop_rare_answers(edit columns, policy)
-  chosen = choose_losers(Findings(columns, shown, policy), settled)
-  losses.blank_chosen(edit columns, chosen)
+  chosen = Findings(columns, shown, policy).judge(settled)
+  blanked_answers.blank_targets(edit columns, chosen)
 }
 
 // Returns the records that were answered in each field before.
@@ -46,15 +46,15 @@ fn drop_rare_answers(edit columns: [Column], policy: Policy) -> List<List<Marks>
   shown
 }
 
-fn choose_losers(findings: Findings, settled: Size) -> Losers {
-  field_count = findings.columns.size
-  ranges = parallel.filled_by(findings.range_count(), range => {
-    var chosen = Losers(field_count)
-    findings.each_block_in(range, (block, take rare) => chosen.judge(block, rare, settled))
+fn Findings.judge(self, settled: Size) -> Targets {
+  field_count = @columns.size
+  ranges = parallel.filled_by(@range_count(), range => {
+    var chosen = Targets(field_count)
+    @each_block_in(range, (block, take rare) => chosen.judge(block, rare, settled))
     chosen
   })
 
-  Losers.join(ranges, field_count)
+  Targets.join(ranges, field_count)
 }
 
 // Some fields in rising order, and how many records show a rare combination of exactly those.

@@ -3,17 +3,17 @@
 // Only a combination that one of those records has lost can have become rare. So each of them is
 // compared with all the records, and its lost combinations are counted as far as the minimum.
 import parallel
+import ./blanked_answers { Answer, ChangedRecord, BlankedAnswers }
 import ./choice { FieldSet }
 import ./codes { blank }
 import ./column { Column, is_blanked_copy }
-import ./losers { Losers }
-import ./losses { Answer, Loser, Losses }
 import ./marks { Marks, block_words, nobody }
 import ./plan
 import ./ranking { Rare }
 import ./rarity { Policy }
+import ./targets { Targets }
 
-// The cores share this many losers at a time.
+// The cores share this many changed records at a time.
 const batch_size = 64
 
 // Some of the 64 records from `64 * at` on.
@@ -23,29 +23,29 @@ data Word { at: Size, bits: u64 }
 data Finding { fields: FieldSet, records: Word }
 
 // Estimates the time that a round would take, where counting one record in one set of fields
-// takes 1. A loser is compared with every cell, and fewer than four leave cores idle. Each lost
-// answer is then paired with every field, and each of its combinations is counted.
-pub fn cost(last: Losses, columns: [Column], policy: Policy) -> Int {
+// takes 1. A changed record is compared with every cell, and fewer than four leave cores idle. Each
+// lost answer is then paired with every field, and each of its combinations is counted.
+pub fn cost(last: BlankedAnswers, columns: [Column], policy: Policy) -> Int {
   (cells, words) = (columns.size * columns[0].size(), columns[0].size().ceil_div(64))
   counting =
     plan.set_count(columns.size - 1, policy.max_size - 1) * min(policy.min_count, words / 16)
-  max(last.loser_count(), 4) * (cells / 32) + last.count() * (cells / 256 + 2 * counting)
+  max(last.record_count(), 4) * (cells / 32) + last.count() * (cells / 256 + 2 * counting)
 }
 
 // Does what `rarity.blank_rare` does, given the last round's losses. If there are more than
 // `max_findings` to hold, it blanks nothing and returns none.
 pub fn blank_rare(
   edit columns: [Column],
-  last: Losses,
+  last: BlankedAnswers,
   settled: Size,
   policy: Policy,
   max_findings: Int,
-) -> Losses? {
+) -> BlankedAnswers? {
   claim is_blanked_copy(columns, old columns)
 
   var by_block = columns[0].answered.map(_ => Map<FieldSet, Marks>()), held = 0
   for batch in last.by_record().chunks(batch_size) {
-    for findings in parallel.map(batch, loser => find_rare(loser, columns, policy)) {
+    for findings in parallel.map(batch, changed => find_rare(changed, columns, policy)) {
       held += findings.size
       if held > max_findings { return none }
       for Finding { fields, records } in findings {
@@ -55,27 +55,30 @@ pub fn blank_rare(
     }
   }
 
-  var chosen = Losers(columns.size)
+  var chosen = Targets(columns.size)
   for block, rare in by_block {
     chosen.judge(block, rare.map((fields, records) => Rare { fields, records }), settled)
   }
 
-  losses.blank_chosen(edit columns, chosen)
+  blanked_answers.blank_targets(edit columns, chosen)
 }
 
-// Has a bit for each record that shows the answer that a loser gave in this field.
+// Has a bit for each record that shows the answer that a changed record gave in this field.
 data Agreement { field: u32, words: List<u64> }
 
-// Finds the records that still show a combination that the loser has lost, if it's now rare.
-fn find_rare(loser: Loser, columns: [Column], policy: Policy) -> List<Finding> {
+// Finds the records that still show a combination that this one has lost, if it's now rare.
+fn find_rare(changed: ChangedRecord, columns: [Column], policy: Policy) -> List<Finding> {
   kept = List
-    .filled_by(columns.size, field => Answer { field, code: columns[field].codes.at(loser.record) })
+    .filled_by(columns.size, field => Answer {
+      field,
+      code: columns[field].codes.at(changed.record),
+    })
     .filter(answer => answer.code != blank)
-  agreements = (rarest_first(loser.lost, columns) + rarest_first(kept, columns)).map(answer => {
+  agreements = (rarest_first(changed.lost, columns) + rarest_first(kept, columns)).map(answer => {
     Agreement { field: u32(answer.field), words: columns[answer.field].codes.matching(answer.code) }
   })
 
-  rare_combinations(agreements, loser.lost.size, policy)
+  rare_combinations(agreements, changed.lost.size, policy)
 }
 
 // In this order, a pair has few records, and a common triple is soon seen to be common.
@@ -141,7 +144,7 @@ inline fn add_if_rare(
 
   if count == 0 { return }
 
-  // Two losers may find the same combination, and it has to count only once.
+  // Two changed records may find the same combination, and it has to count only once.
   fields.sort()
   for Word { at, bits } in records {
     left = bits & words[at]

@@ -7,10 +7,10 @@ import ./priority { Priority }
 
 // `answers` counts the cells that weren't blank in the survey, and `categories` the different ones.
 // A category is lost if the copy doesn't show it at all.
-pub data Loss { answers: Int, blanked: Int, categories: Int, categories_lost: Int }
+pub data FieldSummary { answers: Int, blanked: Int, categories: Int, categories_lost: Int }
 
 // `changed` counts the records that lost an answer.
-pub data Report { losses: List<Loss>, records: Size, changed: Int }
+pub data Report { summaries: List<FieldSummary>, records: Size, changed: Int }
 
 // What the report needs to know of a field from before it was blanked.
 pub type Original {
@@ -49,12 +49,12 @@ pub fn Original.blanked_in(self, published: Column) -> List<Marks> {
 
 // Each of the report's numbers is what counting the records one at a time would give.
 pub spec fn Report.is_exact(self, original: [Column], published: [Column]) -> Bool {
-  original.size == published.size == @losses.size
+  original.size == published.size == @summaries.size
     and original.size > 0
     and @records == original[0].size()
     and @changed
       == range_list(0, @records).count(record => { is_changed(original, published, record) })
-    and every field, loss in @losses { loss.is_exact(original[field], published[field]) }
+    and every field, summary in @summaries { summary.is_exact(original[field], published[field]) }
 }
 
 spec fn is_changed(original: [Column], published: [Column], record: Int) -> Bool {
@@ -63,7 +63,7 @@ spec fn is_changed(original: [Column], published: [Column], record: Int) -> Bool
   }
 }
 
-spec fn Loss.is_exact(self, original: Column, published: Column) -> Bool {
+spec fn FieldSummary.is_exact(self, original: Column, published: Column) -> Bool {
   records = range_list(0, original.size())
   labels = range_list(1, 1 << 32)
   @answers == records.count(record => original.shows(record) != blank)
@@ -106,7 +106,7 @@ pub fn Report.of(before: [Original], published: [Column]) -> Report {
   }
 
   Report {
-    losses: List.filled_by(before.size, field => measure(before[field], published[field])),
+    summaries: List.filled_by(before.size, field => measure(before[field], published[field])),
     records: published[0].size(),
     changed: marks.count(changed),
   }
@@ -122,7 +122,7 @@ fn add_all(edit blocks: [Marks], more: [Marks]) {
   for block, records in more { blocks[block] = marks.either(blocks[block], records) }
 }
 
-fn measure(original: Original, published: Column) -> Loss {
+fn measure(original: Original, published: Column) -> FieldSummary {
   proved require published.is_blanked_copy_of(original.field)
   claim result.is_exact(original.field, published)
 
@@ -131,7 +131,7 @@ fn measure(original: Original, published: Column) -> Loss {
     label => original.field.has_category(label),
     label => published.has_category(label),
   )
-  Loss {
+  FieldSummary {
     answers: original.answers,
     blanked: original.answers - published.answer_count(),
     categories: original.categories,
@@ -147,17 +147,17 @@ proof fn count_difference(items: [Int], was: fn(Int) -> Bool, still_is: fn(Int) 
 
 // There's a column of priorities only if some field was given one.
 pub fn Report.describe(self, names: [Text], priorities: [Priority]) -> Text {
-  require names.size == @losses.size, priorities.size == @losses.size
+  require names.size == @summaries.size, priorities.size == @summaries.size
 
   var rows: List<List<Text>> = [["field", "answers", "blanked", "share", "categories", "lost"]]
-  for field, loss in @losses {
+  for field, summary in @summaries {
     rows.push([
       names[field],
-      "{loss.answers}",
-      "{loss.blanked}",
-      percentage(loss.blanked, loss.answers),
-      "{loss.categories}",
-      "{loss.categories_lost}",
+      "{summary.answers}",
+      "{summary.blanked}",
+      percentage(summary.blanked, summary.answers),
+      "{summary.categories}",
+      "{summary.categories_lost}",
     ])
   }
 

@@ -9,9 +9,9 @@ import ./buckets { Buckets }
 import ./choice { FieldSet }
 import ./codes { Code, blank }
 import ./column { Column }
-import ./losers { Losers, range_size }
 import ./marks
 import ./ranked_set { RankedSet }
+import ./targets { Targets, range_size }
 
 // An answer is listed if at most one record in this many gave it. A commoner one is seldom an
 // anchor, so it isn't worth the memory, and whole columns are searched for it.
@@ -67,7 +67,7 @@ pub fn Index.new(field_count: Size) -> Index {
 }
 
 // Takes leads in buckets by `anchor_field`, and returns sightings in buckets by range of records.
-pub fn Index.follow(
+pub fn Index.find_sightings(
   edit self,
   leads: [read Buckets<Lead>],
   sets: [FieldSet],
@@ -76,7 +76,8 @@ pub fn Index.follow(
   var found = List.filled(columns.size, List<Buckets<Sighting>>())
   edit listings = @by_field[..]
   parallel.each_index(columns.size, field => {
-    found[field] = listings[field].follow(field, leads.map(part => part.get(field)), sets, columns)
+    found[field] =
+      listings[field].follow_leads(field, leads.map(part => part.get(field)), sets, columns)
   })
 
   var all = List<Buckets<Sighting>>()
@@ -85,7 +86,7 @@ pub fn Index.follow(
 }
 
 // Blanks the index's copies of the answers that a round took.
-pub fn Index.forget(edit self, chosen: Losers) {
+pub fn Index.forget(edit self, chosen: Targets) {
   @by_field.parallel_each((_, edit listing) => {
     for field, edit bytes in listing.bytes {
       if bytes.is_empty() or listing.positions.size == 1 { continue }
@@ -97,7 +98,7 @@ pub fn Index.forget(edit self, chosen: Losers) {
   })
 }
 
-fn Listing.follow(
+fn Listing.follow_leads(
   edit self,
   field: Size,
   parts: [[Lead]],

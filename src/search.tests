@@ -28,7 +28,7 @@ test "it finds the records that show a lead, whether or not its anchor is listed
     })
 
     by_field = Buckets.of([leads[..]], 3, lead => anchor_field(lead, sets, columns))
-    found = index.follow([by_field], sets, columns).flat_map(batch => copy batch.items)
+    found = index.find_sightings([by_field], sets, columns).flat_map(batch => copy batch.items)
     for lead in leads {
       fields = sets[lead.set]
       shown =
@@ -38,7 +38,7 @@ test "it finds the records that show a lead, whether or not its anchor is listed
         .filter(other => { codes_of(columns, fields, other) == lead.codes })
     }
 
-    var chosen = Losers(3)
+    var chosen = Targets(3)
     chosen.by_field[record % 3].push(u32(record))
     index.forget(chosen)
     columns[record % 3].blank_out([u32(record)])

@@ -154,8 +154,7 @@ fn run_rounds(edit columns: [Column], settled: Size, policy: Policy) {
     invariant is_blanked_copy(columns, old columns)
 
     answers = blanked + columns.sum(field => field.answer_count())
-    if blanked <= answers / recount_ratio
-        and cascade.follow(edit columns, settled, policy, max_cost) {
+    if blanked <= answers / recount_ratio and cascade.run(edit columns, settled, policy, max_cost) {
       return
     }
 

@@ -38,11 +38,11 @@ pub fn Tally.rare(self, pair: PairPlan, min_count: Int) -> List<Lead> {
 }
 
 // Takes back what a round has blanked, and returns the combinations that are now rare. For each
-// field, `losses` has its losers as they were just before they lost it.
-pub fn Tally.remove(edit self, pair: PairPlan, losses: [Sheet], min_count: Int) -> List<Lead> {
+// field, `sheets` has the records that lost it, as they were just before.
+pub fn Tally.remove(edit self, pair: PairPlan, sheets: [Sheet], min_count: Int) -> List<Lead> {
   var showing = Showing.new()
   var fallen_lanes = @groups.map(_ => List<Int>()), fallen_others = @others.map(_ => List<Int>())
-  for field, sheet in losses {
+  for field, sheet in sheets {
     is_of_pair = field == pair.first or field == pair.second
     if sheet.fields[0].size() == 0 or not (is_of_pair or pair.has_third(field)) { continue }
 
