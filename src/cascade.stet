@@ -10,6 +10,7 @@ import ./buckets { Buckets }
 import ./choice { FieldSet }
 import ./codes { Code, Codes }
 import ./column { Column, is_blanked_copy }
+import ./costs
 import ./marks { block_size }
 import ./pair_table { Sheet }
 import ./plan { PairPlan, Plan }
@@ -23,7 +24,7 @@ import ./targets { Targets, range_blocks, range_size }
 const max_parts = 256
 
 // Runs rounds until nothing is rare, and returns true. It stops and returns false before a round
-// whose searches would cost more than `max_cost`, as `search.cost` measures it. The first `settled`
+// whose searches would cost more than `max_cost`, as `costs` measures it. The first `settled`
 // fields have nothing rare among themselves, and lose nothing.
 pub fn run(edit columns: [Column], settled: Size, policy: Policy, max_cost: Int) -> Bool {
   claim is_blanked_copy(columns, old columns)
@@ -39,7 +40,10 @@ pub fn run(edit columns: [Column], settled: Size, policy: Policy, max_cost: Int)
   var suspects = columns.map(answers => List.filled_by(answers.counts.size - 1, at => Code(at + 1)))
   loop {
     leads.push(Leads(rare_answers(columns, suspects, min_count), layout.sets, columns))
-    cost = leads.sum(part => part.cost)
+    cost = costs.of_searches(
+      leads.sum(part => part.by_anchor.items.size),
+      leads.sum(part => part.comparisons),
+    )
     if cost == 0 or cost > max_cost { return cost == 0 }
 
     sightings = index.find_sightings(leads.map(part => part.by_anchor), layout.sets, columns)
@@ -55,13 +59,13 @@ pub fn run(edit columns: [Column], settled: Size, policy: Policy, max_cost: Int)
   }
 }
 
-// Rare combinations, in buckets by their anchor's field, and what it would cost to follow them.
-type Leads { by_anchor: Buckets<Lead>, cost: Int }
+// Rare combinations, in buckets by their anchor's field, and the comparisons that they need.
+type Leads { by_anchor: Buckets<Lead>, comparisons: Int }
 
 fn Leads.new(leads: [Lead], sets: [FieldSet], columns: [Column]) -> Leads {
   Leads {
     by_anchor: Buckets.of([leads], columns.size, lead => search.anchor_field(lead, sets, columns)),
-    cost: leads.sum(lead => search.cost(lead, sets, columns)),
+    comparisons: leads.sum(lead => search.comparisons(lead, sets, columns)),
   }
 }
 

@@ -5,8 +5,15 @@ import ./counters { Counters }
 import ./hashing { hash }
 import ./marks { block_size }
 
-// A direct slot takes 1 byte. A hashed one takes 9, and there are up to four for each key.
+// A direct slot takes 1 byte for its count, and a hashed one takes 8 more for its key.
+const hashed_slot_bytes = 9
+
+// A hashed key has up to four slots, which take the room of about this many direct ones.
 const direct_advantage = 32
+
+// Hashing is slower, so a direct table is compacted only if it's over this many times as large as
+// the hashed one would be.
+const compaction_ratio = 2
 
 pub inline fn pack(first: Code, second: Code, second_limit: u32) -> u64 {
   u64(first) * second_limit + second
@@ -179,9 +186,8 @@ pub fn KeyTable.compacted(self) -> KeyTable {
   used = @counters.between(1, Int.max_value())
   pair_count = used.sum(lanes => lanes.count_ones())
   slot_count = hashed_slots(pair_count)
-  if used.size * counters.lane_count <= slot_count * (if @slots.keys.is_empty() { 18 } else { 1 }) {
-    return self
-  }
+  tolerance = if @slots.are_direct() { compaction_ratio * hashed_slot_bytes } else { 1 }
+  if used.size * counters.lane_count <= tolerance * slot_count { return self }
 
   var smaller = KeyTable {
     slots: Slots { second_limit: @slots.second_limit, keys: List.filled(slot_count, 0) },

@@ -8,7 +8,6 @@ import ./choice { FieldSet }
 import ./codes { blank }
 import ./column { Column, is_blanked_copy }
 import ./marks { Marks, block_words, nobody }
-import ./plan
 import ./ranking { Rare }
 import ./rarity { Policy }
 import ./targets { Targets }
@@ -21,16 +20,6 @@ data Word { at: Size, bits: u64 }
 
 // These records show a rare combination in these fields.
 data Finding { fields: FieldSet, records: Word }
-
-// Estimates the time that a round would take, where counting one record in one set of fields
-// takes 1. A changed record is compared with every cell, and fewer than four leave cores idle. Each
-// lost answer is then paired with every field, and each of its combinations is counted.
-pub fn cost(last: BlankedAnswers, columns: [Column], policy: Policy) -> Int {
-  (cells, words) = (columns.size * columns[0].size(), columns[0].size().ceil_div(64))
-  counting =
-    plan.set_count(columns.size - 1, policy.max_size - 1) * min(policy.min_count, words / 16)
-  max(last.record_count(), 4) * (cells / 32) + last.count() * (cells / 256 + 2 * counting)
-}
 
 // Does what `rarity.blank_rare` does, given the last round's losses. If there are more than
 // `max_findings` to hold, it blanks nothing and returns none.

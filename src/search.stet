@@ -31,11 +31,10 @@ pub inline fn anchor_field(lead: Lead, sets: [FieldSet], columns: [Column]) -> I
   Int(anchor(lead, sets, columns) % (1 << 32))
 }
 
-// Estimates the time that it takes to follow a lead, as a number of records compared. Much of it
-// goes on the records that are found.
-pub inline fn cost(lead: Lead, sets: [FieldSet], columns: [Column]) -> Int {
+// Returns how many records are compared to follow a lead.
+pub inline fn comparisons(lead: Lead, sets: [FieldSet], columns: [Column]) -> Int {
   (count, record_count) = (Int(anchor(lead, sets, columns) >> 32), columns[0].size())
-  30_000 + if count <= record_count / listing_ratio { count } else { record_count }
+  if count <= record_count / listing_ratio { count } else { record_count }
 }
 
 // Returns the anchor's count in the top half, and its field in the bottom half.

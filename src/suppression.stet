@@ -1,25 +1,12 @@
 // Blanks answers until no combination is rare.
 //
 // The fields are settled a level at a time, starting with those that matter most.
-//
-// A blank lowers the counts of the record's other combinations, which can make them rare in other
-// records. So the work goes in rounds. Every record in a round is judged by the same counts, so the
-// result doesn't depend on the order of the records, or on the number of cores.
 import ./audit { has_nothing_rare }
-import ./cascade
 import ./codes { Codes }
 import ./column { Column, is_blanked_copy }
-import ./lean_rounds
-import ./plan
 import ./priority { Priority, fields_in, kept_level, last_level, level_of }
 import ./rarity { Policy }
-
-// Counting and judging one record in one set of fields takes as long as searching this many.
-const count_cost = 300
-
-// If a round blanks over one answer in this many, it's quicker to count everyone again for the
-// next.
-const recount_ratio = 12
+import ./rounds
 
 // The columns are the chosen fields of the same records. The kept ones must have nothing rare among
 // themselves, or the audit fails.
@@ -104,7 +91,7 @@ fn after_rounds(
   settled = earlier.size
   var checked = earlier
   checked.append(own)
-  run_rounds(edit checked, settled, policy)
+  rounds.run(edit checked, settled, policy)
   checked.split_off(settled)
 }
 
@@ -142,22 +129,3 @@ fn put_fields(edit columns: [Column], fields: [Size], take taken: List<Column>) 
 
 // Moves a column without copying it, and leaves an empty one in its place.
 fn take_out(edit answers: Column) -> Column { replace(edit answers, Column(Codes.all_blank(0, 1))) }
-
-// The first `settled` fields have nothing rare among themselves, and lose nothing.
-fn run_rounds(edit columns: [Column], settled: Size, policy: Policy) {
-  claim is_blanked_copy(columns, old columns)
-
-  max_cost = count_cost * columns[0].size() * plan.set_count(columns.size, policy.max_size)
-  var blanked = lean_rounds.run(edit columns, settled, policy)
-  while blanked > 0 {
-    // Each round only blanks what the last one left.
-    invariant is_blanked_copy(columns, old columns)
-
-    answers = blanked + columns.sum(field => field.answer_count())
-    if blanked <= answers / recount_ratio and cascade.run(edit columns, settled, policy, max_cost) {
-      return
-    }
-
-    blanked = rarity.blank_rare(edit columns, settled, policy).count()
-  }
-}
