@@ -2,6 +2,7 @@
 import parallel
 import ./codes { Code, Codes }
 import ./column { Column, is_blanked_copy }
+import ./marks { Marks, block_size, nobody }
 import ./targets { Targets }
 
 // `codes` has what each field's targets showed in it.
@@ -30,13 +31,13 @@ pub fn BlankedAnswers.count(self) -> Int { @targets.count() }
 
 // Counts each record once, however many answers it lost.
 pub fn BlankedAnswers.record_count(self) -> Int {
-  var words = List<u64>()
+  var changed = List<Marks>()
   for records in @targets.by_field {
-    if records.last() is some(last) { words.grow_to(last / 64 + 1, 0) }
-    for record in records { words[record / 64] |= u64(1) << (record % 64) }
+    if records.last() is some(last) { changed.grow_to(last / block_size + 1, nobody) }
+    marks.add_listed(edit changed, records)
   }
 
-  words.sum(word => word.count_ones())
+  marks.count(changed)
 }
 
 pub fn BlankedAnswers.by_record(self) -> List<ChangedRecord> {

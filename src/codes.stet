@@ -1,6 +1,5 @@
 // A list of small numbers that takes only as many bytes for each as the largest needs.
-import masks
-import ./marks { Marks, block_size }
+import ./marks { FlatMarks, Marks, block_size }
 
 // Equal answers have equal codes.
 pub type Code = u32
@@ -238,20 +237,11 @@ pub fn select_bytes(bytes: [u8], records: [u32]) -> List<u8> {
   records.map(record => bytes[record])
 }
 
-// Returns a bit for each record, which is set if it has this code.
-pub simd fn Codes.matching(self, code: Code) -> List<u64> {
+// Returns the records that have this code.
+pub simd fn Codes.matching(self, code: Code) -> FlatMarks {
   var found = List.filled(@size().ceil_div(64), u64.max_value())
   for place, plane in @planes {
-    (bytes, wanted) = (plane[..], u8.wrap(code >> (8 * place)))
-    whole_words = bytes.size / 64
-    for at, edit bits in found[..whole_words] {
-      word = bytes[64 * at..][..64]
-      bits &= masks.bitmask_x64(k => word[k] == wanted)
-    }
-
-    var rest: u64 = 0
-    for k, byte in bytes[64 * whole_words..] { rest |= u64(byte == wanted) << k }
-    if whole_words < found.size { found[whole_words] &= rest }
+    marks.merge_equal(edit found, plane, u8.wrap(code >> (8 * place)), (word, bits) => word & bits)
   }
 
   found

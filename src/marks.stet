@@ -132,6 +132,11 @@ pub inline fn add(edit records: Marks, offset: Size) {
   records[offset / 64] |= u64(1) << (offset % 64)
 }
 
+// Marks these records, given the marks of all the blocks.
+pub inline fn add_listed(edit blocks: [Marks], records: [u32]) {
+  for record in records { add(edit blocks[record / block_size], record % block_size) }
+}
+
 pub inline fn remove(edit records: Marks, offset: Size) {
   claim every at: Int {
     is_marked(records, at) == (is_marked(old records, at) and at != offset)
@@ -201,4 +206,34 @@ pub inline fn each_bit(word: u64, visit: fn(Size)) {
     visit(remaining.trailing_zeros())
     remaining &= remaining - 1
   }
+}
+
+// Has a bit for each record, with no blocks. Use Marks unless speed needs this. A recheck works a
+// word at a time, and its loops took about a quarter longer when they had to find each one's block.
+pub type FlatMarks = List<u64>
+
+// Some of the 64 records from `64 * at` on. A list of these can leave out the empty words, so a few
+// records are much quicker to go through than as Marks.
+pub data Word { at: Size, bits: u64 }
+
+pub inline fn Word.block(self) -> Size { @at / block_words }
+
+// `records` has the marks of the word's block.
+pub inline fn add_word(edit records: Marks, word: Word) {
+  records[word.at % block_words] |= word.bits
+}
+
+// Finds a bit for each byte, which is set if it's the wanted one. `merge` is given each of `words`
+// that has bytes, and their bits, and returns the word's new value.
+pub inline fn merge_equal(edit words: [u64], bytes: [u8], wanted: u8, merge: fn(u64, u64) -> u64) {
+  whole_words = bytes.size / 64
+  for at, edit word in words[..whole_words] {
+    its_bytes = bytes[64 * at..][..64]
+    word = merge(word, masks.bitmask_x64(k => its_bytes[k] == wanted))
+  }
+
+  if 64 * whole_words == bytes.size { return }
+  var rest: u64 = 0
+  for k, byte in bytes[64 * whole_words..] { rest |= u64(byte == wanted) << k }
+  words[whole_words] = merge(words[whole_words], rest)
 }

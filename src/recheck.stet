@@ -7,16 +7,13 @@ import ./blanked_answers { Answer, ChangedRecord, BlankedAnswers }
 import ./choice { FieldSet }
 import ./codes { blank }
 import ./column { Column, is_blanked_copy }
-import ./marks { Marks, block_words, nobody }
+import ./marks { FlatMarks, Marks, Word, nobody }
 import ./ranking { Rare }
 import ./rarity { Policy }
 import ./targets { Targets }
 
 // The cores share this many changed records at a time.
 const batch_size = 64
-
-// Some of the 64 records from `64 * at` on.
-data Word { at: Size, bits: u64 }
 
 // These records show a rare combination in these fields.
 data Finding { fields: FieldSet, records: Word }
@@ -38,8 +35,7 @@ pub fn blank_rare(
       held += findings.size
       if held > max_findings { return none }
       for Finding { fields, records } in findings {
-        edit rare = by_block[records.at / block_words].get_or_insert(fields, nobody)
-        rare[records.at % block_words] |= records.bits
+        marks.add_word(edit by_block[records.block()].get_or_insert(fields, nobody), records)
       }
     }
   }
@@ -52,8 +48,8 @@ pub fn blank_rare(
   blanked_answers.blank_targets(edit columns, chosen)
 }
 
-// Has a bit for each record that shows the answer that a changed record gave in this field.
-data Agreement { field: u32, words: List<u64> }
+// Marks the records that show the answer that a changed record gave in this field.
+data Agreement { field: u32, records: FlatMarks }
 
 // Finds the records that still show a combination that this one has lost, if it's now rare.
 fn find_rare(changed: ChangedRecord, columns: [Column], policy: Policy) -> List<Finding> {
@@ -64,7 +60,10 @@ fn find_rare(changed: ChangedRecord, columns: [Column], policy: Policy) -> List<
     })
     .filter(answer => answer.code != blank)
   agreements = (rarest_first(changed.lost, columns) + rarest_first(kept, columns)).map(answer => {
-    Agreement { field: u32(answer.field), words: columns[answer.field].codes.matching(answer.code) }
+    Agreement {
+      field: u32(answer.field),
+      records: columns[answer.field].codes.matching(answer.code),
+    }
   })
 
   rare_combinations(agreements, changed.lost.size, policy)
@@ -78,7 +77,7 @@ fn rarest_first(answers: [Answer], columns: [Column]) -> List<Answer> {
 // Goes through the combinations that have any of the first `lost_count` answers.
 simd fn rare_combinations(answers: [Agreement], lost_count: Size, policy: Policy) -> List<Finding> {
   var found = List<Finding>()
-  everyone = List.filled_by(answers[0].words.size, at => Word { at, bits: u64.max_value() })
+  everyone = List.filled_by(answers[0].records.size, at => Word { at, bits: u64.max_value() })
   var singles = copy everyone, pairs = copy everyone
   for a, first in answers[..lost_count] {
     single_words = narrow(everyone, first, edit singles)
@@ -106,7 +105,7 @@ simd fn rare_combinations(answers: [Agreement], lost_count: Size, policy: Policy
 // Starts `room` with those of the records that have this answer too, and returns the words used.
 inline fn narrow(records: [Word], answer: Agreement, edit room: [Word]) -> Int {
   var size = 0
-  words = answer.words[..]
+  words = answer.records[..]
   for Word { at, bits } in records {
     left = bits & words[at]
     room[size] = Word { at, bits: left }
@@ -125,7 +124,7 @@ inline fn add_if_rare(
   min_count: Int,
 ) {
   var count = 0
-  words = answer.words[..]
+  words = answer.records[..]
   for Word { at, bits } in records {
     count += (bits & words[at]).count_ones()
     if count >= min_count { return }

@@ -18,10 +18,10 @@ pub inline fn RecordSet.extend(edit self, records: [u32]) {
     }
 
     @by_block = List.filled(@record_count.ceil_div(block_size), nobody)
-    mark(edit @by_block, replace(edit @listed, []))
+    marks.add_listed(edit @by_block, replace(edit @listed, []))
   }
 
-  mark(edit @by_block, records)
+  marks.add_listed(edit @by_block, records)
 }
 
 pub inline fn RecordSet.is_empty(self) -> Bool { @listed.is_empty() and @by_block.is_empty() }
@@ -36,12 +36,6 @@ pub inline fn RecordSet.in_block(self, block: Size) -> Marks {
   }
 
   records
-}
-
-inline fn mark(edit by_block: [Marks], records: [u32]) {
-  for record in records {
-    marks.add(edit by_block[record / block_size], record % block_size)
-  }
 }
 
 test "each block has its records, however many there are" {

@@ -3,7 +3,6 @@
 // The search starts from the combination's least common answer, its anchor. An index lists the
 // records that gave each uncommon answer, and has a copy of their other answers in the same order,
 // so that vector instructions can compare them.
-import masks
 import parallel
 import ./buckets { Buckets }
 import ./choice { FieldSet }
@@ -144,6 +143,8 @@ fn Listing.new(answers: Column, field_count: Size) -> Listing {
   // The spare place has record 0, only so that it has some byte.
   spare = starts[answers.counts.size]
   var records = List.filled(spare + 1, u32(0)), positions: List<u32> = [spare], next = copy starts
+
+  // These bits only go to make a RankedSet, which finds a record's rank faster than Marks could.
   var bits = List.filled(answers.size().ceil_div(64), u64(0))
   if spare > 0 {
     positions.reserve_exact(spare)
@@ -221,7 +222,8 @@ inline fn anchor_code(lead: Lead, field: Size, sets: [FieldSet]) -> Code {
   lead.codes[Int(fields[0] != field) * (1 + Int(fields[1] != field))]
 }
 
-// Has a bit for each position of a stretch.
+// Has a bit for each position of a stretch. It's longer than Marks for the sake of speed, since one
+// word can then say which of its words have a match.
 type Bits = [u64; 64]
 const stretch_size = 64 * 64
 
@@ -286,17 +288,9 @@ inline fn Stretch.find(edit self, field: u32, code: Code, bytes: [[u8]]) -> Int 
 simd fn Stretch.add_answer(edit self, answer: Int, all_bytes: [u8]) {
   @bits.grow_to(@answers.size + 1, [0; 64])
   edit bits = @bits[@answers.size]
-  (bytes, wanted) = (all_bytes[@start..@end], u8(answer % 256))
-  whole_words = bytes.size / 64
-  for at in 0..whole_words {
-    word = bytes[64 * at..][..64]
-    bits[at] = masks.bitmask_x64(k => word[k] == wanted)
-  }
-
-  bits[whole_words..].fill(0)
-  for at in 64 * whole_words..bytes.size {
-    bits[whole_words] |= u64(bytes[at] == wanted) << (at % 64)
-  }
+  bytes = all_bytes[@start..@end]
+  marks.merge_equal(edit bits, bytes, u8(answer % 256), (_, found) => found)
+  bits[bytes.size.ceil_div(64)..].fill(0)
 
   @answers.push(answer)
   @places[answer] = u32(@answers.size)
