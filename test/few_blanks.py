@@ -1,8 +1,8 @@
 #!/usr/bin/env python3
 # Tests that a few blanks in a wide survey don't cost the built program, $PROGRAM, much memory.
-import os
 import random
-import subprocess
+
+from helpers import chain_of_triples, run_measured
 
 
 # Each field has 20 to 100 skewed answers.
@@ -20,31 +20,15 @@ def drawn_from_donors(field_count):
     return rng.choices(donors(rng, 10_000, field_count), k=100_000)
 
 
-# Each link shares a triple with the one before it, and another with the one after.
-def chain(size, field_count):
-    return [
-        f"a{link // 2},b{(link + 1) // 2},{ending}" + "," * (field_count - 4)
-        for link in range(size)
-        for ending in ("y,z", "y,", "y,", ",z", ",z")
-    ]
-
-
-def check(rows, min_count, losers, megabytes, *options):
+def check(rows, min_count, changed, megabytes, *options):
     header = ",".join(f"q{field}" for field in range(rows[0].count(",") + 1))
     with open("survey.csv", "w") as file:
         print(header, *rows, sep="\n", file=file)
 
-    # Each core has tables of its own.
-    command = [os.environ["PROGRAM"], "survey.csv", "-f", header, "-k", str(min_count), *options]
-    variables = {**os.environ, "STET_CORES": "4"}
-    process = subprocess.Popen(
-        [*command, "-o", "/dev/null"], env=variables, text=True, stdout=subprocess.PIPE
-    )
-    report = process.stdout.read()
-    _, status, usage = os.wait4(process.pid, 0)
-    assert status == 0 and f"\n{losers} of {len(rows)} records" in report, report
-    used = usage.ru_maxrss // 1000
-    assert used < megabytes, f"it took {used} MB to blank answers in {losers} records"
+    arguments = ["survey.csv", "-f", header, "-k", str(min_count), *options, "-o", "/dev/null"]
+    exit_code, report, used = run_measured(arguments, cores=4)
+    assert exit_code == 0 and f"\n{changed} of {len(rows)} records" in report, report
+    assert used < megabytes, f"it took {used} MB to blank answers in {changed} records"
 
 
 if __name__ == "__main__":
@@ -55,4 +39,4 @@ if __name__ == "__main__":
     # More records lose answers, or they do so in levels, or two at a time for 50 rounds.
     check(drawn_from_donors(50), 8, 12647, 400)
     check(drawn_from_donors(50), 5, 1077, 400, "--priority", "q7=1,q9=2")
-    check(twice + chain(100, 50), 2, 100, 400)
+    check(twice + list(chain_of_triples(100, 50)), 2, 100, 400)

@@ -4,6 +4,8 @@ import os
 import resource
 import subprocess
 
+from helpers import chain_of_triples
+
 # A survey that's this many times as long would take 256 times as long in quadratic time. The slack
 # is for tables that no longer fit in the cache, and for a busy machine.
 GROWTH = 16
@@ -11,14 +13,6 @@ SLACK = 4
 
 SHORT = 20_000
 TRIES = 3
-
-
-# Each link shares a triple with the one before it, and another with the one after. So a round
-# blanks only the two links at the ends. The other records keep all the pairs common.
-def chain_of_triples(size):
-    for link in range(size):
-        for ending in ("y,z", "y,", "y,", ",z", ",z"):
-            yield f"{link // 2},{(link + 1) // 2},{ending}"
 
 
 def chain_of_pairs(size):

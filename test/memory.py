@@ -1,26 +1,18 @@
 #!/usr/bin/env python3
 # Tests that the built program, $PROGRAM, doesn't hold a survey's text in memory.
-import os
-import subprocess
+from helpers import run_measured
 
 MEGABYTES = 200
 
 
-def check(header, fields, exit_code, message):
+def check(header, fields, expected_exit_code, message):
     with open("survey.csv", "w") as file:
         file.write(f"{header}\n")
         file.writelines(f"30,{'x' * 996}\n" for _ in range(1000 * MEGABYTES))
 
-    # Each core has buffers of its own.
-    command = [os.environ["PROGRAM"], "survey.csv", "-f", fields, "-k", "2", "-o", "copy.csv"]
-    variables = {**os.environ, "STET_CORES": "1"}
-    process = subprocess.Popen(
-        command, env=variables, text=True, stdout=subprocess.PIPE, stderr=subprocess.STDOUT
-    )
-    output = process.stdout.read()
-    _, status, usage = os.wait4(process.pid, 0)
-    assert os.waitstatus_to_exitcode(status) == exit_code and message in output, output
-    used = usage.ru_maxrss // 1000
+    arguments = ["survey.csv", "-f", fields, "-k", "2", "-o", "copy.csv"]
+    exit_code, output, used = run_measured(arguments, cores=1)
+    assert exit_code == expected_exit_code and message in output, output
     assert used < MEGABYTES / 2, f"it took {used} MB to say {message!r}"
 
 
