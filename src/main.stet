@@ -9,7 +9,7 @@ import io
 import system
 import ./clash
 import ./column { Column }
-import ./command_line { Options, parse_placeholder, parse_field_names, parse_priorities }
+import ./command_line { Options, parse_field_names, parse_placeholder, parse_priorities }
 import ./failure { Failure }
 import ./output { write_copy }
 import ./priority { Priority, kept_level }
@@ -65,7 +65,7 @@ fn run(options: Options) {
 
   // The empty cells are marked just when there's a placeholder to write in them.
   claim before Release.prepare(_, _, _, has_placeholder) {
-    any read_survey(_, _, code) returned _ { has_placeholder == (code != "") }
+    any read_survey(_, _, text) returned _ { has_placeholder == (text != "") }
   }
 
   // No copy is written with a placeholder that was refused.
@@ -118,7 +118,7 @@ fn run(options: Options) {
   }
 }
 
-// Prints the message on standard error, with any control characters escaped, and returns the code.
+// Prints the message on standard error, with any control characters escaped.
 fn report_error(exit_code: u8, message: Str) -> u8 {
   io.report(exit_code, "rarecheck: {system.unquoted_line(message)}")
 }

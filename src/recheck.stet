@@ -3,7 +3,7 @@
 // Only a combination that one of those records has lost can have become rare. So each of them is
 // compared with all the records, and its lost combinations are counted as far as the minimum.
 import parallel
-import ./blanked_answers { Answer, ChangedRecord, BlankedAnswers }
+import ./blanked_answers { Answer, BlankedAnswers, ChangedRecord }
 import ./choice { FieldSet }
 import ./codes { blank }
 import ./column { Column, is_blanked_copy }
@@ -53,20 +53,16 @@ data Agreement { field: u32, records: FlatMarks }
 
 // Finds the records that still show a combination that this one has lost, if it's now rare.
 fn find_rare(changed: ChangedRecord, columns: [Column], policy: Policy) -> List<Finding> {
+  ChangedRecord { record, lost } = changed
   kept = List
-    .filled_by(columns.size, field => Answer {
-      field,
-      code: columns[field].codes.at(changed.record),
-    })
+    .filled_by(columns.size, field => Answer { field, code: columns[field].codes.at(record) })
     .filter(answer => answer.code != blank)
-  agreements = (rarest_first(changed.lost, columns) + rarest_first(kept, columns)).map(answer => {
-    Agreement {
-      field: u32(answer.field),
-      records: columns[answer.field].codes.matching(answer.code),
-    }
+  agreements = (rarest_first(lost, columns) + rarest_first(kept, columns)).map(answer => {
+    records = columns[answer.field].codes.matching(answer.code)
+    Agreement { field: u32(answer.field), records }
   })
 
-  rare_combinations(agreements, changed.lost.size, policy)
+  rare_combinations(agreements, lost.size, policy)
 }
 
 // In this order, a pair has few records, and a common triple is soon seen to be common.
