@@ -26,14 +26,9 @@ job             9        2  22.2%           3     1
 3 of 9 records lost an answer.
 ```
 
-The copy is in tmp/public.csv:
+The copy, tmp/public.csv, ends with these records:
 
 ```text
-id,age,province,job,income
-1,30-39,QC,nurse,71000
-2,30-39,QC,nurse,68000
-3,30-39,QC,teacher,64000
-4,30-39,QC,teacher,66000
 5,30-39,,nurse,98000
 6,60-69,ON,teacher,88000
 7,60-69,ON,teacher,91000
@@ -47,7 +42,7 @@ different answers, and `lost` counts the categories that no longer appear at all
 
 | Option | Meaning |
 |-|-|
-| `-f`, `--fields` | The fields to check, named as in the header. List the most valuable first, since a tie blanks the later one |
+| `-f`, `--fields` | The fields to check, named as in the header. List the most valuable first, since a tie at equal priority blanks the later one |
 | `-k`, `--min-count` | How many records have to show each combination |
 | `--max-size` | The most fields in a combination: 1, 2 or the default of 3 |
 | `--keep` | The fields that may lose nothing, as in `province,sex` |
@@ -72,15 +67,6 @@ every age is published, and no job is blanked for the sake of a province:
     tmp/rarecheck sample.csv --fields age,province,job --min-count 2 --out tmp/public.csv \
       --keep age --priority job=1
 
-```text
-field     priority  answers  blanked  share  categories  lost
-age           keep        9        0   0.0%           2     0
-province         -        9        1  11.1%           3     1
-job              1        9        2  22.2%           3     1
-
-3 of 9 records lost an answer.
-```
-
 The fields are settled in levels: the kept fields, then each number from the smallest, and then the
 remaining chosen fields. Numbers may be shared or skipped. A level is checked together with the
 earlier ones as they now stand, and only its own fields are blanked. So a field comes out exactly as
@@ -90,13 +76,7 @@ answers that are rare within its own level or beside an earlier one, as the jobs
 
 If the kept fields alone show a rare combination, there's no copy and no report, and an earlier copy
 is left alone. The message names the smallest set of them that has one, and says how many records
-show one. For `--keep province` above, it's:
-
-```text
-rarecheck: kept fields are too rare: province (records: 1)
-```
-
-Then group that field's small categories, or give it a priority instead.
+show one. You can then group those fields' small categories, or give them a priority instead.
 
 ## Writing blanks as a code
 A blank is an empty cell, unless you give it a code with `--blank-as`:
@@ -104,27 +84,12 @@ A blank is an empty cell, unless you give it a code with `--blank-as`:
     tmp/rarecheck sample.csv --fields age,province,job --min-count 2 --out tmp/public.csv \
       --blank-as NA
 
-The report is the same as without the option, and the copy ends with:
-
-```text
-5,30-39,NA,nurse,98000
-6,60-69,ON,teacher,88000
-7,60-69,ON,teacher,91000
-8,60-69,ON,NA,79000
-9,60-69,ON,NA,150000
-```
-
-The chosen fields' cells that were already empty get the code too, even in kept fields, so they look
-like the answers that were blanked. Empty cells in other fields stay empty.
+The report is the same as without the option. The chosen fields' cells that were already empty get
+the code too, even in kept fields. Empty cells in other fields stay empty.
 
 Choose a code that isn't an answer. With `--blank-as 99`, a blanked age of 71 would pass for a real
 99, and a rare 99 would stay in the copy. So if a chosen field has the code as an answer in the
-survey, and has a blank to write, the run exits with 2, and there's no copy and no report. For
-`--blank-as NU` above, it says:
-
-```text
-rarecheck: --blank-as is also an answer in "province", so its blanks need another code
-```
+survey, and has a blank to write, the run exits with 2, and there's no copy and no report.
 
 A later run reads the code as an ordinary answer, so to check a copy again, make it without one.
 
@@ -176,15 +141,15 @@ These things are only tested:
 - The report is the same with and without `--blank-as`, and a code that looks like an option is
   refused.
 - The fields that weren't chosen are copied unchanged.
+- A crash, a disk failure, Ctrl-C or a changed survey never leaves `--out` half-written.
+- Time grows in step with the number of records, and a few blanks take little memory.
+
+Many of the tests compare the program with a slow, plain version on generated surveys.
 
 ## Details and limits
 ### Exit codes
-| Code | Meaning |
-|-|-|
-| 1 | The survey can't be read, changes during the run or lacks a chosen field |
-| 2 | The options are bad |
-| 3 | The copy or the report can't be written |
-| 4 | The kept fields are too rare |
+The exit code is 1 for a survey that can't be read, changes during the run or lacks a chosen field,
+2 for bad options, 3 if the copy or the report can't be written, and 4 if kept fields are too rare.
 
 ### Names, answers and codes
 `--fields`, `--keep` and `--priority` each take a row of CSV, so an entry with a comma needs quotes.
@@ -275,32 +240,18 @@ In the source, a *code* is always an answer's number, and the text of `--blank-a
 
 | Job | Modules in src/ |
 |-|-|
-| Take a run through its steps, and choose the exit code | main, failure |
 | Read the options | command_line |
-| Open the survey, and notice if it changes | source |
-| Read the CSV in pieces, and again for the copy | survey, piece, dictionary, column, codes |
-| Settle the levels in order | priority, suppression |
-| Choose which kind of round runs next | rounds, costs |
-| Count every combination | plan, pair_table, cube, key_table, counters |
-| Run a full round, which judges every record | rarity, record_set |
-| Run a round without tables, if few records lost answers | recheck, blanked_answers |
-| Run the later rounds, by subtracting each blank and looking up what has become rare | cascade, tally, search |
-| Choose what a record loses | targets, ranking and numbers, by the rule in choice |
-| Audit the result, without the rounds' tables | audit, joint, indicators |
-| Work out the copy's blanks and the report | release, cell_mask, report |
-| Refuse a placeholder that would be taken for an answer | clash, plain_number |
+| Read and watch the survey | source, survey, piece, dictionary |
+| Settle the levels in order | suppression |
+| Choose each round's kind | rounds, costs |
+| Run the three kinds of round | rarity, recheck, cascade |
+| Count combinations | plan, pair_table, key_table |
+| Choose what a record loses | ranking, choice |
+| Audit the result independently | audit |
+| Work out the blanks and the report | release, report |
+| Refuse a clashing placeholder | clash |
 | Write the copy | output |
 
-## How it's tested
-`stet prove --thorough` proves the claims, and `stet test --thorough --scripts` runs the tests. Each
-module's tests are beside it, and src/end_to_end/ runs the whole command on a simulated machine. The
-scripts in test/ run the built program.
-
-The tests compare the program with slow, plain versions on generated surveys. A script compares the
-copy of 40,000 records with one that separate code makes, with and without levels or `--blank-as`,
-and audits the copy of 200,000. Simulated crashes and disk failures test that `--out` is never left
-half-written. A survey is rewritten, cut or added to before each file operation in turn, to test
-that the run exits with 1 and leaves an earlier copy as it was. Ctrl-C and the other signals to stop
-are tried in the same way, and leave no stray file. More scripts change a real survey during a run,
-and test that time grows in step with the number of records, that the survey's text isn't held in
-memory, and that a few blanks take little memory. slow/many_fields.py tests that last for 80 fields.
+`stet prove --thorough` proves the claims, and `stet test --thorough --scripts` runs the tests.
+Those in src/end_to_end/ run the whole command on a simulated machine, and the scripts in test/ run
+the built program. slow/many_fields.py, which tests memory with 80 fields, is run by hand.
